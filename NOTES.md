@@ -1,0 +1,39 @@
+# Notes
+
+## Open questions about the spec
+The brief is silent on these. Each line says what the app does today.
+- **May a pair hand in parts that don't pass?** Yes, after a warning. The hand-in is marked "Doesn't pass", so that a pair who are stuck can get the composer's comments.
+- **May one player do all the work?** Yes, if the run limit allows it, since the brief's three conditions are all that's judged. The composer is warned when a limit is that loose.
+- **May both players strike the same note?** Yes. Real kotekan often shares a note.
+- **Should composers share their exercises?** They don't, even with an admin. If a composer leaves, their students keep their work, but nobody else can comment on it.
+
+## Rules that must always hold
+
+### Who sees and does what
+- Anyone can join, as a student. An admin makes someone a composer, and is a composer too.
+- Only a composer sets an exercise, and only that composer changes it or pairs students for it.
+- A pair's parts, hand-ins and comments are seen only by its two students and the exercise's composer.
+- A student sees an exercise only through a pair that they're in. Only composers see email addresses.
+
+### Writing and handing in
+- A pair is two different students, one on polos and one on sangsih, and its players never change.
+- Nobody changes a part but the student who plays it: not their partner, and not the composer.
+- A part has exactly as many beats as the melody.
+- Every change to a part makes a new version of it, even one that puts it back as it was.
+- Nobody approves for someone else, and an approval is of both parts' versions as they were on that student's screen.
+- Nothing is handed in unless both students have approved the very versions that are handed in.
+- Handed-in parts stay locked until the composer sends them back, and then both have to approve again.
+- A hand-in is never changed or lost.
+- The melody and the run limit never change under a pair.
+- Only the exercise's composer comments, and only on something that was handed in.
+
+### Passing
+- A pair passes exactly when every melody note is covered, no wrong note sounds, and neither part exceeds the run limit.
+- A melody note is covered when at least one part strikes that same note on that beat.
+- A strike is wrong when the melody has another note on that beat, or a rest.
+- Runs are counted around the repeat. A part with no rest never stops, so it exceeds every limit.
+- Nobody is set an exercise that can't be passed.
+
+## Other rules that a user would notice
+- A melody has 4 to 32 beats. Each is a note from 1 to 7 or a rest, which is written as a dot or a 0.
+- The run limit is from 1 to 8 beats.
