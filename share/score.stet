@@ -1,0 +1,99 @@
+// Two parts laid over a melody, and whether they pass. The server and the page both judge by this.
+import ./notation { Line, Melody, Note, RunLimit }
+import ./runs { always_rests_in_time, Run }
+
+pub table Side | label: Str {
+  polos        | "Polos"
+  sangsih      | "Sangsih"
+}
+
+pub fn Side.other(self) -> Side {
+  if self is :polos { :sangsih } else { :polos }
+}
+
+pub data Score { melody: Melody, run_limit: RunLimit, polos: Line, sangsih: Line }
+  where polos.size == melody.size and sangsih.size == melody.size
+
+pub fn Score.part(self, side: Side) -> [Note?] {
+  if side is :polos { @polos } else { @sangsih }
+}
+
+// The beats whose melody note neither part strikes.
+pub fn Score.gaps(self) -> List<Size> {
+  claim every beat in 0..@melody.size {
+    result.has(beat)
+      == (@melody[beat] is some(note) and @polos[beat] != note and @sangsih[beat] != note)
+  }
+
+  beats_where(@melody.size, beat => {
+    wanted = @melody[beat]
+    wanted is not none and @polos[beat] != wanted and @sangsih[beat] != wanted
+  })
+}
+
+// The beats on which a part strikes a note that the melody doesn't have there.
+pub fn Score.wrong_notes(self, side: Side) -> List<Size> {
+  spec played = if side is :polos { @polos } else { @sangsih }
+  claim every beat in 0..@melody.size {
+    result.has(beat) == (played[beat] is some(note) and @melody[beat] != note)
+  }
+
+  part = @part(side)
+  beats_where(@melody.size, beat => part[beat] is not none and part[beat] != @melody[beat])
+}
+
+fn beats_where(beats: Size, is_wanted: fn(Size) -> Bool) -> List<Size> {
+  var found = List<Size>()
+  for beat in 0..beats {
+    if is_wanted(beat) { found.push(beat) }
+  }
+
+  found
+}
+
+pub fn Score.tiring_runs(self, side: Side) -> List<Run> {
+  runs.tiring_runs(@part(side), @run_limit)
+}
+
+pub fn Score.passes(self) -> Bool {
+  spec is_covered = every beat in 0..@melody.size {
+    @melody[beat] is none or @polos[beat] == @melody[beat] or @sangsih[beat] == @melody[beat]
+  }
+
+  spec is_in_tune = every beat in 0..@melody.size {
+    (@polos[beat] is none or @polos[beat] == @melody[beat])
+      and (@sangsih[beat] is none or @sangsih[beat] == @melody[beat])
+  }
+
+  claim result
+    == (is_covered
+      and is_in_tune
+      and always_rests_in_time(@polos, @run_limit)
+      and always_rests_in_time(@sangsih, @run_limit))
+
+  // Someone who listens to a passing pair hears the melody, and nothing else.
+  claim if result {
+    every beat in 0..@melody.size {
+      every note: Note {
+        (@polos[beat] == note or @sangsih[beat] == note) == (@melody[beat] == note)
+      }
+    }
+  }
+
+  @gaps().is_empty()
+    and @wrong_notes(:polos).is_empty()
+    and @wrong_notes(:sangsih).is_empty()
+    and runs.is_within_limit(@polos, @run_limit)
+    and runs.is_within_limit(@sangsih, @run_limit)
+}
+
+// How many of each kind of fault a score has.
+pub data Tally { gaps: Int, wrong_notes: Int, tiring_runs: Int }
+
+pub fn Score.tally(self) -> Tally {
+  Tally {
+    gaps: @gaps().size,
+    wrong_notes: @wrong_notes(:polos).size + @wrong_notes(:sangsih).size,
+    tiring_runs: @tiring_runs(:polos).size + @tiring_runs(:sangsih).size,
+  }
+}
