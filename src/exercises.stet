@@ -1,5 +1,7 @@
 // A composer's exercises.
+import calls
 import server/backend { Staff, Tx }
+import ../share/difficulty
 import ../share/notation { Melody, MelodyText, RunLimit }
 import ./access
 import ./state { Advice, Exercise, State, Title }
@@ -12,6 +14,10 @@ pub data ListedExercise { key id: Text, title: Text, melody: Melody, run_limit: 
 fn to_exercise(composer_id: Str, details: Details) -> Exercise {
   Details { title, advice, run_limit, .. } = details
   melody = notation.read_melody(details.melody) else panic("a MelodyText can be read")
+  if not difficulty.can_be_passed(melody, run_limit) {
+    fail calls.invalid(difficulty.impossible_reason, field: "run_limit")
+  }
+
   Exercise { composer_id, title, advice, melody, run_limit }
 }
 

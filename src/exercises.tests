@@ -28,3 +28,11 @@ test "a student can't set an exercise" with scenarios {
     expect set_exercise(joined("ayu"), "3565") fails e and e.kind is :forbidden
   })
 }
+
+test "an exercise that no pair could pass is refused" with scenarios {
+  play(() => {
+    (made, _) = invited("made", :composer)
+    expect set_exercise(made, "35653", run_limit: 1) fails e and e.message.contains("No pair could")
+    _ = set_exercise(made, "35.53", run_limit: 1)
+  })
+}

@@ -3,6 +3,7 @@
 import server/members
 import server/saved_state
 import server/store
+import ../share/difficulty
 import ../share/notation { Melody, RunLimit }
 import ./roles { Role }
 
@@ -21,7 +22,7 @@ pub data Exercise {
   advice: Advice,
   melody: Melody,
   run_limit: RunLimit,
-}
+} where difficulty.can_be_passed(melody, run_limit)
 
 pub data ExerciseIndexes { composer: store.Index<Text> }
 
