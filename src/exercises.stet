@@ -1,5 +1,5 @@
 // A composer's exercises.
-import calls
+import calls { Edit, Seen }
 import server/backend { Staff, Tx }
 import ../share/difficulty
 import ../share/notation { Melody, MelodyText, RunLimit }
@@ -10,6 +10,14 @@ import ./state { Advice, Exercise, State, Title }
 pub data Details { title: Title, advice: Advice = "", melody: MelodyText, run_limit: RunLimit = 2 }
 
 pub data ListedExercise { key id: Text, title: Text, melody: Melody, run_limit: RunLimit }
+
+// Once an exercise has pairs, its melody and its limit are fixed.
+pub data Setting { key id: Text, details: Details, has_pairs: Bool }
+
+fn Details.new(exercise: Exercise) -> Details {
+  Exercise { title, advice, run_limit, .. } = exercise
+  Details { title, advice, melody: notation.write_line(exercise.melody), run_limit }
+}
 
 fn to_exercise(composer_id: Str, details: Details) -> Exercise {
   Details { title, advice, run_limit, .. } = details
@@ -30,8 +38,41 @@ export query list(composer: Staff, db: State) -> List<ListedExercise> {
   })
 }
 
+export query setting(composer: Staff, db: State, id: Text) -> Setting {
+  exercise = access.own_exercise(db, composer.id, id)
+  Setting { id, details: Details(exercise), has_pairs: db.has_pairs(id) }
+}
+
 export mutation add(_composer: Staff, edit db: State, edit tx: Tx, details: Details) -> Text {
   id = tx.new_id()
   db.exercises.insert(id, to_exercise(tx.user_id, details))
   id
+}
+
+export mutation update(
+  _composer: Staff,
+  edit db: State,
+  edit tx: Tx,
+  id: Text,
+  change: Edit<Details>,
+) -> Details {
+  saved = access.own_exercise(db, tx.user_id, id)
+  edited = to_exercise(saved.composer_id, change.over(Details(saved)))
+  if db.has_pairs(id) and (edited.melody != saved.melody or edited.run_limit != saved.run_limit) {
+    fail calls.invalid("Pairs are working on this melody and limit, so those can't change now.")
+  }
+
+  db.exercises.put(id, edited)
+  Details(edited)
+}
+
+export mutation delete(_composer: Staff, edit db: State, edit tx: Tx, seen: Seen<Setting>) {
+  id = seen.value.id
+  saved = access.own_exercise(db, tx.user_id, id)
+  if db.has_pairs(id) {
+    fail calls.invalid("An exercise can't be deleted while it has pairs.")
+  }
+
+  seen.check_unchanged(Setting { id, details: Details(saved), has_pairs: false })
+  db.exercises.remove(id)
 }

@@ -5,6 +5,7 @@ import server/saved_state
 import server/store
 import ../share/difficulty
 import ../share/notation { Melody, RunLimit }
+import ../share/score { Side }
 import ./roles { Role }
 
 // A form shows the message that follows each `where`.
@@ -30,10 +31,27 @@ pub ExerciseIndexes is store.Indexes<Text, Exercise> {
   fn add_keys(edit self, _id: Text, exercise: Exercise) { @composer.add(exercise.composer_id) }
 }
 
+pub data Pair { exercise_id: Text, polos_id: Text, sangsih_id: Text } where polos_id != sangsih_id
+
+pub fn Pair.player_id(self, side: Side) -> Str {
+  if side is :polos { @polos_id } else { @sangsih_id }
+}
+
+pub data PairIndexes { exercise: store.Index<Text>, student: store.Index<Text> }
+
+pub PairIndexes is store.Indexes<Text, Pair> {
+  fn add_keys(edit self, _id: Text, pair: Pair) {
+    @exercise.add(pair.exercise_id)
+    @student.add(pair.polos_id)
+    @student.add(pair.sangsih_id)
+  }
+}
+
 pub type State {
   // By user id. Show these to others, and not email addresses.
   pub names: store.Table<Text, UserName> = store.Table(),
   pub exercises: store.Table<Text, Exercise, store.InMemory, ExerciseIndexes> = store.Table(),
+  pub pairs: store.Table<Text, Pair, store.InMemory, PairIndexes> = store.Table(),
 }
 
 pub State is store.Tables
@@ -59,7 +77,7 @@ pub State is saved_state.Stored {
   // This runs after every change, and if a rule is broken, nothing is saved. `stet prove` shows
   // that no mutation can break a rule that has a `proved require`.
   fn rules(before: State, after: State, edit tx: saved_state.Tx) {
-    State { names, exercises } = after
+    State { names, exercises, pairs } = after
     is_composer = tx.role >= Role.composer.rank()
 
     only_own_name = names.all_changes(before.names, (member_id, _, _) => member_id == tx.user_id)
@@ -73,5 +91,30 @@ pub State is saved_state.Stored {
 
     kept_exercises = tx.keeps_rule("only its composer sets an exercise", only_own_exercises)
     proved require kept_exercises
+
+    only_own_pairs = pairs.all_changes(before.pairs, (_, was, now) => match (was, now) {
+      (some(pair), none) | (none, some(pair)) =>
+        is_composer and before.exercises.get(pair.exercise_id)?.composer_id == tx.user_id
+      else => false
+    })
+
+    kept_pairs = tx.keeps_rule(
+      "only the composer makes or removes a pair, and nobody edits one",
+      only_own_pairs,
+    )
+    proved require kept_pairs
+
+    same_task = exercises.all_changes(before.exercises, (id, was, now) => {
+      pairs.count_by(it => it.exercise, id) == 0
+        or was is none
+        or (was?.melody == now?.melody and was?.run_limit == now?.run_limit)
+    })
+
+    kept_task = tx.keeps_rule("the melody and the limit never change under a pair", same_task)
+    proved require kept_task
   }
+}
+
+pub fn State.has_pairs(self, exercise_id: Str) -> Bool {
+  @pairs.count_by(it => it.exercise, exercise_id) > 0
 }

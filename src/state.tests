@@ -7,10 +7,13 @@ fn exercise_by(composer_id: Str) -> Exercise {
   Exercise { composer_id, title: "Norot", advice: "", melody: [3, 5, 6, 5], run_limit: 2 }
 }
 
-// Made has set an exercise.
+const ayu_and_budi = Pair { exercise_id: "norot", polos_id: "ayu", sangsih_id: "budi" }
+
+// Made has set an exercise, in which Ayu plays polos and Budi sangsih.
 fn sample_state() -> State {
   var sample = State {}
   sample.exercises.insert("norot", exercise_by("made"))
+  sample.pairs.insert("pair", ayu_and_budi)
   sample
 }
 
@@ -36,4 +39,23 @@ test "only its composer sets an exercise" {
   expect broken_by("ketut", db => db.exercises.put("new", exercise_by("made"))) == rule
   expect broken_by("ketut", db => db.exercises.put("norot", exercise_by("ketut"))) == rule
   expect broken_by("ketut", db => db.exercises.remove("norot")) == rule
+}
+
+test "only the composer makes or removes a pair, and nobody edits one" {
+  rule = "only the composer makes or removes a pair, and nobody edits one"
+  another = Pair { ..ayu_and_budi, sangsih_id: "citra" }
+  expect broken_by("made", db => db.pairs.put("new", another)) is none
+  expect broken_by(each("ayu", "ketut"), db => db.pairs.put("new", another)) == rule
+  expect broken_by(each("ayu", "ketut"), db => db.pairs.remove("pair")) == rule
+  expect broken_by("made", db => db.pairs.put("pair", another)) == rule
+}
+
+test "the melody and the limit never change under a pair" {
+  rule = "the melody and the limit never change under a pair"
+  norot = exercise_by("made")
+  expect broken_by("made", db => db.exercises.put("norot", Exercise { ..norot, title: "New" }))
+    is none
+  changed = each(Exercise { ..norot, run_limit: 3 }, Exercise { ..norot, melody: [1, 2, 3, 2] })
+  expect broken_by("made", db => db.exercises.put("norot", changed)) == rule
+  expect broken_by("made", db => db.exercises.remove("norot")) == rule
 }

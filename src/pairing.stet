@@ -1,0 +1,55 @@
+// How a composer puts students in pairs.
+import calls
+import server/backend { Staff, Tx }
+import server/members { Member }
+import ./access
+import ./account
+import ./roles { Role }
+import ./state { database, Pair, State }
+
+// The address tells apart two students who have the same name.
+pub data Student { key id: Text, name: Text, email: Text }
+
+fn can_be_paired(member: Member) -> Bool {
+  member.role < Role.composer.rank() and not member.disabled
+}
+
+export query students(_composer: Staff) -> List<Student> {
+  database.members().list().items.filter(can_be_paired).map(member => Student {
+    id: member.id,
+    name: account.name_of(database.state(), member.id),
+    email: member.name,
+  })
+}
+
+// A student may be in several pairs, since a class may have an odd number.
+export mutation add(
+  _composer: Staff,
+  edit db: State,
+  edit tx: Tx,
+  exercise_id: Text,
+  polos_id: Text,
+  sangsih_id: Text,
+) -> Text {
+  others = access.pairs_in(db, tx.user_id, exercise_id)
+  if polos_id == sangsih_id { fail calls.invalid("A pair needs two different students.") }
+
+  pair = Pair { exercise_id, polos_id, sangsih_id }
+  if not has_students(tx, pair) { fail calls.invalid("Only current students can be paired.") }
+  if others.any(((_, other)) => other == pair) {
+    fail calls.invalid("Those two already have those parts in this exercise.")
+  }
+
+  id = tx.new_id()
+  db.pairs.insert(id, pair)
+  id
+}
+
+fn has_students(tx: Tx, pair: Pair) -> Bool {
+  [pair.polos_id, pair.sangsih_id].all(id => tx.members.get(id) is some(it) and can_be_paired(it))
+}
+
+export mutation remove(_composer: Staff, edit db: State, edit tx: Tx, id: Text) {
+  _ = access.pair_set_by(db, tx.user_id, id)
+  db.pairs.remove(id)
+}

@@ -1,0 +1,81 @@
+import calls { Edit, Seen }
+import server/scenarios { TestClient }
+import ../share/notation { MelodyText, RunLimit }
+import ./exercises { Details, set_exercise }
+import ./main { play }
+import ./people { invited }
+
+// Made is the composer. Ayu plays polos, and Budi plays sangsih.
+pub data Lesson {
+  made: TestClient,
+  ayu: TestClient,
+  budi: TestClient,
+  ayu_id: Text,
+  budi_id: Text,
+  exercise_id: Text,
+  pair_id: Text,
+}
+
+pub fn start_lesson(melody: MelodyText = "3565 32.2", run_limit: RunLimit = 2) -> Lesson {
+  (made, _) = invited("made", :composer)
+  ((ayu, ayu_id), (budi, budi_id)) = (invited("ayu"), invited("budi"))
+  exercise_id = set_exercise(made, melody, run_limit: run_limit)
+  pair_id = made.send(Server.pairing.add(exercise_id, ayu_id, budi_id))
+  Lesson { made, ayu, budi, ayu_id, budi_id, exercise_id, pair_id }
+}
+
+test "a pair is two different, current students, and isn't made twice" with scenarios {
+  play(() => {
+    Lesson { made, ayu_id, budi_id, exercise_id, .. } = start_lesson()
+    ((_, ketut_id), (_, leaver_id)) = (invited("ketut", :composer), invited("leaver"))
+    made.send(Server.people.set_disabled(leaver_id, true))
+    expect made.send(Server.pairing.students()).map(it => it.name).sorted() == ["ayu", "budi"]
+
+    expect made.send(Server.pairing.add(exercise_id, ayu_id, ayu_id)) fails e
+      and e.message == "A pair needs two different students."
+    for id in [ketut_id, leaver_id, "nobody"] {
+      expect made.send(Server.pairing.add(exercise_id, ayu_id, id)) fails e
+        and e.message == "Only current students can be paired."
+    }
+
+    expect made.send(Server.pairing.add(exercise_id, ayu_id, budi_id)) fails e
+      and e.message.contains("already have those parts")
+    _ = made.send(Server.pairing.add(exercise_id, budi_id, ayu_id))
+  })
+}
+
+test "another composer can't see or change an exercise, or its pairs" with scenarios {
+  play(() => {
+    Lesson { made, ayu_id, budi_id, exercise_id, pair_id, .. } = start_lesson()
+    (ketut, _) = invited("ketut", :admin)
+    setting = made.send(Server.exercises.setting(exercise_id))
+    renaming = Edit.of(setting.details, Details { ..setting.details, title: "Mine" })
+    expect ketut.send(Server.exercises.setting(exercise_id)) fails e and e.kind is :not_found
+    expect ketut.send(Server.exercises.update(exercise_id, renaming)) fails e
+      and e.kind is :not_found
+    expect ketut.send(Server.exercises.delete(Seen.of(setting))) fails e and e.kind is :not_found
+    expect ketut.send(Server.pairing.add(exercise_id, budi_id, ayu_id)) fails e
+      and e.kind is :not_found
+    expect ketut.send(Server.pairing.remove(pair_id)) fails e and e.kind is :not_found
+  })
+}
+
+test "while an exercise has a pair, only its words can change" with scenarios {
+  play(() => {
+    Lesson { made, exercise_id, pair_id, .. } = start_lesson()
+    first = made.send(Server.exercises.setting(exercise_id)).details
+    renamed = Details { ..first, title: "Telu" }
+    _ = made.send(Server.exercises.update(exercise_id, Edit.of(first, renamed)))
+
+    changed = each(Details { ..renamed, melody: "1212" }, Details { ..renamed, run_limit: 3 })
+    changing = Server.exercises.update(exercise_id, Edit.of(renamed, changed))
+    expect made.send(changing) fails e and e.message.contains("Pairs are working on this")
+    seen = Seen.of(made.send(Server.exercises.setting(exercise_id)))
+    expect made.send(Server.exercises.delete(seen)) fails e and e.message.contains("has pairs")
+
+    made.send(Server.pairing.remove(pair_id))
+    expect made.send(changing) == changed
+    made.send(Server.exercises.delete(Seen.of(made.send(Server.exercises.setting(exercise_id)))))
+    expect made.send(Server.exercises.list()).is_empty()
+  })
+}
