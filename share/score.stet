@@ -14,7 +14,7 @@ pub fn Side.other(self) -> Side {
 pub data Score { melody: Melody, run_limit: RunLimit, polos: Line, sangsih: Line }
   where polos.size == melody.size and sangsih.size == melody.size
 
-pub fn Score.part(self, side: Side) -> [Note?] {
+pub fn Score.part(self, side: Side) -> read Line {
   if side is :polos { @polos } else { @sangsih }
 }
 

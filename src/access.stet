@@ -1,35 +1,88 @@
 // Who may see and do what. Queries and mutations get their rows from these functions, and don't
 // test the user themselves.
 import calls
-import server/backend { Staff }
+import server/backend { Staff, Tx, User }
+import server/private_rows { Private }
+import ../share/score { Score, Side }
+import ./roles { Role }
 import ./state { Exercise, Pair, State }
+import ./work { Seat, Work }
 
-// The composer's own exercises and their ids, newest first.
-pub fn exercises_by(db: State, composer: Staff) -> List<(Text, Exercise)> {
-  db.exercises.all_with_key(it => it.composer, composer.id).to_list().reversed()
+// Who is asking. Only this file can make one, so a query can't ask as someone else.
+pub check Viewer { id: Text, is_composer: Bool }
+
+pub fn viewer(user: User) -> Viewer {
+  Viewer { id: user.id, is_composer: user.role >= Role.composer.rank() }
 }
 
-pub fn own_exercise(db: State, composer_id: Str, id: Str) -> Exercise {
-  if db.exercises.get(id) is some(exercise) and exercise.composer_id == composer_id {
-    return exercise
+pub fn staff_viewer(staff: Staff) -> Viewer { viewer(User.of_staff(staff)) }
+
+// A mutation asks as this, since it's who `State.rules` judges.
+pub fn writer(tx: Tx) -> Viewer {
+  Viewer { id: tx.user_id, is_composer: tx.role >= Role.composer.rank() }
+}
+
+// ## Exercises
+
+// The composer's own exercises and their ids, newest first.
+pub fn exercises_by(db: State, who: Viewer) -> List<(Text, Exercise)> {
+  db.exercises.all_with_key(it => it.composer, who.id).to_list().reversed()
+}
+
+pub fn own_exercise(db: State, who: Viewer, id: Str) -> Exercise {
+  if who.is_composer and db.exercises.get(id) is some(found) and found.composer_id == who.id {
+    return found
   }
 
   fail calls.not_found("That exercise has been deleted, or isn't yours.")
 }
 
 // The pairs in one of the composer's own exercises, oldest first.
-pub fn pairs_in(db: State, composer_id: Str, exercise_id: Str) -> List<(Text, Pair)> {
-  _ = own_exercise(db, composer_id, exercise_id)
+pub fn pairs_in(db: State, who: Viewer, exercise_id: Str) -> List<(Text, Pair)> {
+  _ = own_exercise(db, who, exercise_id)
   db.pairs.all_with_key(it => it.exercise, exercise_id).to_list()
 }
 
-pub fn pair_set_by(db: State, composer_id: Str, id: Str) -> Pair {
-  pair = db.pairs.get(id) else fail no_such_pair()
-  if db.exercises.get(pair.exercise_id)?.composer_id != composer_id { fail no_such_pair() }
-  pair
+// ## Pairs
+
+// The only way to look inside a private row, whose owner is a pair.
+pub fn open<T>(db: State, who: Viewer, stored: Private<T>) -> read T? {
+  from stored
+
+  claim (result is not none) == (db.seat_of(who.id, who.is_composer, stored.owner) is not none)
+
+  _ = try db.seat_of(who.id, who.is_composer, stored.owner)
+  stored.read(private_rows.read_as(stored.owner))
 }
 
-// A stranger gets the same answer whether or not the pair exists.
-fn no_such_pair() -> calls.CallError {
-  calls.not_found("That pair has been removed, or you aren't in it.")
+// All about one pair, for someone who has a seat there.
+pub data Desk { pair: Pair, exercise: Exercise, work: Work, seat: Seat }
+
+pub fn desk(db: State, who: Viewer, pair_id: Str) -> Desk {
+  // A stranger gets the same answer whether or not the pair exists.
+  find_desk(db, who, pair_id)
+    else fail calls.not_found("That pair has been removed, or you aren't in it.")
+}
+
+fn find_desk(db: State, who: Viewer, pair_id: Str) -> Desk? {
+  seat = try db.seat_of(who.id, who.is_composer, pair_id)
+  pair = try db.pairs.get(pair_id)
+  exercise = try db.exercises.get(pair.exercise_id)
+  stored = try db.work.get(pair_id)
+  Desk { pair, exercise, work: try open(db, who, stored), seat }
+}
+
+// The part that this person may write.
+pub fn Desk.own_side(self) -> Side {
+  :player(side) = @seat else fail calls.forbidden("Only the pair's own students can do that.")
+  side
+}
+
+pub fn Desk.check_is_composer(self) {
+  if @seat is not :composer { fail calls.forbidden("Only the composer can do that.") }
+}
+
+pub fn Desk.score(self) -> Score {
+  Exercise { melody, run_limit, .. } = @exercise
+  Score { melody, run_limit, polos: @work.polos.notes, sangsih: @work.sangsih.notes }
 }

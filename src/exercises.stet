@@ -30,7 +30,7 @@ fn to_exercise(composer_id: Str, details: Details) -> Exercise {
 }
 
 export query list(composer: Staff, db: State) -> List<ListedExercise> {
-  access.exercises_by(db, composer).map(((id, exercise)) => ListedExercise {
+  access.exercises_by(db, access.staff_viewer(composer)).map(((id, exercise)) => ListedExercise {
     id,
     title: exercise.title,
     melody: exercise.melody,
@@ -39,7 +39,7 @@ export query list(composer: Staff, db: State) -> List<ListedExercise> {
 }
 
 export query setting(composer: Staff, db: State, id: Text) -> Setting {
-  exercise = access.own_exercise(db, composer.id, id)
+  exercise = access.own_exercise(db, access.staff_viewer(composer), id)
   Setting { id, details: Details(exercise), has_pairs: db.has_pairs(id) }
 }
 
@@ -56,7 +56,7 @@ export mutation update(
   id: Text,
   change: Edit<Details>,
 ) -> Details {
-  saved = access.own_exercise(db, tx.user_id, id)
+  saved = access.own_exercise(db, access.writer(tx), id)
   edited = to_exercise(saved.composer_id, change.over(Details(saved)))
   if db.has_pairs(id) and (edited.melody != saved.melody or edited.run_limit != saved.run_limit) {
     fail calls.invalid("Pairs are working on this melody and limit, so those can't change now.")
@@ -68,7 +68,7 @@ export mutation update(
 
 export mutation delete(_composer: Staff, edit db: State, edit tx: Tx, seen: Seen<Setting>) {
   id = seen.value.id
-  saved = access.own_exercise(db, tx.user_id, id)
+  saved = access.own_exercise(db, access.writer(tx), id)
   if db.has_pairs(id) {
     fail calls.invalid("An exercise can't be deleted while it has pairs.")
   }

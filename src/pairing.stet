@@ -2,10 +2,12 @@
 import calls
 import server/backend { Staff, Tx }
 import server/members { Member }
+import server/private_rows { Private }
 import ./access
 import ./account
 import ./roles { Role }
 import ./state { database, Pair, State }
+import ./work { Work }
 
 // The address tells apart two students who have the same name.
 pub data Student { key id: Text, name: Text, email: Text }
@@ -31,17 +33,18 @@ export mutation add(
   polos_id: Text,
   sangsih_id: Text,
 ) -> Text {
-  others = access.pairs_in(db, tx.user_id, exercise_id)
+  exercise = access.own_exercise(db, access.writer(tx), exercise_id)
   if polos_id == sangsih_id { fail calls.invalid("A pair needs two different students.") }
 
   pair = Pair { exercise_id, polos_id, sangsih_id }
   if not has_students(tx, pair) { fail calls.invalid("Only current students can be paired.") }
-  if others.any(((_, other)) => other == pair) {
+  if access.pairs_in(db, access.writer(tx), exercise_id).any(((_, other)) => other == pair) {
     fail calls.invalid("Those two already have those parts in this exercise.")
   }
 
   id = tx.new_id()
   db.pairs.insert(id, pair)
+  db.work.insert(id, Private(id, Work.blank(exercise.melody)))
   id
 }
 
@@ -50,6 +53,7 @@ fn has_students(tx: Tx, pair: Pair) -> Bool {
 }
 
 export mutation remove(_composer: Staff, edit db: State, edit tx: Tx, id: Text) {
-  _ = access.pair_set_by(db, tx.user_id, id)
+  access.desk(db, access.writer(tx), id).check_is_composer()
   db.pairs.remove(id)
+  db.work.remove(id)
 }

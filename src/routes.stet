@@ -5,6 +5,8 @@ import ./account
 import ./account_mail
 import ./exercises
 import ./pairing
+import ./pairs
+import ./parts
 import ./people
 import ./reset
 import ./state { database }
@@ -21,6 +23,8 @@ pub fn add(edit router: backend.Router) {
   account.add_routes(edit router)
   exercises.add_routes(edit router)
   pairing.add_routes(edit router)
+  pairs.add_routes(edit router)
+  parts.add_routes(edit router)
   people.add_routes(edit router)
   reset.add_routes(edit router)
   backend.add_sign_out(edit router, database)

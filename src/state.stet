@@ -1,12 +1,15 @@
 // What the server saves, and the rules that it follows. Rows are held in memory, and each change is
 // synced to a log on disk before the reply is sent.
 import server/members
+import server/private_rows { Private }
 import server/saved_state
 import server/store
 import ../share/difficulty
 import ../share/notation { Melody, RunLimit }
 import ../share/score { Side }
 import ./roles { Role }
+import ./work { Seat, Work }
+import ./work_rules { Step }
 
 // A form shows the message that follows each `where`.
 pub type UserName = Text
@@ -52,6 +55,9 @@ pub type State {
   pub names: store.Table<Text, UserName> = store.Table(),
   pub exercises: store.Table<Text, Exercise, store.InMemory, ExerciseIndexes> = store.Table(),
   pub pairs: store.Table<Text, Pair, store.InMemory, PairIndexes> = store.Table(),
+
+  // By pair id, which is also the row's owner.
+  pub work: store.Table<Text, Private<Work>> = store.Table(),
 }
 
 pub State is store.Tables
@@ -77,7 +83,7 @@ pub State is saved_state.Stored {
   // This runs after every change, and if a rule is broken, nothing is saved. `stet prove` shows
   // that no mutation can break a rule that has a `proved require`.
   fn rules(before: State, after: State, edit tx: saved_state.Tx) {
-    State { names, exercises, pairs } = after
+    State { names, exercises, pairs, work: _ } = after
     is_composer = tx.role >= Role.composer.rank()
 
     only_own_name = names.all_changes(before.names, (member_id, _, _) => member_id == tx.user_id)
@@ -112,7 +118,66 @@ pub State is saved_state.Stored {
 
     kept_task = tx.keeps_rule("the melody and the limit never change under a pair", same_task)
     proved require kept_task
+
+    starts_blank = after.work.all_changes(before.work, (pair_id, was, now) => {
+      stored = now else return not pairs.has(pair_id)
+      stored.owner == pair_id and (was is not none or after.is_blank(pair_id, stored))
+    })
+
+    kept_start =
+      tx.keeps_rule("a pair's work starts blank, and lasts as long as the pair", starts_blank)
+    proved require kept_start
+
+    own_part = all_steps(before, after, tx, work_rules.changes_only_own_part)
+    kept_own_part = tx.keeps_rule("students edit only their own part", own_part)
+    proved require kept_own_part
+
+    versioned = all_steps(before, after, tx, work_rules.makes_new_versions)
+    kept_versions = tx.keeps_rule("a changed part is a new version, of the same length", versioned)
+    proved require kept_versions
   }
+}
+
+// Tests each edit of a pair's work.
+fn all_steps(before: State, after: State, tx: saved_state.Tx, rule: fn(Step) -> Bool) -> Bool {
+  after.work.all_changes(before.work, (pair_id, was, now) => {
+    (some(old_row), some(new_row)) = (was, now) else return true
+    seat = before.seat_of(tx.user_id, tx.role >= Role.composer.rank(), pair_id)
+    rule(Step { was: inside(old_row), now: inside(new_row), seat })
+  })
+}
+
+// Only the rules may use this, as a claim in main.stet says.
+fn inside<T: Copy>(stored: Private<T>) -> T {
+  stored.read(private_rows.read_as(stored.owner)) else panic("a row's owner can read it")
+}
+
+fn State.is_blank(self, pair_id: Str, stored: Private<Work>) -> Bool {
+  pair = @pairs.get(pair_id) else return false
+  exercise = @exercises.get(pair.exercise_id) else return false
+  inside(stored) == Work.blank(exercise.melody)
+}
+
+pub fn State.seat_of(self, user_id: Str, is_composer: Bool, pair_id: Str) -> Seat? {
+  // The rules and the code both call this, so only this claim would notice a mistake in it.
+  claim match result {
+    some(:player(:polos)) => @pairs.row(pair_id)?.polos_id == user_id
+    some(:player(:sangsih)) => @pairs.row(pair_id)?.sangsih_id == user_id
+    some(:composer) => is_composer
+      and @pairs.row(pair_id) is some(it)
+      and @exercises.row(it.exercise_id)?.composer_id == user_id
+    none => @pairs.row(pair_id)?.polos_id != user_id and @pairs.row(pair_id)?.sangsih_id != user_id
+  }
+
+  pair = try @pairs.get(pair_id)
+  if pair.polos_id == user_id { return Seat.player(:polos) }
+  if pair.sangsih_id == user_id { return Seat.player(:sangsih) }
+  is_theirs = @exercises.get(pair.exercise_id)?.composer_id == user_id
+  if is_composer and is_theirs { Seat.composer } else { none }
+}
+
+pub fn State.save_work(edit self, pair_id: Str, take changed: Work) {
+  @work.put(pair_id, Private(pair_id, changed))
 }
 
 pub fn State.has_pairs(self, exercise_id: Str) -> Bool {

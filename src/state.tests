@@ -8,12 +8,14 @@ fn exercise_by(composer_id: Str) -> Exercise {
 }
 
 const ayu_and_budi = Pair { exercise_id: "norot", polos_id: "ayu", sangsih_id: "budi" }
+const blank = Work.blank([3, 5, 6, 5])
 
 // Made has set an exercise, in which Ayu plays polos and Budi sangsih.
 fn sample_state() -> State {
   var sample = State {}
   sample.exercises.insert("norot", exercise_by("made"))
   sample.pairs.insert("pair", ayu_and_budi)
+  sample.save_work("pair", blank)
   sample
 }
 
@@ -58,4 +60,42 @@ test "the melody and the limit never change under a pair" {
   changed = each(Exercise { ..norot, run_limit: 3 }, Exercise { ..norot, melody: [1, 2, 3, 2] })
   expect broken_by("made", db => db.exercises.put("norot", changed)) == rule
   expect broken_by("made", db => db.exercises.remove("norot")) == rule
+}
+
+test "a pair's work starts blank, and lasts as long as the pair" {
+  rule = "a pair's work starts blank, and lasts as long as the pair"
+  expect broken_by("made", db => add_pair(edit db, blank)) is none
+  expect broken_by("made", db => add_pair(edit db, blank.with_beat(:polos, 0, 3))) == rule
+  expect broken_by("made", db => add_pair(edit db, Work.blank([3, 5, 6, 5, 3]))) == rule
+  expect broken_by("made", db => db.work.remove("pair")) == rule
+  expect broken_by("ayu", db => db.work.put("pair", Private("another", blank))) == rule
+}
+
+fn add_pair(edit db: State, first_work: Work) {
+  db.pairs.put("new", ayu_and_budi)
+  db.save_work("new", first_work)
+}
+
+// Returns the first rule that's broken by changing Ayu and Budi's work like this.
+fn step_breaks(user_id: Str, was: Work, now: Work) -> Text? {
+  var before = sample_state()
+  before.save_work("pair", was)
+  broken_by(user_id, before, db => db.save_work("pair", now))
+}
+
+test "students edit only their own part" {
+  rule = "students edit only their own part"
+  (by_polos, by_sangsih) = (blank.with_beat(:polos, 0, 3), blank.with_beat(:sangsih, 1, 5))
+  expect step_breaks("ayu", blank, by_polos) is none
+  expect step_breaks("budi", blank, by_sangsih) is none
+  expect step_breaks(each("budi", "made", "citra"), blank, by_polos) == rule
+  expect step_breaks(each("ayu", "made", "citra"), blank, by_sangsih) == rule
+}
+
+test "a changed part is a new version, of the same length" {
+  rule = "a changed part is a new version, of the same length"
+  unversioned = work.Part { notes: [3, none, none, none] }
+  expect step_breaks("ayu", blank, Work { ..blank, polos: unversioned }) == rule
+  expect step_breaks("budi", blank, Work { ..blank, sangsih: unversioned }) == rule
+  expect step_breaks("ayu", blank.with_beat(:polos, 0, 3), blank) == rule
 }

@@ -1,0 +1,71 @@
+import server/scenarios { anonymous, TestClient }
+import ../share/score { line }
+import ./account { joined }
+import ./main { play }
+import ./pairing { Lesson, start_lesson }
+import ./people { invited }
+import ./pairs
+
+// Replaces the student's whole part.
+pub fn write_part(student: TestClient, pair_id: Str, notes: Str) {
+  page = student.send(Server.pairs.get(pair_id))
+  :player(side) = page.seat else panic("not a player")
+  student.send(Server.parts.replace(pair_id, Seen.of(page.score.part(side)), line(notes)))
+}
+
+test "each student's strikes go in their own part, and all three can see them" with scenarios {
+  play(() => {
+    Lesson { made, ayu, budi, pair_id, .. } = start_lesson("3565")
+    ayu.send(Server.parts.set_beat(pair_id, 0, 3))
+    budi.send(Server.parts.set_beat(pair_id, 3, 5))
+    for person in [made, ayu, budi] {
+      shown = person.send(Server.pairs.get(pair_id)).score
+      expect shown.polos == line("3...") and shown.sangsih == line("...5")
+    }
+  })
+}
+
+test "each change makes a version, and writing the same note again doesn't" with scenarios {
+  play(() => {
+    Lesson { ayu, pair_id, .. } = start_lesson()
+    notes: List<Note?> = [3, 3, none]
+    for note in notes { ayu.send(Server.parts.set_beat(pair_id, 0, note)) }
+    page = ayu.send(Server.pairs.get(pair_id))
+    expect page.polos.version == 2 and page.sangsih.version == 0
+  })
+}
+
+test "a part can't be made longer or shorter than the melody" with scenarios {
+  play(() => {
+    Lesson { ayu, pair_id, .. } = start_lesson("3565")
+    for beat in [-1, 4] {
+      expect ayu.send(Server.parts.set_beat(pair_id, beat, 3)) fails e and e.kind is :invalid
+    }
+
+    for notes in ["3.6", "3.6.3"] {
+      expect write_part(ayu, pair_id, notes) fails e and e.kind is :invalid
+    }
+  })
+}
+
+test "clearing a part from a screen that's out of date leaves it alone" with scenarios {
+  play(() => {
+    Lesson { ayu, pair_id, .. } = start_lesson("3565")
+    write_part(ayu, pair_id, "3.6.")
+    expect ayu.send(Server.parts.replace(pair_id, Seen.of(line("3...")), line("...."))) fails e
+      and e.message.contains("Your part has changed")
+  })
+}
+
+test "the composer can't write a part, and outsiders can't even look" with scenarios {
+  play(() => {
+    Lesson { made, pair_id, .. } = start_lesson()
+    striking = Server.parts.set_beat(pair_id, 0, 3)
+    expect made.send(striking) fails e and e.kind is :forbidden
+    expect anonymous().send(striking) fails e and e.kind is :signed_out
+    for outsider in [joined("citra"), invited("ketut", :admin).0] {
+      expect outsider.send(striking) fails e and e.kind is :not_found
+      expect outsider.send(Server.pairs.get(pair_id)) fails e and e.kind is :not_found
+    }
+  })
+}
