@@ -78,6 +78,16 @@ pub fn Desk.own_side(self) -> Side {
   side
 }
 
+// The same, for a change that has to come before the hand-in.
+pub fn Desk.unlocked_side(self) -> Side {
+  side = @own_side()
+  if @work.is_locked {
+    fail calls.invalid("This has been handed in, so it's locked unless the composer sends it back.")
+  }
+
+  side
+}
+
 pub fn Desk.check_is_composer(self) {
   if @seat is not :composer { fail calls.forbidden("Only the composer can do that.") }
 }

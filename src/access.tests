@@ -2,12 +2,14 @@ import server/access_test { Customer }
 import server/scenarios { anonymous }
 import server/two_worlds
 import ./account { joined, signed_in }
+import ./exercises { set_exercise }
+import ./lessons { Lesson }
 import ./main { play }
 import ./people { invited }
+import ./pairing
 
 // This fails if a user can see or change what's another's, or use what's only for staff. It finds
-// each export by itself, so keep it when you replace the example. If the app is meant to share
-// something, list that here.
+// each export by itself.
 test "each route keeps users apart" with scenarios {
   set_time_limit(5m)
   access_test.run(play, set_up_users, [
@@ -41,14 +43,37 @@ const only_for_admins = """
 // This is called for each of two users, on one server. If the test can't make an export work, it
 // prints a line to add here, and a release waits for that.
 fn set_up_users(name: Str) -> Customer {
-  (user, signed_out, admin) = (joined(name), joined("old-{name}"), signed_in("admin"))
+  (signed_out, admin) = (joined("old-{name}"), signed_in("admin"))
   expect signed_out.post("/_calls/sign_out", "").status() == 204
   ((clerk, _), (leaver, leaver_id)) =
     (invited("clerk-{name}", :composer), invited("left-{name}", :composer))
+  ((polos, polos_id), (sangsih, sangsih_id)) = (invited(name), invited("partner-{name}"))
+  exercise_id = set_exercise(clerk, "3565", title: "Norot of {name}")
+
+  // One pair has handed in, and the other is ready to.
+  for (first, second) in [(copy polos_id, copy sangsih_id), (sangsih_id, polos_id)] {
+    pair_id = clerk.send(Server.pairing.add(exercise_id, first, second))
+    lesson = Lesson {
+      made: clerk,
+      ayu: polos,
+      budi: sangsih,
+      ayu_id: polos_id,
+      budi_id: sangsih_id,
+      exercise_id,
+      pair_id,
+    }
+
+    lesson.agree_on("3.6.", ".5.5")
+    if first == polos_id { lesson.hand_in() }
+  }
+
   Customer {
-    people: [user],
+    people: [polos, sangsih],
     staff: [copy admin, copy clerk],  // They may see every user's data.
-    staff_only: ["/_calls/people/*", "/_calls/exercises/*", "/_calls/pairing/*"],
+    staff_only: [
+      "/_calls/people/*", "/_calls/exercises/*", "/_calls/pairing/*",
+      "/_calls/handing_in/send_back",
+    ],
     refused: [(signed_out, "/_calls/account/my_name"), (clerk, only_for_admins)],
     leavers: [(leaver, admin.new_call(Server.people.set_disabled(leaver_id, true)))],
   }

@@ -53,7 +53,12 @@ fn has_students(tx: Tx, pair: Pair) -> Bool {
 }
 
 export mutation remove(_composer: Staff, edit db: State, edit tx: Tx, id: Text) {
-  access.desk(db, access.writer(tx), id).check_is_composer()
+  desk = access.desk(db, access.writer(tx), id)
+  desk.check_is_composer()
+  if not desk.work.hand_ins.is_empty() {
+    fail calls.invalid("This pair has handed something in, so it can't be removed.")
+  }
+
   db.pairs.remove(id)
   db.work.remove(id)
 }

@@ -1,28 +1,9 @@
 import calls { Edit, Seen }
-import server/scenarios { TestClient }
-import ../share/notation { MelodyText, RunLimit }
-import ./exercises { Details, set_exercise }
+import server/scenarios
+import ./exercises { Details }
+import ./lessons { Lesson, start_lesson }
 import ./main { play }
 import ./people { invited }
-
-// Made is the composer. Ayu plays polos, and Budi plays sangsih.
-pub data Lesson {
-  made: TestClient,
-  ayu: TestClient,
-  budi: TestClient,
-  ayu_id: Text,
-  budi_id: Text,
-  exercise_id: Text,
-  pair_id: Text,
-}
-
-pub fn start_lesson(melody: MelodyText = "3565 32.2", run_limit: RunLimit = 2) -> Lesson {
-  (made, _) = invited("made", :composer)
-  ((ayu, ayu_id), (budi, budi_id)) = (invited("ayu"), invited("budi"))
-  exercise_id = set_exercise(made, melody, run_limit: run_limit)
-  pair_id = made.send(Server.pairing.add(exercise_id, ayu_id, budi_id))
-  Lesson { made, ayu, budi, ayu_id, budi_id, exercise_id, pair_id }
-}
 
 test "a pair is two different, current students, and isn't made twice" with scenarios {
   play(() => {

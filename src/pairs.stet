@@ -4,9 +4,9 @@ import ../share/score { Score, Side }
 import ./access { Desk }
 import ./account
 import ./state { State }
-import ./work { Seat }
+import ./work { Approval, HandIn, Seat, Versions }
 
-pub data Player { side: Side, name: Text, version: Int }
+pub data Player { side: Side, name: Text, approval: Approval }
 
 pub data PairPage {
   key id: Text,
@@ -18,11 +18,14 @@ pub data PairPage {
   polos: Player,
   sangsih: Player,
   score: Score,
+  versions: Versions,
+  is_locked: Bool,
+  hand_ins: List<HandIn>,
 }
 
 fn player(db: State, desk: Desk, side: Side) -> Player {
   name = account.name_of(db, desk.pair.player_id(side))
-  Player { side, name, version: desk.work.part(side).version }
+  Player { side, name, approval: desk.work.approval(side) }
 }
 
 export query get(user: User, db: State, id: Text) -> PairPage {
@@ -37,5 +40,8 @@ export query get(user: User, db: State, id: Text) -> PairPage {
     polos: player(db, desk, :polos),
     sangsih: player(db, desk, :sangsih),
     score: desk.score(),
+    versions: desk.work.versions(),
+    is_locked: desk.work.is_locked,
+    hand_ins: desk.work.hand_ins,
   }
 }

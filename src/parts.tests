@@ -1,17 +1,10 @@
-import server/scenarios { anonymous, TestClient }
+import server/scenarios { anonymous }
 import ../share/score { line }
 import ./account { joined }
+import ./lessons { Lesson, start_lesson, write_part }
 import ./main { play }
-import ./pairing { Lesson, start_lesson }
 import ./people { invited }
 import ./pairs
-
-// Replaces the student's whole part.
-pub fn write_part(student: TestClient, pair_id: Str, notes: Str) {
-  page = student.send(Server.pairs.get(pair_id))
-  :player(side) = page.seat else panic("not a player")
-  student.send(Server.parts.replace(pair_id, Seen.of(page.score.part(side)), line(notes)))
-}
 
 test "each student's strikes go in their own part, and all three can see them" with scenarios {
   play(() => {
@@ -31,7 +24,7 @@ test "each change makes a version, and writing the same note again doesn't" with
     notes: List<Note?> = [3, 3, none]
     for note in notes { ayu.send(Server.parts.set_beat(pair_id, 0, note)) }
     page = ayu.send(Server.pairs.get(pair_id))
-    expect page.polos.version == 2 and page.sangsih.version == 0
+    expect page.versions.polos == 2 and page.versions.sangsih == 0
   })
 }
 

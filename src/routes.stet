@@ -4,6 +4,7 @@ import server/http
 import ./account
 import ./account_mail
 import ./exercises
+import ./handing_in
 import ./pairing
 import ./pairs
 import ./parts
@@ -22,6 +23,7 @@ pub fn config() -> http.Config {
 pub fn add(edit router: backend.Router) {
   account.add_routes(edit router)
   exercises.add_routes(edit router)
+  handing_in.add_routes(edit router)
   pairing.add_routes(edit router)
   pairs.add_routes(edit router)
   parts.add_routes(edit router)

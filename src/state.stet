@@ -135,6 +135,27 @@ pub State is saved_state.Stored {
     versioned = all_steps(before, after, tx, work_rules.makes_new_versions)
     kept_versions = tx.keeps_rule("a changed part is a new version, of the same length", versioned)
     proved require kept_versions
+
+    own_approval = all_steps(before, after, tx, work_rules.approves_only_for_self)
+    kept_approvals =
+      tx.keeps_rule("a student approves only for themselves, and only what's there", own_approval)
+    proved require kept_approvals
+
+    both_approved = all_steps(before, after, tx, work_rules.hands_in_only_approved)
+    kept_hand_in = tx.keeps_rule("a hand-in needs both to approve the same versions", both_approved)
+    proved require kept_hand_in
+
+    stays_locked = all_steps(before, after, tx, work_rules.respects_lock)
+    kept_lock = tx.keeps_rule("handed-in parts are locked until they're sent back", stays_locked)
+    proved require kept_lock
+
+    nothing_lost = all_steps(before, after, tx, work_rules.keeps_hand_ins)
+      and after.work.all_changes(before.work, (_, was, now) => {
+        now is not none or (was is some(removed) and inside(removed).hand_ins.is_empty())
+      })
+
+    kept_history = tx.keeps_rule("a hand-in is never changed or lost", nothing_lost)
+    proved require kept_history
   }
 }
 

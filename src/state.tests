@@ -99,3 +99,61 @@ test "a changed part is a new version, of the same length" {
   expect step_breaks("budi", blank, Work { ..blank, sangsih: unversioned }) == rule
   expect step_breaks("ayu", blank.with_beat(:polos, 0, 3), blank) == rule
 }
+
+const written = blank.with_notes(:polos, [3, none, 6, none])
+const half_approved = written.with_approval(:polos, written.versions())
+const approved = half_approved.with_approval(:sangsih, written.versions())
+const locked = approved.handed_in(Moment.epoch())
+
+test "a student approves only for themselves, and only what's there" {
+  rule = "a student approves only for themselves, and only what's there"
+  expect step_breaks("ayu", written, half_approved) is none
+  expect step_breaks(each("budi", "made"), written, half_approved) == rule
+  expect step_breaks(each("ayu", "made"), half_approved, approved) == rule
+  expect step_breaks(each("budi", "made"), half_approved, written) == rule
+
+  in_advance = written.with_approval(:polos, work.Versions { polos: 1, sangsih: 1 })
+  expect step_breaks("ayu", written, in_advance) == rule
+}
+
+test "a hand-in needs both to approve the same versions" {
+  rule = "a hand-in needs both to approve the same versions"
+  expect step_breaks(each("ayu", "budi"), approved, locked) is none
+  expect step_breaks("made", approved, locked) == rule
+  expect step_breaks("ayu", approved, Work { ..locked, is_locked: false }) == rule
+
+  edited = approved.with_beat(:sangsih, 1, 5)
+  reapproved = edited.with_approval(each(Side.polos, Side.sangsih), edited.versions())
+  for unready in [half_approved, edited, reapproved] {
+    expect step_breaks("ayu", unready, unready.handed_in(Moment.epoch())) == rule
+  }
+
+  var forged = copy locked
+  forged.hand_ins[0].sangsih[1] = 5
+  expect step_breaks("ayu", approved, forged) == rule
+}
+
+test "handed-in parts are locked until they're sent back" {
+  rule = "handed-in parts are locked until they're sent back"
+  expect step_breaks("made", locked, locked.sent_back()) is none
+  expect step_breaks("ayu", locked, locked.with_beat(:polos, 1, 5)) == rule
+  expect step_breaks("ayu", locked, locked.sent_back()) == rule
+  expect step_breaks("made", locked, Work { ..locked, is_locked: false }) == rule
+}
+
+test "a hand-in is never changed or lost" {
+  rule = "a hand-in is never changed or lost"
+  var altered = copy locked
+  altered.hand_ins[0].polos[1] = 5
+  expect step_breaks("ayu", locked, altered) == rule
+  expect step_breaks("made", locked, Work { ..locked.sent_back(), hand_ins: [] }) == rule
+
+  var before = sample_state()
+  before.save_work("pair", locked)
+  removal = broken_by("made", before, db => {
+    db.pairs.remove("pair")
+    db.work.remove("pair")
+  })
+
+  expect removal == rule
+}

@@ -5,9 +5,20 @@ import ../share/score { Side }
 // Where someone sits in relation to a pair.
 pub type Seat = player(Side) | composer
 
-pub data Part { notes: Line, version: Int = 0 }
+// A version of each part. An approval is of both, since a part only makes sense beside the other.
+pub data Versions { polos: Int, sangsih: Int }
 
-pub data Work { polos: Part, sangsih: Part } where polos.notes.size == sangsih.notes.size
+// `approved` is what this part's player last approved. It lapses as soon as either part changes.
+pub data Part { notes: Line, version: Int = 0, approved: Versions? = none }
+
+pub data HandIn { polos: Line, sangsih: Line, versions: Versions, at: Moment }
+
+pub data Work {
+  polos: Part,
+  sangsih: Part,
+  hand_ins: List<HandIn> = [],  // oldest first
+  is_locked: Bool = false,      // from a hand-in until the composer sends it back
+} where polos.notes.size == sangsih.notes.size
 
 pub fn Work.blank(melody: Melody) -> Work {
   silence = Part { notes: List.filled(melody.size, none) }
@@ -40,4 +51,34 @@ pub fn Work.with_beat(self, side: Side, beat: Size, note: Note?) -> Work {
   var notes = @part(side).notes
   notes[beat] = note
   @with_notes(side, notes)
+}
+
+// ## Approving and handing in
+
+pub fn Work.versions(self) -> Versions {
+  Versions { polos: @polos.version, sangsih: @sangsih.version }
+}
+
+pub type Approval = not_given | lapsed | given
+
+pub fn Work.approval(self, side: Side) -> Approval {
+  approved = @part(side).approved else return :not_given
+  if approved == @versions() { :given } else { :lapsed }
+}
+
+pub fn Work.has_both_approvals(self) -> Bool {
+  @approval(:polos) is :given and @approval(:sangsih) is :given
+}
+
+pub fn Work.with_approval(self, side: Side, approved: Versions?) -> Work {
+  @with_part(side, Part { ..@part(side), approved })
+}
+
+pub fn Work.handed_in(self, at: Moment) -> Work {
+  hand_in = HandIn { polos: @polos.notes, sangsih: @sangsih.notes, versions: @versions(), at }
+  Work { ..self, hand_ins: @hand_ins + [hand_in], is_locked: true }
+}
+
+pub fn Work.sent_back(self) -> Work {
+  Work { ..@with_approval(:polos, none).with_approval(:sangsih, none), is_locked: false }
 }

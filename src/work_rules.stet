@@ -1,7 +1,7 @@
 // How a pair's work may change. `State.rules` holds every mutation to these, and no mutation calls
 // them, so that one slip can't change both the code and its rule.
 import ../share/score { Side }
-import ./work { Part, Seat, Work }
+import ./work { Part, Seat, Versions, Work }
 
 // One change to a pair's work. `seat` is that of whoever made it, or none for a stranger.
 pub data Step { was: Work, now: Work, seat: Seat? }
@@ -23,4 +23,48 @@ pub fn makes_new_versions(step: Step) -> Bool {
 
 fn is_versioned(was: Part, now: Part) -> Bool {
   is_same_writing(was, now) or (now.version > was.version and now.notes.size == was.notes.size)
+}
+
+fn Step.is_sending_back(self) -> Bool { @was.is_locked and not @now.is_locked }
+
+fn current_versions(of: Work) -> Versions {
+  Versions { polos: of.polos.version, sangsih: of.sangsih.version }
+}
+
+pub fn approves_only_for_self(step: Step) -> Bool {
+  is_own_approval(step, :polos, step.was.polos.approved, step.now.polos.approved)
+    and is_own_approval(step, :sangsih, step.was.sangsih.approved, step.now.sangsih.approved)
+}
+
+fn is_own_approval(step: Step, side: Side, was: Versions?, now: Versions?) -> Bool {
+  if now == was { return true }
+  if now is none { return step.is_by(side) or step.is_sending_back() }
+  step.is_by(side) and now == current_versions(step.was)
+}
+
+pub fn hands_in_only_approved(step: Step) -> Bool {
+  Step { was, now, .. } = step
+  is_locking = now.is_locked and not was.is_locked
+  if not is_locking { return now.hand_ins.size <= was.hand_ins.size }
+
+  latest = now.hand_ins.last() else return false
+  (step.is_by(:polos) or step.is_by(:sangsih))
+    and now.hand_ins.size == was.hand_ins.size + 1
+    and was.polos.approved == latest.versions
+    and was.sangsih.approved == latest.versions
+    and latest.versions == current_versions(was)
+    and latest.polos == was.polos.notes
+    and latest.sangsih == was.sangsih.notes
+}
+
+pub fn respects_lock(step: Step) -> Bool {
+  Step { was, now, .. } = step
+  if now.is_locked { return now.polos == was.polos and now.sangsih == was.sangsih }
+  not was.is_locked
+    or (step.seat == Seat.composer and now.polos.approved is none and now.sangsih.approved is none)
+}
+
+pub fn keeps_hand_ins(step: Step) -> Bool {
+  earlier = step.was.hand_ins
+  step.now.hand_ins.size >= earlier.size and step.now.hand_ins[..earlier.size] == earlier
 }

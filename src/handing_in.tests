@@ -1,0 +1,104 @@
+import tasks
+import server/scenarios { kill, start }
+import ../share/score { line }
+import ./lessons { Lesson, start_lesson, write_part }
+import ./main { play }
+import ./parts
+import ./pairing
+
+test "a hand-in needs both approvals, which last through a restart" with scenarios {
+  play(() => {
+    lesson = start_lesson("3565")
+    lesson.approve(lesson.ayu)
+    expect lesson.hand_in() fails e and e.message.contains("You both have to approve")
+    lesson.agree_on("3.6.", ".5.5")
+    kill()
+    start([])
+    lesson.hand_in()
+    [handed_in] = lesson.page().hand_ins else panic("there's one hand-in")
+    expect handed_in.polos == line("3.6.") and handed_in.sangsih == line(".5.5")
+  })
+}
+
+test "a change ends both approvals, even if it's changed back" with scenarios {
+  play(() => {
+    lesson = start_lesson("3565")
+    lesson.agree_on("3.6.", ".5.5")
+    for notes in [".5..", ".5.5"] { write_part(lesson.budi, lesson.pair_id, notes) }
+    expect lesson.page().polos.approval is :lapsed and lesson.page().sangsih.approval is :lapsed
+    lesson.approve(lesson.budi)
+    expect lesson.hand_in() fails e and e.message.contains("You both have to approve")
+  })
+}
+
+test "nobody approves a version that they haven't been shown" with scenarios {
+  play(() => {
+    lesson = start_lesson("3565")
+    approving = Server.handing_in.approve(lesson.pair_id, lesson.seen())
+    write_part(lesson.budi, lesson.pair_id, ".5.5")
+    expect lesson.ayu.send(approving) fails e and e.message == parts_changed
+  })
+}
+
+test "an approval that's withdrawn no longer counts" with scenarios {
+  play(() => {
+    lesson = start_lesson("3565")
+    lesson.agree_on("3.6.", ".5.5")
+    lesson.budi.send(Server.handing_in.withdraw_approval(lesson.pair_id))
+    expect lesson.page().polos.approval is :given and lesson.hand_in() fails _
+  })
+}
+
+test "a hand-in is locked until it's sent back, and then needs both again" with scenarios {
+  play(() => {
+    lesson = start_lesson("3565")
+    Lesson { made, ayu, pair_id, .. } = lesson
+    lesson.agree_on("3...", ".5.5")
+    lesson.hand_in()
+    expect ayu.send(Server.parts.set_beat(pair_id, 2, 6)) fails e and e.message.contains("locked")
+    expect write_part(ayu, pair_id, "....") fails e and e.message.contains("locked")
+    expect ayu.send(Server.handing_in.withdraw_approval(pair_id)) fails e and e.kind is :invalid
+    sending_back = Server.handing_in.send_back(pair_id, Seen.of(1))
+    expect ayu.send(sending_back) fails e and e.kind is :forbidden
+
+    made.send(sending_back)
+    expect lesson.hand_in() fails e and e.message.contains("You both have to approve")
+    expect made.send(Server.pairing.remove(pair_id)) fails e and e.message.contains("handed")
+    lesson.agree_on("3.6.", ".5.5")
+    lesson.hand_in()
+    expect made.send(sending_back) fails e and e.message.contains("handed in again")
+    expect lesson.page().hand_ins.map(it => it.polos) == [line("3..."), line("3.6.")]
+  })
+}
+
+test "the composer can't approve or hand in for a pair" with scenarios {
+  play(() => {
+    lesson = start_lesson("3565")
+    lesson.agree_on("3.6.", ".5.5")
+    expect lesson.approve(lesson.made) fails e and e.kind is :forbidden
+    expect lesson.made.send(Server.handing_in.hand_in(lesson.pair_id, lesson.seen())) fails e
+      and e.kind is :forbidden
+  })
+}
+
+test "if both hand in while one edits, either the edit or one hand-in wins" with scenarios {
+  play(() => {
+    lesson = start_lesson("3565")
+    lesson.agree_on("3.6.", ".5.5")
+    handing_in = Server.handing_in.hand_in(lesson.pair_id, lesson.seen())
+    simulate(only: [], () => {
+      statuses = tasks.map_index(3, i => match i {
+        0 => lesson.budi.post_call(Server.parts.set_beat(lesson.pair_id, 1, 7)).status()
+        1 => lesson.ayu.post_call(handing_in).status()
+        else => lesson.budi.post_call(handing_in).status()
+      })
+
+      handed_in = lesson.page().hand_ins.map(it => it.sangsih)
+      if statuses[0] == 200 {
+        expect handed_in.is_empty() and statuses[1] != 200 and statuses[2] != 200
+      } else {
+        expect handed_in == [line(".5.5")] and statuses[1] == 200 and statuses[2] == 200
+      }
+    })
+  })
+}

@@ -1,0 +1,59 @@
+// The composer, exercise and pair that most scenes start from.
+import calls { Seen }
+import server/scenarios { TestClient }
+import ../share/notation { MelodyText, RunLimit }
+import ../share/score { line }
+import ./exercises { set_exercise }
+import ./handing_in
+import ./pairing
+import ./pairs { PairPage }
+import ./parts
+import ./people { invited }
+import ./work { Versions }
+
+// Made is the composer. Ayu plays polos, and Budi plays sangsih.
+pub data Lesson {
+  made: TestClient,
+  ayu: TestClient,
+  budi: TestClient,
+  ayu_id: Text,
+  budi_id: Text,
+  exercise_id: Text,
+  pair_id: Text,
+}
+
+pub fn start_lesson(melody: MelodyText = "3565 32.2", run_limit: RunLimit = 2) -> Lesson {
+  (made, _) = invited("made", :composer)
+  ((ayu, ayu_id), (budi, budi_id)) = (invited("ayu"), invited("budi"))
+  exercise_id = set_exercise(made, melody, run_limit: run_limit)
+  pair_id = made.send(Server.pairing.add(exercise_id, ayu_id, budi_id))
+  Lesson { made, ayu, budi, ayu_id, budi_id, exercise_id, pair_id }
+}
+
+// Replaces the student's whole part.
+pub fn write_part(student: TestClient, pair_id: Str, notes: Str) {
+  page = student.send(Server.pairs.get(pair_id))
+  :player(side) = page.seat else panic("not a player")
+  student.send(Server.parts.replace(pair_id, Seen.of(page.score.part(side)), line(notes)))
+}
+
+pub fn Lesson.page(self) -> PairPage { @made.send(Server.pairs.get(@pair_id)) }
+pub fn Lesson.seen(self) -> Seen<Versions> { Seen.of(@page().versions) }
+
+pub fn Lesson.approve(self, student: TestClient) {
+  student.send(Server.handing_in.approve(@pair_id, @seen()))
+}
+
+// Writes both parts, and has both students approve them.
+pub fn Lesson.agree_on(self, polos: Str, sangsih: Str) {
+  write_part(@ayu, @pair_id, polos)
+  write_part(@budi, @pair_id, sangsih)
+  @approve(@ayu)
+  @approve(@budi)
+}
+
+pub fn Lesson.hand_in(self) { @ayu.send(Server.handing_in.hand_in(@pair_id, @seen())) }
+
+pub fn Lesson.send_back(self) {
+  @made.send(Server.handing_in.send_back(@pair_id, Seen.of(@page().hand_ins.size)))
+}
