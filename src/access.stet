@@ -5,7 +5,7 @@ import server/backend { Staff, Tx, User }
 import server/private_rows { Private }
 import ../share/score { Score, Side }
 import ./roles { Role }
-import ./state { Exercise, Pair, State }
+import ./state { Comment, Exercise, Pair, State }
 import ./work { Seat, Work }
 
 // Who is asking. Only this file can make one, so a query can't ask as someone else.
@@ -53,6 +53,14 @@ pub fn open<T>(db: State, who: Viewer, stored: Private<T>) -> read T? {
 
   _ = try db.seat_of(who.id, who.is_composer, stored.owner)
   stored.read(private_rows.read_as(stored.owner))
+}
+
+// The comments for a pair and their ids, oldest first.
+pub fn comments(db: State, who: Viewer, pair_id: Str) -> List<(Text, Comment)> {
+  db.comments.all()
+    .under(pair_id)
+    .to_list()
+    .filter_map((((_, id), stored)) => { (id, try open(db, who, stored)) })
 }
 
 // All about one pair, for someone who has a seat there.

@@ -3,10 +3,11 @@ import server/scenarios { anonymous }
 import server/two_worlds
 import ./account { joined, signed_in }
 import ./exercises { set_exercise }
-import ./lessons { Lesson }
+import ./lessons { Lesson, start_lesson }
 import ./main { play }
 import ./people { invited }
 import ./pairing
+import ./comments
 
 // This fails if a user can see or change what's another's, or use what's only for staff. It finds
 // each export by itself.
@@ -19,8 +20,7 @@ test "each route keeps users apart" with scenarios {
 }
 
 // The test above lets a `:shared` route send anything. This one plays a scene twice, changing only
-// a secret, and fails if any route then sends an outsider something different. Copy it for each
-// thing that your app hides, such as a private title or a bid.
+// a secret, and fails if any route then sends an outsider something different.
 test "only staff can tell what a member's email address is" with scenarios {
   set_time_limit(5m)
   two_worlds.run(play, worlds => {
@@ -32,6 +32,29 @@ test "only staff can tell what a member's email address is" with scenarios {
       () => admin.post_call(Server.people.invite("Ann", "amy@example.com", :student)),
     )
   })
+}
+
+test "another pair or composer can't tell what a pair wrote, or what was said of it"
+    with scenarios {
+  set_time_limit(5m)
+  two_worlds.run(play, worlds => {
+    lesson = start_lesson("3565")
+    Lesson { made, ayu, budi_id, exercise_id, .. } = lesson
+    ((citra, citra_id), (ketut, _)) = (invited("citra"), invited("ketut", :composer))
+    _ = made.send(Server.pairing.add(exercise_id, citra_id, budi_id))
+    _ = worlds.secretly_either(
+      owner: ayu,
+      outsiders: [citra, ketut, anonymous()],
+      () => finish(lesson, "3.6.", "Just right."),
+      () => finish(lesson, "1111", "Listen again."),
+    )
+  })
+}
+
+fn finish(lesson: Lesson, polos: Str, comment: state.CommentText) -> scenarios.Reply {
+  lesson.agree_on(polos, ".5.5")
+  lesson.hand_in()
+  lesson.made.post_call(Server.comments.add(lesson.pair_id, 0, comment, none))
 }
 
 // List what a lower role may use after `except`, so that a route that's added later is refused too.
@@ -64,14 +87,17 @@ fn set_up_users(name: Str) -> Customer {
     }
 
     lesson.agree_on("3.6.", ".5.5")
-    if first == polos_id { lesson.hand_in() }
+    if first == polos_id {
+      lesson.hand_in()
+      clerk.send(Server.comments.add(pair_id, 0, "Well done, {name}.", none))
+    }
   }
 
   Customer {
     people: [polos, sangsih],
     staff: [copy admin, copy clerk],  // They may see every user's data.
     staff_only: [
-      "/_calls/people/*", "/_calls/exercises/*", "/_calls/pairing/*",
+      "/_calls/people/*", "/_calls/comments/*", "/_calls/exercises/*", "/_calls/pairing/*",
       "/_calls/handing_in/send_back",
     ],
     refused: [(signed_out, "/_calls/account/my_name"), (clerk, only_for_admins)],

@@ -3,10 +3,12 @@ import server/backend { User }
 import ../share/score { Score, Side }
 import ./access { Desk }
 import ./account
-import ./state { State }
+import ./state { Comment, State }
 import ./work { Approval, HandIn, Seat, Versions }
 
 pub data Player { side: Side, name: Text, approval: Approval }
+
+pub data ShownComment { key id: Text, hand_in: Int, beat: Int?, text: Text, at: Moment }
 
 pub data PairPage {
   key id: Text,
@@ -21,6 +23,7 @@ pub data PairPage {
   versions: Versions,
   is_locked: Bool,
   hand_ins: List<HandIn>,
+  comments: List<ShownComment>,
 }
 
 fn player(db: State, desk: Desk, side: Side) -> Player {
@@ -28,8 +31,14 @@ fn player(db: State, desk: Desk, side: Side) -> Player {
   Player { side, name, approval: desk.work.approval(side) }
 }
 
+fn shown(id: Str, comment: Comment) -> ShownComment {
+  Comment { hand_in, beat, text, at } = comment
+  ShownComment { id, hand_in, beat, text, at }
+}
+
 export query get(user: User, db: State, id: Text) -> PairPage {
-  desk = access.desk(db, access.viewer(user), id)
+  who = access.viewer(user)
+  desk = access.desk(db, who, id)
   PairPage {
     id,
     exercise_id: desk.pair.exercise_id,
@@ -43,5 +52,7 @@ export query get(user: User, db: State, id: Text) -> PairPage {
     versions: desk.work.versions(),
     is_locked: desk.work.is_locked,
     hand_ins: desk.work.hand_ins,
+    comments: access.comments(db, who, id)
+      .map(((comment_id, comment)) => shown(comment_id, comment)),
   }
 }

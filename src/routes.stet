@@ -3,6 +3,7 @@ import server/backend
 import server/http
 import ./account
 import ./account_mail
+import ./comments
 import ./exercises
 import ./handing_in
 import ./pairing
@@ -22,6 +23,7 @@ pub fn config() -> http.Config {
 // A file's add_routes serves its queries and mutations.
 pub fn add(edit router: backend.Router) {
   account.add_routes(edit router)
+  comments.add_routes(edit router)
   exercises.add_routes(edit router)
   handing_in.add_routes(edit router)
   pairing.add_routes(edit router)

@@ -50,14 +50,21 @@ pub PairIndexes is store.Indexes<Text, Pair> {
   }
 }
 
+pub type CommentText = Text
+  where not it.is_blank() and it.char_count() <= 2_000, "Write a comment of up to 2,000 characters."
+
+// `hand_in` is a position in the pair's hand-ins. Without a `beat`, it's about the whole thing.
+pub data Comment { hand_in: Int, beat: Int?, text: CommentText, at: Moment }
+
 pub type State {
   // By user id. Show these to others, and not email addresses.
   pub names: store.Table<Text, UserName> = store.Table(),
   pub exercises: store.Table<Text, Exercise, store.InMemory, ExerciseIndexes> = store.Table(),
   pub pairs: store.Table<Text, Pair, store.InMemory, PairIndexes> = store.Table(),
 
-  // By pair id, which is also the row's owner.
+  // These are keyed by the pair's id, which is also each row's owner.
   pub work: store.Table<Text, Private<Work>> = store.Table(),
+  pub comments: store.Table<(Text, Text), Private<Comment>> = store.Table(),
 }
 
 pub State is store.Tables
@@ -83,7 +90,7 @@ pub State is saved_state.Stored {
   // This runs after every change, and if a rule is broken, nothing is saved. `stet prove` shows
   // that no mutation can break a rule that has a `proved require`.
   fn rules(before: State, after: State, edit tx: saved_state.Tx) {
-    State { names, exercises, pairs, work: _ } = after
+    State { names, exercises, pairs, work: _, comments } = after
     is_composer = tx.role >= Role.composer.rank()
 
     only_own_name = names.all_changes(before.names, (member_id, _, _) => member_id == tx.user_id)
@@ -156,6 +163,14 @@ pub State is saved_state.Stored {
 
     kept_history = tx.keeps_rule("a hand-in is never changed or lost", nothing_lost)
     proved require kept_history
+
+    on_hand_ins = comments.all_changes(before.comments, ((pair_id, _), _, now) => {
+      before.seat_of(tx.user_id, is_composer, pair_id) == Seat.composer
+        and (now is none or (now is some(stored) and before.is_on_hand_in(pair_id, stored)))
+    })
+
+    kept_comments = tx.keeps_rule("only the composer comments, and only on a hand-in", on_hand_ins)
+    proved require kept_comments
   }
 }
 
@@ -177,6 +192,11 @@ fn State.is_blank(self, pair_id: Str, stored: Private<Work>) -> Bool {
   pair = @pairs.get(pair_id) else return false
   exercise = @exercises.get(pair.exercise_id) else return false
   inside(stored) == Work.blank(exercise.melody)
+}
+
+fn State.is_on_hand_in(self, pair_id: Str, stored: Private<Comment>) -> Bool {
+  stored_work = @work.get(pair_id) else return false
+  stored.owner == pair_id and 0 <= inside(stored).hand_in < inside(stored_work).hand_ins.size
 }
 
 pub fn State.seat_of(self, user_id: Str, is_composer: Bool, pair_id: Str) -> Seat? {

@@ -157,3 +157,20 @@ test "a hand-in is never changed or lost" {
 
   expect removal == rule
 }
+
+test "only the composer comments, and only on a hand-in" {
+  rule = "only the composer comments, and only on a hand-in"
+  comment = Comment { hand_in: 0, beat: none, text: "Good.", at: Moment.epoch() }
+  key: (Text, Text) = ("pair", "1")
+  row = Private("pair", comment)
+  expect broken_by("made", db => db.comments.put(key, row)) == rule
+
+  var before = sample_state()
+  before.save_work("pair", locked)
+  expect broken_by("made", before, db => db.comments.put(key, row)) is none
+  expect broken_by(each("ayu", "ketut"), before, db => db.comments.put(key, row)) == rule
+  expect broken_by("made", before, db => db.comments.put(key, Private("other", comment))) == rule
+
+  before.comments.put(key, row)
+  expect broken_by("ayu", before, db => db.comments.remove(key)) == rule
+}
