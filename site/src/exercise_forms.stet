@@ -1,0 +1,86 @@
+// Setting an exercise, and changing one.
+import calls
+import editing { Draft }
+import router
+import widgets/dialog
+import ../../src/exercises { Details, Setting }
+import ./layout { BackLink, Field, Shell }
+import ./melody_fields { MelodyFields }
+
+view NewExercise() at "/new-exercise" in Shell {
+  // Awaiting this turns a student away before they've filled anything in.
+  live _listed = await Server.exercises.list()
+  var draft = Draft<Details>.blank()
+
+  <title>"New exercise"</title>
+  <main class="flow narrow">
+    <BackLink href="/" label="Your exercises"/>
+    <h1>"New exercise"</h1>
+    <form
+      class="card"
+      edits={edit @draft}
+      key={1}
+      on.submit={
+        id = await Server.exercises.add(form)
+        form.reset()
+        router.push("/exercises/{id}")
+      }
+    >
+      <ExerciseFields draft={edit @draft} is_fixed={false}/>
+      <footer><button class="primary">"Set the exercise"</button></footer>
+    </form>
+  </main>
+}
+
+view EditExercise(id: Text) at "/exercises/{id}/edit" in Shell {
+  live setting = await Server.exercises.setting(id)
+  var draft = Draft.of(@setting.details)
+
+  <title>"Edit {@setting.details.title}"</title>
+  <main class="flow narrow">
+    <h1>"Edit exercise"</h1>
+    <form
+      class="card"
+      edits={edit @draft}
+      key={id}
+      on.submit={
+        await Server.exercises.update(id, form)
+        router.push("/exercises/{id}")
+      }
+    >
+      <ExerciseFields draft={edit @draft} is_fixed={@setting.has_pairs}/>
+      <footer>
+        <button class="primary">"Save"</button>
+        <button type="button" on.click={router.push("/exercises/{id}")}>"Cancel"</button>
+      </footer>
+    </form>
+    if not @setting.has_pairs { <DeleteButton setting={@setting}/> }
+  </main>
+}
+
+view ExerciseFields(edit draft: Draft<Details>, is_fixed: Bool) {
+  <Field label="Title" value={edit @draft.title} required autocomplete="off"/>
+  <MelodyFields draft={edit @draft} is_fixed={is_fixed}/>
+  <div>
+    <label>
+      "Advice for the pairs (optional)"
+      <textarea rows="3" value={edit @draft.advice}></textarea>
+    </label>
+  </div>
+}
+
+view DeleteButton(setting: Setting) {
+  live decision = calls.deciding_on(setting)
+
+  fn ask_and_delete() {
+    question = "Delete {setting.details.title}?"
+    if await dialog.confirm(question, accept: "Delete", is_destructive: true) {
+      await Server.exercises.delete(@decision.seen)
+      router.push("/")
+    }
+  }
+
+  <p>
+    <button class="ghost danger" on.click={await ask_and_delete()}>"Delete this exercise"</button>
+  </p>
+}

@@ -1,0 +1,102 @@
+// The part of the composer's form that sets the melody and the run limit.
+import editing { Draft }
+import icons { Icon }
+import ../../share/difficulty
+import ../../share/notation { Melody, Note, RunLimit }
+import ../../src/exercises { Details }
+import ./numbers { all_notes, syllable }
+
+pub view MelodyFields(edit draft: Draft<Details>, is_fixed: Bool) {
+  live line = notation.read_line(@draft.melody.text())
+
+  fn write(beats: [Note?]) {
+    editing.enter(edit @draft.melody, notation.write_line(beats))
+  }
+
+  <div class="stack melody">
+    <label>
+      "Melody"
+      <input
+        value={edit @draft.melody}
+        disabled={is_fixed}
+        required
+        autocomplete="off"
+        spellcheck="false"
+        placeholder="3565 32.2"
+      />
+    </label>
+    if not is_fixed {
+      <Keys
+        is_disabled={@line is none}
+        on.add={write((@line else []) + [value])}
+        on.take_back={
+          if @line is some(beats) and not beats.is_empty() { write(beats[..beats.size - 1]) }
+        }
+      />
+      <p class="muted">
+        "Type the notes or tap the keys. A dot is a rest. "
+        if @line is some(beats) { <b>"{beats.size} of up to {notation.max_beats} beats."</b> }
+      </p>
+    }
+  </div>
+  <div>
+    <label>
+      "Most beats in a row for one player"
+      <input
+        class="limit"
+        type="number"
+        min="1"
+        max="8"
+        value={edit @draft.run_limit}
+        disabled={is_fixed}
+        required
+      />
+    </label>
+  </div>
+  if is_fixed {
+    <p class="alert">"Pairs are working on this melody and limit, so those can't change."</p>
+  } else if notation.read_melody(@draft.melody.text()) is some(melody)
+      and @draft.run_limit.value() is some(limit) {
+    <Fairness melody={melody} limit={limit}/>
+  }
+}
+
+view Keys(is_disabled: Bool, on.add: Note?, on.take_back) {
+  <fieldset class="keys" aria-label="Keys" disabled={is_disabled}>
+    for note in all_notes {
+      <button
+        type="button"
+        class="plain key"
+        style.height="{5.6 - F64(note) * 0.22}rem"
+        aria-label="Add {note}"
+        on.click={on.add(note)}
+      >
+        <b>{note}</b>
+        <small>{syllable(note)}</small>
+      </button>
+    }
+    <div class="others">
+      <button type="button" class="small" aria-label="Add a rest" on.click={on.add(none)}>
+        "Rest"
+      </button>
+      <button
+        type="button"
+        class="small"
+        aria-label="Remove the last beat"
+        on.click={on.take_back()}
+      >
+        <Icon name={icons.delete}/>
+      </button>
+    </div>
+  </fieldset>
+}
+
+view Fairness(melody: Melody, limit: RunLimit) {
+  if not difficulty.can_be_passed(melody, limit) {
+    <p class="alert danger">{difficulty.impossible_reason}</p>
+  } else if difficulty.can_be_played_alone(melody, limit) {
+    <p class="alert warning">
+      "With this limit, one student could play the whole melody alone and still pass."
+    </p>
+  }
+}

@@ -1,0 +1,75 @@
+import test_tabs { css }
+import server/scenarios
+import ../account { joined }
+import ../exercises { set_exercise }
+import ../lessons { start_lesson }
+import ../main { play }
+import ../people { invited }
+
+with scenarios, test_tabs
+
+test "a composer sets a melody by typing and with the keys" {
+  play(() => {
+    (made, _) = invited("made", :composer)
+    tab = made.open_tab("/")
+    tab.click("New exercise")
+    tab.type("Title", "Norot")
+    tab.type("Melody", "3 5 6")
+    for key in ["Add a rest", "Add 2", "Add 7", "Remove the last beat"] { tab.click(key) }
+    expect tab.value("Melody") == "356. 2" and tab.is_visible("5 of up to 32 beats.")
+    tab.click("Set the exercise")
+    tab.visit("/")
+    expect tab.texts(css(".numbers")) == ["356· 2"]
+  })
+}
+
+test "a melody that can't be read is explained, and what was typed stays" {
+  play(() => {
+    tab = invited("made", :composer).0.open_tab("/new-exercise")
+    tab.type("Title", "Norot")
+    tab.type("Melody", "3589")
+    tab.click("Set the exercise")
+    expect tab.has_text(css(".field-error"), "each a note from 1 to 7")
+    expect tab.value("Melody") == "3589"
+  })
+}
+
+test "the composer is warned of a limit that's too tight or too loose" {
+  play(() => {
+    tab = invited("made", :composer).0.open_tab("/new-exercise")
+    tab.type("Melody", "35653")
+    expect tab.count(css(".alert")) == 0
+    tab.type("Most beats in a row for one player", "1")
+    expect tab.has_text(css(".alert"), "No pair could pass this")
+    tab.type("Melody", "3.6.")
+    expect tab.has_text(css(".alert"), "play the whole melody alone")
+  })
+}
+
+test "an exercise that has a pair can be renamed, but not rewritten or deleted" {
+  play(() => {
+    lesson = start_lesson()
+    tab = lesson.made.open_tab("/exercises/{lesson.exercise_id}/edit")
+    expect tab.is_disabled("Melody") and not tab.is_visible("Delete this exercise")
+    tab.type("Title", "Telu")
+    tab.click("Save")
+    expect lesson.page().title == "Telu"
+  })
+}
+
+test "an exercise with no pairs can be deleted" {
+  play(() => {
+    (made, _) = invited("made", :composer)
+    tab = made.open_tab("/exercises/{set_exercise(made, "3565")}/edit")
+    tab.click("Delete this exercise")
+    tab.click("Delete")
+    expect tab.address() == "/" and tab.count(css(".cards li")) == 0
+  })
+}
+
+test "a student is turned away from the form" {
+  play(() => {
+    tab = joined("ayu").open_tab("/new-exercise")
+    expect not tab.is_visible("Set the exercise") and tab.is_visible("Go to your exercises")
+  })
+}
