@@ -18,6 +18,12 @@ pub fn Score.part(self, side: Side) -> read Line {
   if side is :polos { @polos } else { @sangsih }
 }
 
+pub fn Score.with_beat(self, side: Side, beat: Int, note: Note?) -> Score {
+  var changed = copy self
+  if side is :polos { changed.polos[beat] = note } else { changed.sangsih[beat] = note }
+  changed
+}
+
 // The beats whose melody note neither part strikes.
 pub fn Score.gaps(self) -> List<Size> {
   claim every beat in 0..@melody.size {

@@ -1,5 +1,6 @@
 // The composer, exercise and pair that most scenes start from.
 import calls { Seen }
+import test_tabs { BrowserTab }
 import server/scenarios { TestClient }
 import ../share/notation { MelodyText, RunLimit }
 import ../share/score { line }
@@ -57,3 +58,5 @@ pub fn Lesson.hand_in(self) { @ayu.send(Server.handing_in.hand_in(@pair_id, @see
 pub fn Lesson.send_back(self) {
   @made.send(Server.handing_in.send_back(@pair_id, Seen.of(@page().hand_ins.size)))
 }
+
+pub fn Lesson.open(self, person: TestClient) -> BrowserTab { person.open_tab("/pairs/{@pair_id}") }

@@ -6,6 +6,7 @@ import ./layout { Narrow }
 import ./account_screen
 import ./exercise_forms
 import ./home_screen
+import ./pair_screen
 import ./people_screen
 import ./reset_screens
 import ./sign_in { SignInForm }

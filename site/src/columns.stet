@@ -1,0 +1,52 @@
+// What the roll draws on each beat.
+import ../../share/notation { Note }
+import ../../share/score { Score, Side }
+import ./numbers { all_notes }
+
+pub data Stroke { note: Note?, is_wrong: Bool, is_tiring: Bool }
+
+pub table Outcome | label: Str {
+  rest            | "rest"
+  covered         | "covered"
+  gap             | "gap"
+  wrong           | "wrong note"
+}
+
+pub data Column { key beat: Int, melody: Note?, polos: Stroke, sangsih: Stroke, is_gap: Bool }
+
+pub fn of(score: Score) -> List<Column> {
+  (gaps, polos, sangsih) = (score.gaps(), strokes(score, :polos), strokes(score, :sangsih))
+  List.filled_by(score.melody.size, beat => Column {
+    beat,
+    melody: score.melody[beat],
+    polos: polos[beat],
+    sangsih: sangsih[beat],
+    is_gap: gaps.has(beat),
+  })
+}
+
+pub fn strokes(score: Score, side: Side) -> List<Stroke> {
+  (part, wrong, runs) = (score.part(side), score.wrong_notes(side), score.tiring_runs(side))
+  List.filled_by(part.size, beat => Stroke {
+    note: part[beat],
+    is_wrong: wrong.has(beat),
+    is_tiring: runs.any(run => run.covers(beat, part.size)),
+  })
+}
+
+pub fn Column.stroke(self, side: Side) -> Stroke {
+  if side is :polos { @polos } else { @sangsih }
+}
+
+pub fn Column.outcome(self) -> Outcome {
+  if @polos.is_wrong or @sangsih.is_wrong { return :wrong }
+  if @is_gap { return :gap }
+  if @melody is none { :rest } else { :covered }
+}
+
+// The roll's rows, highest first. A five-tone gamelan has no 4 or 7, so those wait until they're
+// used.
+pub fn rows(score: Score) -> List<Note> {
+  is_seven_tone = (score.melody + score.polos + score.sangsih).any(it => it == 4 or it == 7)
+  all_notes.filter(note => is_seven_tone or (note != 4 and note != 7)).reversed()
+}
