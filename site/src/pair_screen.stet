@@ -5,6 +5,7 @@ import ../../share/notation { Line }
 import ../../share/score { Score, Side }
 import ../../src/pairs { PairPage }
 import ../../src/parts
+import ./findings { Findings }
 import ./layout { BackLink, Shell }
 import ./roll { Legend, Roll }
 
@@ -41,6 +42,7 @@ view PairScreen(id: Text) at "/pairs/{id}" in Shell {
           <WritingHelp pair_id={id} side={side} part={@working_copy.part(side)}/>
         }
       </div>
+      <Findings score={@working_copy}/>
     </div>
   </main>
 }
