@@ -5,7 +5,8 @@
 
 :root {
   --font-heading: "Iowan Old Style", "Palatino Linotype", Palatino, "Book Antiqua", Georgia, serif;
-  --radius: 10px;
+  --font-size: 15px;
+  --radius: 8px;
   --paper: light-dark(#faf6ee, #17140f);
   --bronze: light-dark(#b9862f, #d9aa55);
   --bronze-soft: light-dark(#f4e4bf, #4a3a1c);
@@ -16,13 +17,16 @@
   --on-strike: light-dark(#fff, #14110c);
 }
 
-body { background: var(--paper) }
+html, body { background: var(--paper) }
+h1, h2, h3 { font-family: var(--font-heading); overflow-wrap: anywhere }
 h1 { font-size: 2rem }
 h2 { font-size: 1.3rem }
 .brand { font-family: var(--font-heading); font-size: 1.15rem }
 .brand svg { width: 1.6rem; height: 1.6rem }
 .account { display: flex; align-items: center; gap: 0.5rem; color: inherit; text-decoration: none }
 .back { display: inline-flex; align-items: center; gap: 0.25rem; text-decoration: none }
+form.card { max-width: none }
+.flow > p:has(> .back) + * { margin-top: 0.25rem }
 .prose { white-space: pre-wrap; overflow-wrap: anywhere; max-width: 70ch }
 
 /* Whatever is about one of the two parts takes its color from --side. */
@@ -33,7 +37,7 @@ h2 { font-size: 1.3rem }
 .cards > li { position: relative; display: flex; gap: 1rem; align-items: start }
 .cards > li:hover { border-color: var(--bronze) }
 .cards .stack { --gap: 0.5rem; min-width: 0; flex: 1 }
-.cards h3 { font-size: 1.2rem; overflow-wrap: anywhere }
+.cards h3 { font-size: 1.2rem }
 .cards h3 a { color: inherit; text-decoration: none }
 .cards h3 a::after { content: ""; position: absolute; inset: 0 }
 

@@ -9,4 +9,6 @@
 .tiring { --fault: var(--tiring) }
 .checks .met { --fault: var(--success) }
 .checks b { font-weight: 600 }
-.checks p { margin-top: 0.15rem; font-size: 0.88rem; color: var(--muted-foreground) }
+.checks p { margin: 0.15rem 0 0; font-size: 0.88rem; color: var(--muted-foreground) }
+.verdict p { margin: 0.25rem 0 0 }
+.verdict h2 { margin: 0 }

@@ -18,12 +18,18 @@ pub view Findings(score: Score) {
       </div>
     </div>
     <ul class="checks">
-      <Check name="Every note is covered" problems={wording.gaps(score)} class="gaps"/>
-      <Check name="No wrong note sounds" problems={wording.wrong_notes(score)} class="wrong"/>
+      <Check class="gaps" met="Every note is covered" unmet="Gaps" problems={wording.gaps(score)}/>
       <Check
-        name="No run is over {score.run_limit}"
-        problems={wording.tiring_runs(score)}
+        class="wrong"
+        met="No wrong note sounds"
+        unmet="Wrong notes"
+        problems={wording.wrong_notes(score)}
+      />
+      <Check
         class="tiring"
+        met="No run is over {score.run_limit}"
+        unmet="Runs over {score.run_limit}"
+        problems={wording.tiring_runs(score)}
       />
     </ul>
   </div>
@@ -32,7 +38,7 @@ pub view Findings(score: Score) {
 // The roll marks every fault, so a long list here would only push the rest off the screen.
 const most_listed = 4
 
-view Check(name: Str, problems: [Text], ...li) {
+view Check(met: Str, unmet: Str, problems: [Text], ...li) {
   <li class.met={problems.is_empty()} ...>
     if problems.is_empty() {
       <Icon name={icons.circle_check}/>
@@ -40,10 +46,9 @@ view Check(name: Str, problems: [Text], ...li) {
       <Icon name={icons.circle_x}/>
     }
     <div>
-      <b>{name}</b>
-      <span class="sr-only">
-        if problems.is_empty() { ": yes" } else { ": no" }
-      </span>
+      <b>
+        if problems.is_empty() { {met} } else { {unmet} }
+      </b>
       for problem in problems[..min(problems.size, most_listed)] { <p>{problem}</p> }
       if problems.size > most_listed { <p>"And {problems.size - most_listed} more."</p> }
     </div>

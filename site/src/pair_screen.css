@@ -1,6 +1,12 @@
-h1 { overflow-wrap: anywhere }
-.desk { display: grid; grid-template-columns: minmax(0, 1fr); gap: 1rem; align-items: start }
+/* On a phone the two columns become one, in the order that the cards are needed. */
+.desk, .main, .side { display: grid; grid-template-columns: minmax(0, 1fr); gap: 1rem; align-items: start }
+@media (min-width: 64rem) { .desk { grid-template-columns: minmax(0, 1fr) 21.5rem } }
+@media (max-width: 63.99rem) {
+  .main, .side { display: contents }
+  .desk :global(.sign-off) { order: 1 }
+}
+
 .help { display: flex; align-items: center; justify-content: space-between; gap: 1rem; padding-top: 0.9rem; border-top: 1px solid var(--border) }
+.help p { margin: 0 }
 .help b { color: var(--side) }
 .help button { flex: none }
-@media (min-width: 64rem) { .desk { grid-template-columns: minmax(0, 1fr) 20.5rem } }

@@ -8,6 +8,7 @@ import ../../src/parts
 import ./findings { Findings }
 import ./layout { BackLink, Shell }
 import ./roll { Legend, Roll }
+import ./sign_off { SignOff }
 
 view PairScreen(id: Text) at "/pairs/{id}" in Shell {
   live pair = await Server.pairs.get(id)
@@ -31,18 +32,23 @@ view PairScreen(id: Text) at "/pairs/{id}" in Shell {
   <main class="flow">
     <Heading pair={@pair}/>
     <div class="desk">
-      <div class="card stack">
-        <Roll
-          score={@working_copy}
-          mine={@writable_side}
-          on.write={Server.parts.set_beat(id, value.beat, value.note)}
-        />
-        <Legend/>
-        if @writable_side is some(side) {
-          <WritingHelp pair_id={id} side={side} part={@working_copy.part(side)}/>
-        }
+      <div class="main">
+        <div class="card stack">
+          <Roll
+            score={@working_copy}
+            mine={@writable_side}
+            on.write={Server.parts.set_beat(id, value.beat, value.note)}
+          />
+          <Legend/>
+          if @writable_side is some(side) {
+            <WritingHelp pair_id={id} side={side} part={@working_copy.part(side)}/>
+          }
+        </div>
       </div>
-      <Findings score={@working_copy}/>
+      <div class="side">
+        <SignOff pair={@pair} is_saving={not @unsaved.is_empty()}/>
+        <Findings score={@working_copy}/>
+      </div>
     </div>
   </main>
 }

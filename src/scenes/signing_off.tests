@@ -1,0 +1,87 @@
+import test_tabs { BrowserTab, css }
+import server/scenarios { becomes_true, wait }
+import ../lessons { start_lesson, write_part }
+import ../main { play }
+
+with scenarios, test_tabs
+
+fn approvals(tab: BrowserTab) -> List<Text> { tab.texts(css(".players .badge")) }
+
+test "both approve, one hands in, and the other's roll locks" {
+  play(() => {
+    lesson = start_lesson("3565")
+    write_part(lesson.ayu, lesson.pair_id, "3.6.")
+    write_part(lesson.budi, lesson.pair_id, ".5.5")
+    (ayu, budi) = (lesson.open(lesson.ayu), lesson.open(lesson.budi))
+    budi.click("Approve both parts")
+    expect budi.is_disabled("Hand in") and budi.is_visible("Waiting for ayu to approve.")
+    wait(2s)
+    expect ayu.texts(css(".players b")) == ["ayu", "budi"]
+    expect approvals(ayu) == ["Not approved", "Approved"]
+
+    ayu.click("Approve both parts")
+    wait(2s)
+    expect budi.count(css(".roll button")) == 20
+    ayu.click("Hand in")
+    expect becomes_true(2s, () => budi.has_text(css(".sign-off"), "Handed in"))
+    expect budi.count(css(".roll button")) == 0 and not budi.is_visible("Clear my part")
+  })
+}
+
+test "a strike after approving shows that both have to approve again" {
+  play(() => {
+    lesson = start_lesson("3565")
+    lesson.agree_on("3.6.", ".5.5")
+    tab = lesson.open(lesson.ayu)
+    tab.set_network(:late_request(2s))
+    tab.click("Beat 2, note 5")
+    expect tab.is_disabled("Hand in")
+    wait(10s)
+    expect approvals(tab) == ["Changed since approval", "Changed since approval"]
+    expect tab.is_enabled("Approve both parts")
+  })
+}
+
+test "an approval that's overtaken by the partner's strike is refused, and says why" {
+  play(() => {
+    lesson = start_lesson("3565")
+    tab = lesson.open(lesson.ayu)
+    tab.set_network(:late_request(2s))
+    tab.click("Approve both parts")
+    write_part(lesson.budi, lesson.pair_id, "1111")
+    expect becomes_true(10s, () => tab.has_text(css("body"), "A part has just changed."))
+    expect lesson.page().polos.approval is :not_given
+  })
+}
+
+test "handing in parts that don't pass takes a second press, and happens once" {
+  play(() => {
+    lesson = start_lesson("3565")
+    lesson.agree_on("3...", ".5.5")
+    tab = lesson.open(lesson.budi)
+    tab.click("Hand in")
+    expect tab.has_text(css("dialog"), "Still to fix: 1 gap.") and not lesson.page().is_locked
+    tab.set_network(each(:ok, :lost_reply(1)))
+    tab.click("Hand in anyway")
+    wait(45s)
+    expect lesson.page().hand_ins.size == 1
+  })
+}
+
+test "a student withdraws an approval, and the composer sends a hand-in back" {
+  play(() => {
+    lesson = start_lesson("3565")
+    lesson.agree_on("3.6.", ".5.5")
+    (budi, made) = (lesson.open(lesson.budi), lesson.open(lesson.made))
+    expect made.count(css(".sign-off button")) == 0
+    budi.click("Withdraw approval")
+    expect approvals(budi) == ["Approved", "Not approved"]
+
+    lesson.approve(lesson.budi)
+    lesson.hand_in()
+    made.reload()
+    made.click("Send back for another try")
+    expect becomes_true(2s, () => approvals(budi) == ["Not approved", "Not approved"])
+    expect budi.is_enabled("Beat 1, note 3")
+  })
+}
