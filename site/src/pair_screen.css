@@ -4,9 +4,5 @@
 @media (max-width: 63.99rem) {
   .main, .side { display: contents }
   .desk :global(.sign-off) { order: 1 }
+  .desk :global(.feedback) { order: 2 }
 }
-
-.help { display: flex; align-items: center; justify-content: space-between; gap: 1rem; padding-top: 0.9rem; border-top: 1px solid var(--border) }
-.help p { margin: 0 }
-.help b { color: var(--side) }
-.help button { flex: none }

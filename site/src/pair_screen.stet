@@ -1,31 +1,41 @@
 // Where a pair write their parts, and where their composer looks at them.
-import calls { Seen }
-import widgets/toasts
-import ../../share/notation { Line }
+import widgets/tabs
 import ../../share/score { Score, Side }
 import ../../src/pairs { PairPage }
 import ../../src/parts
+import ./feedback { Feedback }
 import ./findings { Findings }
 import ./layout { BackLink, Shell }
 import ./roll { Legend, Roll }
 import ./sign_off { SignOff }
+import ./wording
+import ./writing_help { WritingHelp }
 
 view PairScreen(id: Text) at "/pairs/{id}" in Shell {
   live pair = await Server.pairs.get(id)
-  live own_side: Side? = if @pair.seat is :player(side) { side } else { none }
-  live writable_side = if @pair.is_locked { none } else { @own_side }
+
+  // Each try but the latest is a hand-in. The latest is one too while it's locked.
+  live latest_try = if @pair.is_locked { @pair.hand_ins.size - 1 } else { @pair.hand_ins.size }
+  var earlier_try: Int? = none
+  live shown_try = @earlier_try else @latest_try
+  live hand_in_in_focus = min(@shown_try, @pair.hand_ins.size - 1)
+
+  live writable_side: Side? = match @pair.seat {
+    :player(side) if not @pair.is_locked and @earlier_try is none => side
+    else => none
+  }
 
   // A strike shows at once, before the server has it.
   live unsaved = Server.parts.set_beat.pending.filter(call => call.args.pair_id == id)
-  live working_copy = {
-    var shown = @pair.score
+  live shown: Score = {
+    var score = feedback.score_of_hand_in(@pair, @shown_try) else @pair.score
     if @writable_side is some(side) {
       for call in @unsaved {
-        shown = shown.with_beat(side, call.args.beat, call.args.note)
+        score = score.with_beat(side, call.args.beat, call.args.note)
       }
     }
 
-    shown
+    score
   }
 
   <title>{@pair.title}</title>
@@ -34,20 +44,39 @@ view PairScreen(id: Text) at "/pairs/{id}" in Shell {
     <div class="desk">
       <div class="main">
         <div class="card stack">
-          <Roll
-            score={@working_copy}
-            mine={@writable_side}
-            on.write={Server.parts.set_beat(id, value.beat, value.note)}
-          />
+          <Tries
+            hand_ins={@pair.hand_ins.size}
+            latest={@latest_try}
+            shown={@shown_try}
+            on.select={@earlier_try = if value == @latest_try { none } else { value }}
+          >
+            <Roll
+              score={@shown}
+              mine={@writable_side}
+              pins={@pair.comments
+                .filter(it => it.hand_in == @hand_in_in_focus)
+                .filter_map(it => it.beat)}
+              on.write={Server.parts.set_beat(id, value.beat, value.note)}
+            />
+          </Tries>
           <Legend/>
           if @writable_side is some(side) {
-            <WritingHelp pair_id={id} side={side} part={@working_copy.part(side)}/>
+            <WritingHelp pair_id={id} side={side} part={@shown.part(side)}/>
           }
         </div>
+        if not @pair.hand_ins.is_empty() { <Feedback pair={@pair} in_focus={@hand_in_in_focus}/> }
       </div>
       <div class="side">
-        <SignOff pair={@pair} is_saving={not @unsaved.is_empty()}/>
-        <Findings score={@working_copy}/>
+        // Nobody should approve or send back one try while they're looking at another.
+        if @earlier_try is some(position) {
+          <div class="card stack">
+            <p>"This is hand-in {position + 1}, which was sent back."</p>
+            <button on.click={@earlier_try = none}>"Back to the latest"</button>
+          </div>
+        } else {
+          <SignOff pair={@pair} is_saving={not @unsaved.is_empty()}/>
+        }
+        <Findings score={@shown}/>
       </div>
     </div>
   </main>
@@ -62,41 +91,28 @@ view Heading(pair: PairPage) {
   <header>
     <hgroup>
       <h1>{pair.title}</h1>
-      <p>
-        "Set by {pair.composer}. Nobody may strike more than {pair.score.run_limit.with_noun("beat", "beats")} in a row."
-      </p>
+      <p>"Set by {pair.composer}. {wording.limit(pair.score.run_limit)}"</p>
     </hgroup>
   </header>
   if not pair.advice.is_blank() { <blockquote class="prose">{pair.advice}</blockquote> }
 }
 
-view WritingHelp(pair_id: Text, side: Side, part: Line) {
-  <div class="help side-{side.name}">
-    <p>
-      <b>"You play {side.name}. "</b>
-      "Tap a note to strike it, and again to rest."
-      <span class="wide-only">
-        " Or go on by typing: "
-        <kbd>"1"</kbd>
-        " to "
-        <kbd>"7"</kbd>
-        ", and "
-        <kbd>"."</kbd>
-        " for a rest."
-      </span>
-    </p>
-    <button class="small" disabled={part.all(beat => beat is none)} on.click={clear(pair_id, part)}>
-      "Clear my part"
-    </button>
-  </div>
-}
-
-action clear(pair_id: Text, part: Line) {
-  overlap if running
-
-  silence: Line = List.filled(part.size, none)
-  await Server.parts.replace(pair_id, Seen.of(part), silence)
-  if await toasts.show_with_button("Your part was cleared.", "Undo") {
-    await Server.parts.replace(pair_id, Seen.of(silence), part)
+// Puts tabs over the roll, once there's more than one try.
+view Tries(hand_ins: Int, latest: Int, shown: Int, on.select: Int, children: view()) {
+  if latest == 0 {
+    children()
+  } else {
+    <tabs.Tabs
+      id="tries"
+      aria-label="Tries"
+      items={List.filled_by(latest + 1, position => Int(position))}
+      selected={shown}
+      on.select={on.select(value)}
+    >
+      view label(position) {
+        if position < hand_ins { "Hand-in {position + 1}" } else { "Working copy" }
+      }
+    </tabs.Tabs>
+    <tabs.Panel id="tries">children()</tabs.Panel>
   }
 }

@@ -11,6 +11,7 @@
 .beat { font-size: 1.05rem; font-weight: 650; font-variant-numeric: tabular-nums }
 .roll .count { height: 1.4rem; font-size: 0.72rem; font-weight: 400; color: var(--muted-foreground) }
 .strong .count { font-weight: 700; color: var(--foreground) }
+.roll .count.pinned { gap: 2px; border-radius: 6px 6px 0 0; background: var(--primary); color: var(--primary-foreground); font-weight: 700 }
 .beat .melody { background: var(--bronze-soft) }
 .labels .melody { font-weight: 650; color: var(--foreground) }
 

@@ -8,8 +8,9 @@ import ./roll_keys { Cursor }
 
 pub data Writing { beat: Int, note: Note? }
 
-// `mine` is the part that can be written here, if there is one.
-pub view Roll(score: Score, mine: Side?, on.write: Writing) {
+// `mine` is the part that can be written here, if there is one, and `pins` are the beats that the
+// composer has commented on.
+pub view Roll(score: Score, mine: Side?, pins: [Int] = [], on.write: Writing) {
   var last_cursor = Cursor { beat: 0, note: 1 }
   live rows = columns.rows(score)
   live cursor = @last_cursor.within(@rows)
@@ -34,7 +35,10 @@ pub view Roll(score: Score, mine: Side?, on.write: Writing) {
       for column in columns.of(score) {
         if column.beat % 8 == 0 { <Labels rows={@rows} is_midway={column.beat % 16 != 0}/> }
         <div class="beat" class.strong={column.beat % 4 == 0}>
-          <span class="count">{column.beat + 1}</span>
+          <span class="count" class.pinned={pins.has(column.beat)}>
+            if pins.has(column.beat) { <Icon name={icons.message_square}/> }
+            {column.beat + 1}
+          </span>
           <span class="melody">{sign(column.melody)}</span>
           for note in @rows {
             if mine is some(side) {

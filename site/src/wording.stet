@@ -1,6 +1,10 @@
-// A score's faults, in words. People count beats from 1.
+// A score's limit and its faults, in words. People count beats from 1.
 import ../../share/runs { Run }
 import ../../share/score { Score, Side, Tally }
+
+pub fn limit(run_limit: Int) -> Text {
+  "Neither player may strike more than {run_limit.with_noun("beat", "beats")} in a row."
+}
 
 // Joins neighbors, as in "beats 1–3, 6". The beats have to be in order.
 pub fn beat_list(beats: [Size]) -> Text {

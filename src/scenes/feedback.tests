@@ -1,0 +1,74 @@
+import test_tabs { css }
+import server/scenarios { becomes_true }
+import ../comments
+import ../lessons { Lesson, start_lesson, write_part }
+import ../main { play }
+import ./writing { beats_with, lane }
+
+with scenarios, test_tabs
+
+// The pair hand in with a gap on the third beat.
+fn after_first_try() -> Lesson {
+  lesson = start_lesson("3565")
+  lesson.agree_on("3...", ".5.5")
+  lesson.hand_in()
+  lesson
+}
+
+test "a comment on a beat reaches the students, and is pinned on their roll" {
+  play(() => {
+    lesson = after_first_try()
+    (made, ayu) = (lesson.open(lesson.made), lesson.open(lesson.ayu))
+    expect ayu.is_visible("No comments yet.") and ayu.count(css(".feedback form")) == 0
+    made.type("Your comment", "Who takes the 6?")
+    made.type("What it's about", "On beat 3")
+    made.click("Comment")
+    made.type("Your comment", "A steady start.")
+    made.click("Comment")
+
+    expected: List<Text> = ["Beat 3: Who takes the 6?", "A steady start."]
+    expect becomes_true(2s, () => ayu.texts(css(".comment p")) == expected)
+    expect beats_with(ayu, ".pinned") == "3" and ayu.count(css(".comment button")) == 0
+
+    made.click("Delete “Who takes the 6?”")
+    made.click("Delete")
+    expect made.texts(css(".comment p")) == ["A steady start."]
+  })
+}
+
+test "each hand-in keeps its own parts, result and comments" {
+  play(() => {
+    lesson = after_first_try()
+    lesson.made.send(Server.comments.add(lesson.pair_id, 0, "Nearly.", 2))
+    lesson.send_back()
+    lesson.agree_on("3.6.", ".5.5")
+    lesson.hand_in()
+
+    tab = lesson.open(lesson.made)
+    expect tab.texts(css(".hand-in h3")) == ["Hand-in 2", "Hand-in 1"]
+    expect tab.texts(css(".hand-in .badge")) == ["Passed", "Doesn't pass"]
+    expect lane(tab, "polos") == "3·6·" and beats_with(tab, ".pinned") == ""
+    tab.click(css("[role=tab]", text: "Hand-in 1"))
+    expect lane(tab, "polos") == "3···" and beats_with(tab, ".pinned") == "3"
+    expect tab.is_visible("Not there yet") and not tab.is_visible("Send back for another try")
+
+    tab.type("Your comment", "This was the gap.")
+    tab.click("Comment")
+    expect lesson.page().comments.map(it => it.hand_in) == [0, 0]
+  })
+}
+
+test "an earlier hand-in can be looked at, but not written on or approved" {
+  play(() => {
+    lesson = after_first_try()
+    lesson.send_back()
+    write_part(lesson.ayu, lesson.pair_id, "..6.")
+    tab = lesson.open(lesson.ayu)
+    expect lane(tab, "polos") == "··6·" and tab.is_visible("Approve both parts")
+    tab.click(css("[role=tab]", text: "Hand-in 1"))
+    expect lane(tab, "polos") == "3···" and tab.count(css(".roll button")) == 0
+    expect not tab.is_visible("Approve both parts")
+    tab.click("Back to the latest")
+    expect lane(tab, "polos") == "··6·"
+  })
+}
