@@ -33,14 +33,6 @@ form.card { max-width: none }
 .side-polos { --side: var(--polos) }
 .side-sangsih { --side: var(--sangsih) }
 
-.cards { display: grid; gap: 1rem; grid-template-columns: repeat(auto-fill, minmax(min(100%, 21rem), 1fr)); padding: 0; list-style: none }
-.cards > li { position: relative; display: flex; gap: 1rem; align-items: start }
-.cards > li:hover { border-color: var(--bronze) }
-.cards .stack { --gap: 0.5rem; min-width: 0; flex: 1 }
-.cards h3 { font-size: 1.2rem }
-.cards h3 a { color: inherit; text-decoration: none }
-.cards h3 a::after { content: ""; position: absolute; inset: 0 }
-
 .sign-in { width: 100%; max-width: 24rem; margin-inline: auto }
 .signed-out { visibility: hidden }
 .sign-in-again { width: 26rem; border: 0; background: none; box-shadow: none }

@@ -9,7 +9,7 @@ import ./state { Comment, Exercise, Pair, State }
 import ./work { Seat, Work }
 
 // Who is asking. Only this file can make one, so a query can't ask as someone else.
-pub check Viewer { id: Text, is_composer: Bool }
+pub check Viewer { id: Text, pub readonly is_composer: Bool }
 
 pub fn viewer(user: User) -> Viewer {
   Viewer { id: user.id, is_composer: user.role >= Role.composer.rank() }
@@ -26,6 +26,7 @@ pub fn writer(tx: Tx) -> Viewer {
 
 // The composer's own exercises and their ids, newest first.
 pub fn exercises_by(db: State, who: Viewer) -> List<(Text, Exercise)> {
+  if not who.is_composer { return [] }
   db.exercises.all_with_key(it => it.composer, who.id).to_list().reversed()
 }
 
@@ -44,6 +45,11 @@ pub fn pairs_in(db: State, who: Viewer, exercise_id: Str) -> List<(Text, Pair)> 
 }
 
 // ## Pairs
+
+// The pairs that someone plays in, newest first.
+pub fn own_pair_ids(db: State, who: Viewer) -> List<Text> {
+  db.pairs.all_with_key(it => it.student, who.id).keys().reversed()
+}
 
 // The only way to look inside a private row, whose owner is a pair.
 pub fn open<T>(db: State, who: Viewer, stored: Private<T>) -> read T? {

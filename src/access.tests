@@ -68,8 +68,7 @@ const only_for_admins = """
 fn set_up_users(name: Str) -> Customer {
   (signed_out, admin) = (joined("old-{name}"), signed_in("admin"))
   expect signed_out.post("/_calls/sign_out", "").status() == 204
-  ((clerk, _), (leaver, leaver_id)) =
-    (invited("clerk-{name}", :composer), invited("left-{name}", :composer))
+  ((clerk, _), (leaver, leaver_id)) = (invited("clerk-{name}", :composer), invited("left-{name}"))
   ((polos, polos_id), (sangsih, sangsih_id)) = (invited(name), invited("partner-{name}"))
   exercise_id = set_exercise(clerk, "3565", title: "Norot of {name}")
 
@@ -93,12 +92,15 @@ fn set_up_users(name: Str) -> Customer {
     }
   }
 
+  // The leaver has a pair to lose, and then a composer's rights as well.
+  _ = clerk.send(Server.pairing.add(exercise_id, polos_id, leaver_id))
+  admin.send(Server.people.set_role(leaver_id, :composer))
   Customer {
     people: [polos, sangsih],
     staff: [copy admin, copy clerk],  // They may see every user's data.
     staff_only: [
-      "/_calls/people/*", "/_calls/comments/*", "/_calls/exercises/*", "/_calls/pairing/*",
-      "/_calls/handing_in/send_back",
+      "/_calls/people/*", "/_calls/comments/*", "/_calls/exercises/*", "/_calls/overview/exercise",
+      "/_calls/pairing/*", "/_calls/handing_in/send_back",
     ],
     refused: [(signed_out, "/_calls/account/my_name"), (clerk, only_for_admins)],
     leavers: [(leaver, admin.new_call(Server.people.set_disabled(leaver_id, true)))],

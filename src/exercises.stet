@@ -2,14 +2,12 @@
 import calls { Edit, Seen }
 import server/backend { Staff, Tx }
 import ../share/difficulty
-import ../share/notation { Melody, MelodyText, RunLimit }
+import ../share/notation { MelodyText, RunLimit }
 import ./access
 import ./state { Advice, Exercise, State, Title }
 
 // What a composer fills in.
 pub data Details { title: Title, advice: Advice = "", melody: MelodyText, run_limit: RunLimit = 2 }
-
-pub data ListedExercise { key id: Text, title: Text, melody: Melody, run_limit: RunLimit }
 
 // Once an exercise has pairs, its melody and its limit are fixed.
 pub data Setting { key id: Text, details: Details, has_pairs: Bool }
@@ -27,15 +25,6 @@ fn to_exercise(composer_id: Str, details: Details) -> Exercise {
   }
 
   Exercise { composer_id, title, advice, melody, run_limit }
-}
-
-export query list(composer: Staff, db: State) -> List<ListedExercise> {
-  access.exercises_by(db, access.staff_viewer(composer)).map(((id, exercise)) => ListedExercise {
-    id,
-    title: exercise.title,
-    melody: exercise.melody,
-    run_limit: exercise.run_limit,
-  })
 }
 
 export query setting(composer: Staff, db: State, id: Text) -> Setting {

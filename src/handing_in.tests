@@ -63,7 +63,8 @@ test "a hand-in is locked until it's sent back, and then needs both again" with 
 
     made.send(sending_back)
     expect lesson.hand_in() fails e and e.message.contains("You both have to approve")
-    expect made.send(Server.pairing.remove(pair_id)) fails e and e.message.contains("handed")
+    expect made.send(Server.pairing.remove(pair_id, Seen.of(:sent_back))) fails e
+      and e.message.contains("handed")
     lesson.agree_on("3.6.", ".5.5")
     lesson.hand_in()
     expect made.send(sending_back) fails e and e.message.contains("handed in again")

@@ -60,3 +60,10 @@ pub fn Lesson.send_back(self) {
 }
 
 pub fn Lesson.open(self, person: TestClient) -> BrowserTab { person.open_tab("/pairs/{@pair_id}") }
+
+// Adds a pair to the exercise, in which a new student takes Ayu's place.
+pub fn Lesson.with_polos(self, name: Str) -> Lesson {
+  (student, id) = invited(name)
+  pair_id = @made.send(Server.pairing.add(@exercise_id, id, @budi_id))
+  Lesson { ..self, ayu: student, ayu_id: id, pair_id }
+}

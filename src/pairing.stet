@@ -1,10 +1,12 @@
 // How a composer puts students in pairs.
-import calls
+import calls { Seen }
 import server/backend { Staff, Tx }
 import server/members { Member }
 import server/private_rows { Private }
+import ../share/stage { Stage }
 import ./access
 import ./account
+import ./overview
 import ./roles { Role }
 import ./state { database, Pair, State }
 import ./work { Work }
@@ -52,13 +54,14 @@ fn has_students(tx: Tx, pair: Pair) -> Bool {
   [pair.polos_id, pair.sangsih_id].all(id => tx.members.get(id) is some(it) and can_be_paired(it))
 }
 
-export mutation remove(_composer: Staff, edit db: State, edit tx: Tx, id: Text) {
+export mutation remove(_composer: Staff, edit db: State, edit tx: Tx, id: Text, seen: Seen<Stage>) {
   desk = access.desk(db, access.writer(tx), id)
   desk.check_is_composer()
   if not desk.work.hand_ins.is_empty() {
     fail calls.invalid("This pair has handed something in, so it can't be removed.")
   }
 
+  seen.check_unchanged(overview.stage_of(desk), "They've moved on since you looked.")
   db.pairs.remove(id)
   db.work.remove(id)
 }

@@ -4,6 +4,7 @@ import ./exercises { Details }
 import ./lessons { Lesson, start_lesson }
 import ./main { play }
 import ./people { invited }
+import ./overview
 
 test "a pair is two different, current students, and isn't made twice" with scenarios {
   play(() => {
@@ -37,7 +38,8 @@ test "another composer can't see or change an exercise, or its pairs" with scena
     expect ketut.send(Server.exercises.delete(Seen.of(setting))) fails e and e.kind is :not_found
     expect ketut.send(Server.pairing.add(exercise_id, budi_id, ayu_id)) fails e
       and e.kind is :not_found
-    expect ketut.send(Server.pairing.remove(pair_id)) fails e and e.kind is :not_found
+    expect ketut.send(Server.pairing.remove(pair_id, Seen.of(:not_started))) fails e
+      and e.kind is :not_found
   })
 }
 
@@ -54,9 +56,9 @@ test "while an exercise has a pair, only its words can change" with scenarios {
     seen = Seen.of(made.send(Server.exercises.setting(exercise_id)))
     expect made.send(Server.exercises.delete(seen)) fails e and e.message.contains("has pairs")
 
-    made.send(Server.pairing.remove(pair_id))
+    made.send(Server.pairing.remove(pair_id, Seen.of(:not_started)))
     expect made.send(changing) == changed
     made.send(Server.exercises.delete(Seen.of(made.send(Server.exercises.setting(exercise_id)))))
-    expect made.send(Server.exercises.list()).is_empty()
+    expect made.send(Server.overview.home()).exercises.is_empty()
   })
 }

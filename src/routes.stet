@@ -6,6 +6,7 @@ import ./account_mail
 import ./comments
 import ./exercises
 import ./handing_in
+import ./overview
 import ./pairing
 import ./pairs
 import ./parts
@@ -26,6 +27,7 @@ pub fn add(edit router: backend.Router) {
   comments.add_routes(edit router)
   exercises.add_routes(edit router)
   handing_in.add_routes(edit router)
+  overview.add_routes(edit router)
   pairing.add_routes(edit router)
   pairs.add_routes(edit router)
   parts.add_routes(edit router)

@@ -5,6 +5,7 @@ import site
 import ./layout { Narrow }
 import ./account_screen
 import ./exercise_forms
+import ./exercise_screen
 import ./home_screen
 import ./pair_screen
 import ./people_screen

@@ -3,16 +3,23 @@ import calls
 import editing { Draft }
 import router
 import widgets/dialog
+import ../../src/account
 import ../../src/exercises { Details, Setting }
 import ./layout { BackLink, Field, Shell }
 import ./melody_fields { MelodyFields }
 
 view NewExercise() at "/new-exercise" in Shell {
-  // Awaiting this turns a student away before they've filled anything in.
-  live _listed = await Server.exercises.list()
+  live is_composer = await Server.account.is_composer()
   var draft = Draft<Details>.blank()
 
   <title>"New exercise"</title>
+  if not @is_composer {
+    <main class="flow narrow">
+      <h1>"Only a composer can set an exercise."</h1>
+      <a href="/">"Go to your exercises"</a>
+    </main>
+    return
+  }
   <main class="flow narrow">
     <BackLink href="/" label="Your exercises"/>
     <h1>"New exercise"</h1>

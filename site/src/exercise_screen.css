@@ -1,0 +1,2 @@
+.melody { font-size: 1.5rem }
+.card p { margin: 0 }

@@ -1,0 +1,50 @@
+// A composer's view of one exercise, with how each pair is getting on.
+import icons { Icon }
+import ../../src/overview { ExercisePage }
+import ../../src/pairing
+import ./layout { BackLink, Shell }
+import ./numbers { Numbers }
+import ./pairing_form { PairingForm }
+import ./pairs_table { PairsTable }
+import ./wording
+
+view ExerciseScreen(id: Text) at "/exercises/{id}" in Shell {
+  live exercise = await Server.overview.exercise(id)
+  live students = await Server.pairing.students()
+
+  <title>{@exercise.title}</title>
+  <main class="flow">
+    <BackLink href="/" label="Your exercises"/>
+    <header>
+      <hgroup>
+        <h1>{@exercise.title}</h1>
+        <p>"{@exercise.melody.size} beats. {wording.limit(@exercise.run_limit)}"</p>
+      </hgroup>
+      <a class="button" href="/exercises/{id}/edit"><Icon name={icons.pencil}/>"Edit"</a>
+    </header>
+    <div class="card stack">
+      <Numbers class="melody" line={@exercise.melody}/>
+      if not @exercise.advice.is_blank() { <p class="prose">{@exercise.advice}</p> }
+    </div>
+
+    <h2>"Pairs"</h2>
+    if @exercise.pairs.is_empty() {
+      <p class="empty">"Nobody can see this exercise until you put them in a pair."</p>
+    } else {
+      <Totals exercise={@exercise}/>
+      <PairsTable pairs={@exercise.pairs}/>
+    }
+    <PairingForm exercise={@exercise} students={@students}/>
+  </main>
+}
+
+view Totals(exercise: ExercisePage) {
+  live all = exercise.pairs.map(pair => pair.progress)
+
+  <dl class="stats">
+    <div><dt>"Still working"</dt><dd>{@all.count(it => not it.stage.is_handed_in())}</dd></div>
+    <div><dt>"Passed"</dt><dd>{@all.count(it => it.stage is :passed)}</dd></div>
+    <div><dt>"Don't pass"</dt><dd>{@all.count(it => it.stage is :not_passed)}</dd></div>
+    <div><dt>"To comment on"</dt><dd>{@all.count(it => it.awaits_comment)}</dd></div>
+  </dl>
+}

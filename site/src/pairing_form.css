@@ -1,0 +1,4 @@
+.card :is(h3, p) { margin: 0 }
+form { max-width: none }
+.pickers { display: flex; flex-wrap: wrap; align-items: end; gap: 0.75rem }
+.pickers > div { flex: 1 1 13rem }

@@ -1,0 +1,76 @@
+// How a composer adds pairs to an exercise.
+import locale
+import text_search
+import widgets/combobox { Option, SearchableSelect }
+import ../../src/overview { ExercisePage }
+import ../../src/pairing { Student }
+
+pub view PairingForm(exercise: ExercisePage, students: [Student]) {
+  live paired_ids = exercise.pairs.flat_map(pair => pair.student_ids)
+  live unpaired = students.count(student => not @paired_ids.has(student.id))
+
+  <div class="card stack">
+    <h3>"Add a pair"</h3>
+    if students.size < 2 {
+      <p>
+        "It takes two students. Give them this site's address, or "
+        <a href="/people">"invite them"</a> "."
+      </p>
+    } else {
+      <form
+        on.submit={
+          _ = await Server.pairing.add(exercise.id, form)
+          form.reset()
+        }
+      >
+        <div class="pickers">
+          <Picker label="Polos" name="polos_id" students={students} paired_ids={@paired_ids}/>
+          <Picker label="Sangsih" name="sangsih_id" students={students} paired_ids={@paired_ids}/>
+          <button class="primary">"Add pair"</button>
+        </div>
+      </form>
+      <p class="muted">
+        "{@unpaired.with_noun("student has", "students have")} no partner here yet. In an odd-sized class, someone can be in two pairs."
+      </p>
+    }
+  </div>
+}
+
+view Picker(label: Str, name: HtmlName, students: [Student], paired_ids: [Text]) {
+  var search = ""
+
+  <div>
+    <label>
+      {label}
+      <SearchableSelect
+        name={name}
+        options={options(students, paired_ids, @search)}
+        mode={:auto_highlight}
+        no_options="No student has that name."
+        placeholder="Find a student"
+        required
+        on.search={@search = value}
+      />
+    </label>
+  </div>
+}
+
+// Those who still need a partner come first.
+fn options(students: [Student], paired_ids: [Text], search: Str) -> List<Option> {
+  var found = students.map(student => Option {
+    value: student.id,
+    label: label_of(student, students, paired_ids),
+  })
+
+  found.retain(option => text_search.contains(option.label, search))
+  locale.sort_by(edit found, option => option.label)
+  found.sorted_by(option => paired_ids.has(option.value))
+}
+
+// Balinese names go by order of birth, so a class may well have three called Wayan.
+fn label_of(student: Student, everyone: [Student], paired_ids: [Text]) -> Text {
+  var label = student.name
+  if everyone.count(other => other.name == student.name) > 1 { label += " ({student.email})" }
+  if paired_ids.has(student.id) { label += " · in a pair" }
+  label
+}

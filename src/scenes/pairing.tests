@@ -1,0 +1,98 @@
+import test_tabs { BrowserTab, css }
+import server/scenarios { becomes_true }
+import ../account { signed_in }
+import ../comments
+import ../lessons { start_lesson, write_part }
+import ../main { play }
+import ../people { invited }
+
+with scenarios, test_tabs
+
+fn pick(tab: BrowserTab, side: Str, typed: Str) {
+  tab.type(css("label:has([name={side}_id]) [role=combobox]"), typed)
+  tab.press("enter")
+}
+
+fn column(tab: BrowserTab, number: Int) -> List<Text> {
+  tab.texts(css("tbody tr:has(.row-link) > :nth-child({number})"))
+}
+
+test "a composer pairs two students, who then find the exercise" {
+  play(() => {
+    lesson = start_lesson()
+    ((citra, _), _) = (invited("citra"), invited("dewi"))
+    tab = lesson.made.open_tab("/exercises/{lesson.exercise_id}")
+    expect tab.has_text(css("main"), "2 students have no partner")
+    pick(tab, "polos", "dew")
+    pick(tab, "sangsih", "cit")
+    tab.click("Add pair")
+    expect column(tab, 1) == ["ayu", "dewi"] and column(tab, 2) == ["budi", "citra"]
+    expect citra.open_tab("/").is_visible("You play sangsih, with dewi.")
+  })
+}
+
+test "the picker lists the unpaired first, and tells namesakes apart" {
+  play(() => {
+    lesson = start_lesson()
+    admin = signed_in("admin")
+    for email in ["w2@example.com", "w1@example.com"] {
+      admin.send(Server.people.invite("Wayan", email, :student))
+    }
+
+    tab = lesson.made.open_tab("/exercises/{lesson.exercise_id}")
+    tab.type(css("label:has([name=polos_id]) [role=combobox]"), "y")
+    expect tab.texts(css("[role=option]"))
+      == ["Wayan (w1@example.com)", "Wayan (w2@example.com)", "ayu · in a pair"]
+  })
+}
+
+test "pairing someone with themselves is explained" {
+  play(() => {
+    lesson = start_lesson()
+    tab = lesson.made.open_tab("/exercises/{lesson.exercise_id}")
+    for side in ["polos", "sangsih"] { pick(tab, side, "ayu") }
+    tab.click("Add pair")
+    expect tab.is_visible("A pair needs two different students.")
+  })
+}
+
+test "the table and its totals show how each pair is getting on" {
+  play(() => {
+    lesson = start_lesson("3565")
+    write_part(lesson.ayu, lesson.pair_id, "351.")
+    for (name, polos) in [("citra", "3.6."), ("dewi", "3..."), ("eka", "3.6.")] {
+      other = lesson.with_polos(name)
+      other.agree_on(polos, ".5.5")
+      other.hand_in()
+      if name == "citra" { continue }
+      lesson.made.send(Server.comments.add(other.pair_id, 0, "Thank you.", none))
+    }
+
+    _ = lesson.with_polos("gede")
+    tab = lesson.made.open_tab("/exercises/{lesson.exercise_id}")
+    expect tab.texts(css(".stats dd")) == ["2", "2", "1", "1"]
+    expect column(tab, 3) == ["Writing", "Passed", "Doesn't pass", "Passed", "Not started"]
+    expect column(tab, 4)[..3] == ["2 gaps, 1 wrong note, 1 tiring run", "Nothing to fix", "1 gap"]
+    expect column(tab, 5) == ["0", "0", "1", "1", "0"]
+    expect tab.count(css("tbody button")) == 2
+    tab.click("Open dewi and budi")
+    expect tab.is_visible("Send back for another try")
+  })
+}
+
+test "a pair who start while the composer is deciding isn't removed unawares" {
+  play(() => {
+    lesson = start_lesson("3565")
+    (tab, ayu) = (lesson.made.open_tab("/exercises/{lesson.exercise_id}"), lesson.open(lesson.ayu))
+    tab.click("Remove ayu and budi")
+    expect tab.is_visible("They haven't started.")
+    ayu.click("Beat 1, note 3")
+    tab.click(css("dialog button", text: "Remove"))
+    expect tab.has_text(css("body"), "They've moved on since you looked.")
+
+    tab.click("Remove ayu and budi")
+    expect tab.is_visible("What they've written will be deleted.")
+    tab.click(css("dialog button", text: "Remove"))
+    expect becomes_true(5s, () => ayu.has_text(css("body"), "That pair has been removed"))
+  })
+}
