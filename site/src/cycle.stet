@@ -13,18 +13,15 @@ fn point(beat: Int, beats: Int, distance: F64) -> (F64, F64) {
   (distance * angle.sin(), -distance * angle.cos())
 }
 
-pub view Cycle(score: Score, ...svg) {
+pub view Cycle(score: Score, playing: Int? = none) {
   live beats = score.melody.size
   live dot = min(5.5, 78.0 / F64(@beats))
 
-  <svg
-    class="cycle"
-    viewBox="-50 -50 100 100"
-    role="img"
-    aria-label="The parts around the cycle"
-    ...
-  >
+  <svg class="cycle" viewBox="-50 -50 100 100" role="img" aria-label="The parts around the cycle">
     <line class="repeat" x1="0" y1="-50" x2="0" y2="-14"/>
+    if playing is some(beat) {
+      <line class="hand" y2="-50" transform="rotate({360.0 * F64(beat) / F64(@beats)})"/>
+    }
     <circle class="gong" r="14"/>
     <circle class="boss" r="5"/>
     for side in Side.all { <Ring score={score} side={side} dot={@dot}/> }

@@ -1,2 +1,3 @@
+.tune { display: flex; align-items: center; justify-content: space-between; gap: 1rem }
 .melody { font-size: 1.5rem }
 .card p { margin: 0 }

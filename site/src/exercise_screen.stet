@@ -6,6 +6,7 @@ import ./layout { BackLink, Shell }
 import ./numbers { Numbers }
 import ./pairing_form { PairingForm }
 import ./pairs_table { PairsTable }
+import ./playback { PlayButton }
 import ./wording
 
 view ExerciseScreen(id: Text) at "/exercises/{id}" in Shell {
@@ -23,7 +24,10 @@ view ExerciseScreen(id: Text) at "/exercises/{id}" in Shell {
       <a class="button" href="/exercises/{id}/edit"><Icon name={icons.pencil}/>"Edit"</a>
     </header>
     <div class="card stack">
-      <Numbers class="melody" line={@exercise.melody}/>
+      <div class="tune">
+        <Numbers class="melody" line={@exercise.melody}/>
+        <PlayButton music={playback.solo(@exercise.melody)}/>
+      </div>
       if not @exercise.advice.is_blank() { <p class="prose">{@exercise.advice}</p> }
     </div>
 

@@ -4,10 +4,10 @@ import ../../share/score { Score }
 import ./cycle { Cycle }
 import ./wording
 
-pub view Findings(score: Score) {
+pub view Findings(score: Score, playing: Int?) {
   <div class="card stack findings" class.passes={score.passes()}>
     <div class="verdict">
-      <Cycle score={score}/>
+      <Cycle score={score} playing={playing}/>
       <div role="status">
         <h2>
           if score.passes() { "One melody!" } else { "Not there yet" }

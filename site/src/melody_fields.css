@@ -1,5 +1,7 @@
 .melody { --gap: 0.6rem }
 .melody input { font: 600 1.15rem ui-monospace, Menlo, Consolas, monospace; letter-spacing: 0.15em }
+.hint { display: flex; align-items: center; justify-content: space-between; gap: 1rem }
+.hint p { margin: 0 }
 .limit { width: 6rem }
 
 /* The keys get shorter as they go up, as a gangsa's do. */

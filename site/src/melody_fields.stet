@@ -4,7 +4,9 @@ import icons { Icon }
 import ../../share/difficulty
 import ../../share/notation { Melody, Note, RunLimit }
 import ../../src/exercises { Details }
+import ./gamelan
 import ./numbers { all_notes, syllable }
+import ./playback { PlayButton }
 
 pub view MelodyFields(edit draft: Draft<Details>, is_fixed: Bool) {
   live line = notation.read_line(@draft.melody.text())
@@ -33,10 +35,13 @@ pub view MelodyFields(edit draft: Draft<Details>, is_fixed: Bool) {
           if @line is some(beats) and not beats.is_empty() { write(beats[..beats.size - 1]) }
         }
       />
-      <p class="muted">
-        "Type the notes or tap the keys. A dot is a rest. "
-        if @line is some(beats) { <b>"{beats.size} of up to {notation.max_beats} beats."</b> }
-      </p>
+      <div class="hint">
+        <p class="muted">
+          "Type the notes or tap the keys. A dot is a rest. "
+          if @line is some(beats) { <b>"{beats.size} of up to {notation.max_beats} beats."</b> }
+        </p>
+        <PlayButton music={playback.solo(@line else [])}/>
+      </div>
     }
   </div>
   <div>
@@ -69,7 +74,10 @@ view Keys(is_disabled: Bool, on.add: Note?, on.take_back) {
         class="plain key"
         style.height="{5.6 - F64(note) * 0.22}rem"
         aria-label="Add {note}"
-        on.click={on.add(note)}
+        on.click={
+          gamelan.strike(note)
+          on.add(note)
+        }
       >
         <b>{note}</b>
         <small>{syllable(note)}</small>

@@ -5,8 +5,10 @@ import ../../src/pairs { PairPage }
 import ../../src/parts
 import ./feedback { Feedback }
 import ./findings { Findings }
+import ./gamelan
 import ./layout { BackLink, Shell }
-import ./roll { Legend, Roll }
+import ./playback { Transport }
+import ./roll { Legend, Roll, Writing }
 import ./sign_off { SignOff }
 import ./wording
 import ./writing_help { WritingHelp }
@@ -38,12 +40,20 @@ view PairScreen(id: Text) at "/pairs/{id}" in Shell {
     score
   }
 
+  var playing: Int? = none
+
+  fn write(writing: Writing) {
+    if @playing is none and writing.note is some(note) { gamelan.strike(note) }
+    Server.parts.set_beat(id, writing.beat, writing.note)
+  }
+
   <title>{@pair.title}</title>
   <main class="flow">
     <Heading pair={@pair}/>
     <div class="desk">
       <div class="main">
         <div class="card stack">
+          <Transport score={@shown} on.beat={@playing = value}/>
           <Tries
             hand_ins={@pair.hand_ins.size}
             latest={@latest_try}
@@ -56,7 +66,8 @@ view PairScreen(id: Text) at "/pairs/{id}" in Shell {
               pins={@pair.comments
                 .filter(it => it.hand_in == @hand_in_in_focus)
                 .filter_map(it => it.beat)}
-              on.write={Server.parts.set_beat(id, value.beat, value.note)}
+              playing={@playing}
+              on.write={write(value)}
             />
           </Tries>
           <Legend/>
@@ -76,7 +87,7 @@ view PairScreen(id: Text) at "/pairs/{id}" in Shell {
         } else {
           <SignOff pair={@pair} is_saving={not @unsaved.is_empty()}/>
         }
-        <Findings score={@shown}/>
+        <Findings score={@shown} playing={@playing}/>
       </div>
     </div>
   </main>

@@ -12,7 +12,9 @@
 .roll .count { height: 1.4rem; font-size: 0.72rem; font-weight: 400; color: var(--muted-foreground) }
 .strong .count { font-weight: 700; color: var(--foreground) }
 .roll .count.pinned { gap: 2px; border-radius: 6px 6px 0 0; background: var(--primary); color: var(--primary-foreground); font-weight: 700 }
+.sounding { border-radius: 6px; background: color-mix(in srgb, var(--bronze) 22%, transparent) }
 .beat .melody { background: var(--bronze-soft) }
+.sounding .melody { background: var(--primary); color: var(--primary-foreground) }
 .labels .melody { font-weight: 650; color: var(--foreground) }
 
 .beat .cell {

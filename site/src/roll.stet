@@ -10,7 +10,7 @@ pub data Writing { beat: Int, note: Note? }
 
 // `mine` is the part that can be written here, if there is one, and `pins` are the beats that the
 // composer has commented on.
-pub view Roll(score: Score, mine: Side?, pins: [Int] = [], on.write: Writing) {
+pub view Roll(score: Score, mine: Side?, pins: [Int], playing: Int?, on.write: Writing) {
   var last_cursor = Cursor { beat: 0, note: 1 }
   live rows = columns.rows(score)
   live cursor = @last_cursor.within(@rows)
@@ -34,7 +34,11 @@ pub view Roll(score: Score, mine: Side?, pins: [Int] = [], on.write: Writing) {
     >
       for column in columns.of(score) {
         if column.beat % 8 == 0 { <Labels rows={@rows} is_midway={column.beat % 16 != 0}/> }
-        <div class="beat" class.strong={column.beat % 4 == 0}>
+        <div
+          class="beat"
+          class.strong={column.beat % 4 == 0}
+          class.sounding={playing == column.beat}
+        >
           <span class="count" class.pinned={pins.has(column.beat)}>
             if pins.has(column.beat) { <Icon name={icons.message_square}/> }
             {column.beat + 1}
