@@ -24,6 +24,7 @@ The brief is silent on these. Each line says what the app does today.
 - Nothing is handed in unless both students have approved the very versions that are handed in.
 - Handed-in parts stay locked until the composer sends them back, and then both have to approve again.
 - A hand-in is never changed or lost.
+- Nothing is written, approved, handed in or sent back while an exercise is closed.
 - The melody and the run limit never change under a pair.
 - Only the exercise's composer comments, and only on something that was handed in.
 
@@ -37,3 +38,4 @@ The brief is silent on these. Each line says what the app does today.
 ## Other rules that a user would notice
 - A melody has 4 to 32 beats. Each is a note from 1 to 7 or a rest, which is written as a dot or a 0.
 - The run limit is from 1 to 8 beats.
+- There are no due dates. A composer closes an exercise when it's over, can still comment on it, and can reopen it.

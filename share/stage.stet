@@ -5,6 +5,7 @@ pub table Stage | label: Str         | tone: Literal {
   sent_back     | "Sent back"        | "warning"
   half_approved | "One has approved" | "hue-1"
   agreed        | "Ready to hand in" | "primary"
+  unfinished    | "Unfinished"       | "muted"
   not_passed    | "Doesn't pass"     | "danger"
   passed        | "Passed"           | "success"
 }

@@ -99,7 +99,12 @@ pub fn Desk.unlocked_side(self) -> Side {
     fail calls.invalid("This has been handed in, so it's locked unless the composer sends it back.")
   }
 
+  @check_is_open()
   side
+}
+
+pub fn Desk.check_is_open(self) {
+  if @exercise.is_closed { fail calls.invalid("This exercise has been closed.") }
 }
 
 pub fn Desk.check_is_composer(self) {

@@ -51,8 +51,18 @@ export mutation update(
     fail calls.invalid("Pairs are working on this melody and limit, so those can't change now.")
   }
 
-  db.exercises.put(id, edited)
+  db.exercises.put(id, Exercise { ..edited, is_closed: saved.is_closed })
   Details(edited)
+}
+
+export mutation set_closed(
+  _composer: Staff,
+  edit db: State,
+  edit tx: Tx,
+  id: Text,
+  is_closed: Bool,
+) {
+  db.exercises.put(id, Exercise { ..access.own_exercise(db, access.writer(tx), id), is_closed })
 }
 
 export mutation delete(_composer: Staff, edit db: State, edit tx: Tx, seen: Seen<Setting>) {

@@ -24,6 +24,7 @@ export mutation hand_in(edit db: State, edit tx: Tx, pair_id: Text, seen: Seen<V
   _ = desk.own_side()
   seen.check_unchanged(desk.work.versions(), parts_changed)
   if desk.work.is_locked { return }  // Their partner pressed first.
+  desk.check_is_open()
   if not desk.work.has_both_approvals() {
     fail calls.invalid("You both have to approve these versions before they can be handed in.")
   }
@@ -41,6 +42,7 @@ export mutation send_back(
 ) {
   desk = access.desk(db, access.writer(tx), pair_id)
   desk.check_is_composer()
+  desk.check_is_open()
   seen.check_unchanged(desk.work.hand_ins.size, "They've handed in again. Look at that first.")
   if not desk.work.is_locked { fail calls.invalid("The pair already have this to work on.") }
   db.save_work(pair_id, desk.work.sent_back())

@@ -24,6 +24,7 @@ pub data ListedExercise {
   title: Text,
   melody: Melody,
   run_limit: RunLimit,
+  is_closed: Bool,
   pairs: Int,
   passed: Int,
   awaiting_comment: Int,
@@ -47,6 +48,7 @@ pub data ExercisePage {
   advice: Text,
   melody: Melody,
   run_limit: RunLimit,
+  is_closed: Bool,
   pairs: List<ListedPair>,
 }
 
@@ -59,6 +61,7 @@ pub fn stage_of(desk: Desk) -> Stage {
     return if desk.score().passes() { :passed } else { :not_passed }
   }
 
+  if desk.exercise.is_closed { return :unfinished }
   if work.has_both_approvals() { return :agreed }
   if Side.all.any(side => work.approval(side) is :given) { return :half_approved }
   if not work.hand_ins.is_empty() { return :sent_back }
@@ -93,6 +96,7 @@ fn listed(db: State, who: Viewer, id: Str, exercise: Exercise) -> ListedExercise
     title: exercise.title,
     melody: exercise.melody,
     run_limit: exercise.run_limit,
+    is_closed: exercise.is_closed,
     pairs: pairs.size,
     passed: pairs.count(pair => pair.stage is :passed),
     awaiting_comment: pairs.count(pair => pair.awaits_comment),
@@ -122,7 +126,7 @@ fn listed_pair(db: State, who: Viewer, id: Str) -> ListedPair {
 
 export query exercise(composer: Staff, db: State, id: Text) -> ExercisePage {
   who = access.staff_viewer(composer)
-  Exercise { title, advice, melody, run_limit, .. } = access.own_exercise(db, who, id)
+  Exercise { title, advice, melody, run_limit, is_closed, .. } = access.own_exercise(db, who, id)
   pairs = access.pairs_in(db, who, id).map(((pair_id, _)) => listed_pair(db, who, pair_id))
-  ExercisePage { id, title, advice, melody, run_limit, pairs }
+  ExercisePage { id, title, advice, melody, run_limit, is_closed, pairs }
 }

@@ -36,6 +36,7 @@ export mutation add(
   sangsih_id: Text,
 ) -> Text {
   exercise = access.own_exercise(db, access.writer(tx), exercise_id)
+  if exercise.is_closed { fail calls.invalid("Reopen the exercise to add a pair.") }
   if polos_id == sangsih_id { fail calls.invalid("A pair needs two different students.") }
 
   pair = Pair { exercise_id, polos_id, sangsih_id }

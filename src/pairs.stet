@@ -22,6 +22,7 @@ pub data PairPage {
   score: Score,
   versions: Versions,
   is_locked: Bool,
+  is_closed: Bool,
   hand_ins: List<HandIn>,
   comments: List<ShownComment>,
 }
@@ -51,6 +52,7 @@ export query get(user: User, db: State, id: Text) -> PairPage {
     score: desk.score(),
     versions: desk.work.versions(),
     is_locked: desk.work.is_locked,
+    is_closed: desk.exercise.is_closed,
     hand_ins: desk.work.hand_ins,
     comments: access.comments(db, who, id)
       .map(((comment_id, comment)) => shown(comment_id, comment)),

@@ -26,6 +26,7 @@ pub data Exercise {
   advice: Advice,
   melody: Melody,
   run_limit: RunLimit,
+  is_closed: Bool = false,
 } where difficulty.can_be_passed(melody, run_limit)
 
 pub data ExerciseIndexes { composer: store.Index<Text> }
@@ -164,6 +165,14 @@ pub State is saved_state.Stored {
     kept_history = tx.keeps_rule("a hand-in is never changed or lost", nothing_lost)
     proved require kept_history
 
+    only_while_open = after.work.all_changes(before.work, (pair_id, was, now) => {
+      was is none or now is none or before.exercise_of(pair_id)?.is_closed == false
+    })
+
+    kept_closing =
+      tx.keeps_rule("nothing is written or handed in once it's closed", only_while_open)
+    proved require kept_closing
+
     on_hand_ins = comments.all_changes(before.comments, ((pair_id, _), _, now) => {
       before.seat_of(tx.user_id, is_composer, pair_id) == Seat.composer
         and (now is none or (now is some(stored) and before.is_on_hand_in(pair_id, stored)))
@@ -188,9 +197,12 @@ fn inside<T: Copy>(stored: Private<T>) -> T {
   stored.read(private_rows.read_as(stored.owner)) else panic("a row's owner can read it")
 }
 
+fn State.exercise_of(self, pair_id: Str) -> Exercise? {
+  @exercises.get((try @pairs.get(pair_id)).exercise_id)
+}
+
 fn State.is_blank(self, pair_id: Str, stored: Private<Work>) -> Bool {
-  pair = @pairs.get(pair_id) else return false
-  exercise = @exercises.get(pair.exercise_id) else return false
+  exercise = @exercise_of(pair_id) else return false
   inside(stored) == Work.blank(exercise.melody)
 }
 

@@ -174,3 +174,12 @@ test "only the composer comments, and only on a hand-in" {
   before.comments.put(key, row)
   expect broken_by("ayu", before, db => db.comments.remove(key)) == rule
 }
+
+test "nothing is written or handed in once it's closed" {
+  var before = sample_state()
+  before.save_work("pair", approved)
+  before.exercises.put("norot", Exercise { ..exercise_by("made"), is_closed: true })
+  changed = each(approved.with_beat(:polos, 1, 5), copy locked)
+  expect broken_by("ayu", before, db => db.save_work("pair", changed))
+    == "nothing is written or handed in once it's closed"
+}

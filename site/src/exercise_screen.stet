@@ -1,5 +1,6 @@
 // A composer's view of one exercise, with how each pair is getting on.
 import icons { Icon }
+import ../../src/exercises
 import ../../src/overview { ExercisePage }
 import ../../src/pairing
 import ./layout { BackLink, Shell }
@@ -22,7 +23,13 @@ view ExerciseScreen(id: Text) at "/exercises/{id}" in Shell {
         <p>"{@exercise.melody.size} beats. {wording.limit(@exercise.run_limit)}"</p>
       </hgroup>
       <a class="button" href="/exercises/{id}/edit"><Icon name={icons.pencil}/>"Edit"</a>
+      <ClosingButton exercise={@exercise}/>
     </header>
+    if @exercise.is_closed {
+      <p class="alert">
+        "This exercise is closed. Pairs can't write or hand in, and you can still comment."
+      </p>
+    }
     <div class="card stack">
       <div class="tune">
         <Numbers class="melody" line={@exercise.melody}/>
@@ -38,15 +45,21 @@ view ExerciseScreen(id: Text) at "/exercises/{id}" in Shell {
       <Totals exercise={@exercise}/>
       <PairsTable pairs={@exercise.pairs}/>
     }
-    <PairingForm exercise={@exercise} students={@students}/>
+    if not @exercise.is_closed { <PairingForm exercise={@exercise} students={@students}/> }
   </main>
+}
+
+view ClosingButton(exercise: ExercisePage) {
+  <button on.click={await Server.exercises.set_closed(exercise.id, not exercise.is_closed)}>
+    if exercise.is_closed { "Reopen exercise" } else { "Close exercise" }
+  </button>
 }
 
 view Totals(exercise: ExercisePage) {
   live all = exercise.pairs.map(pair => pair.progress)
 
   <dl class="stats">
-    <div><dt>"Still working"</dt><dd>{@all.count(it => not it.stage.is_handed_in())}</dd></div>
+    <div><dt>"Not handed in"</dt><dd>{@all.count(it => not it.stage.is_handed_in())}</dd></div>
     <div><dt>"Passed"</dt><dd>{@all.count(it => it.stage is :passed)}</dd></div>
     <div><dt>"Don't pass"</dt><dd>{@all.count(it => it.stage is :not_passed)}</dd></div>
     <div><dt>"To comment on"</dt><dd>{@all.count(it => it.awaits_comment)}</dd></div>

@@ -27,8 +27,14 @@ view Exercises(listed: [ListedExercise]) {
     <p class="empty">"Set a short melody and a run limit, and then put your students in pairs."</p>
   }
   <ul class="cards">
-    for exercise in listed { <ExerciseCard exercise={exercise}/> }
+    for exercise in listed if not exercise.is_closed { <ExerciseCard exercise={exercise}/> }
   </ul>
+  if listed.any(exercise => exercise.is_closed) {
+    <h2>"Closed"</h2>
+    <ul class="cards" aria-label="Closed">
+      for exercise in listed if exercise.is_closed { <ExerciseCard exercise={exercise}/> }
+    </ul>
+  }
 }
 
 view ExerciseCard(exercise: ListedExercise) {
@@ -65,8 +71,24 @@ view OwnPairs(pairs: [OwnPair]) {
       "Tell your teacher that you've joined. Once they give you a partner, your exercise will be here."
     </p>
   }
-  <PairCards heading="To work on" pairs={pairs.filter(it => not it.progress.stage.is_handed_in())}/>
-  <PairCards heading="Handed in" pairs={pairs.filter(it => it.progress.stage.is_handed_in())}/>
+  for shelf in Shelf.all {
+    <PairCards
+      heading={shelf.heading}
+      pairs={pairs.filter(it => shelf_for(it.progress.stage) == shelf)}
+    />
+  }
+}
+
+table Shelf | heading: Str {
+  current   | "To work on"
+  handed_in | "Handed in"
+  closed    | "Closed"
+}
+
+table shelf_for(stage: Stage) -> Shelf {
+  :passed or :not_passed => :handed_in
+  :unfinished            => :closed
+  else                   => :current
 }
 
 view PairCards(heading: Str, pairs: [OwnPair]) {

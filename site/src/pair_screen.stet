@@ -23,7 +23,7 @@ view PairScreen(id: Text) at "/pairs/{id}" in Shell {
   live hand_in_in_focus = min(@shown_try, @pair.hand_ins.size - 1)
 
   live writable_side: Side? = match @pair.seat {
-    :player(side) if not @pair.is_locked and @earlier_try is none => side
+    :player(side) if not (@pair.is_locked or @pair.is_closed) and @earlier_try is none => side
     else => none
   }
 

@@ -18,6 +18,8 @@ pub view SignOff(pair: PairPage, is_saving: Bool) {
     </ul>
     if pair.is_locked {
       <HandedIn pair={pair}/>
+    } else if pair.is_closed {
+      <p class="muted">"This exercise was closed before these parts were handed in."</p>
     } else if pair.seat is :player(side) {
       <Decision pair={pair} side={side} is_saving={is_saving}/>
     } else {
@@ -97,7 +99,9 @@ view HandedIn(pair: PairPage) {
       <span>"Handed in " <RelativeTime at={latest.at} is_past={true}/></span>
     </p>
   }
-  if pair.seat is :composer {
+  if pair.is_closed {
+    <p class="muted">"This exercise has been closed."</p>
+  } else if pair.seat is :composer {
     <button on.click={await Server.handing_in.send_back(pair.id, @decision.seen)}>
       "Send back for another try"
     </button>
