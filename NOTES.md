@@ -39,3 +39,9 @@ The brief is silent on these. Each line says what the app does today.
 - A melody has 4 to 32 beats. Each is a note from 1 to 7 or a rest, which is written as a dot or a 0.
 - The run limit is from 1 to 8 beats.
 - There are no due dates. A composer closes an exercise when it's over, can still comment on it, and can reopen it.
+- Only a current student can be put in a pair. One may be in several pairs of an exercise, since a class may have an odd number.
+- Reusing another exercise's pairs leaves out any pair with someone who is no longer a student.
+- A composer can watch a pair's parts as they're written.
+- A pair can be removed, with its work, until its first hand-in. An exercise can be deleted while it has no pairs.
+- A composer who is made a student loses sight of their exercises, until they're a composer again.
+- Once both have approved, either student hands in. A pair counts as passed in the lists only while its passing parts are handed in.

@@ -1,3 +1,4 @@
+import calls
 import server/access_test { Customer }
 import server/scenarios { anonymous }
 import server/two_worlds
@@ -31,6 +32,8 @@ test "only staff can tell what a member's email address is" with scenarios {
       () => admin.post_call(Server.people.invite("Ann", "ann@example.com", :student)),
       () => admin.post_call(Server.people.invite("Ann", "amy@example.com", :student)),
     )
+
+    try_composing([bo, anonymous()], admin, set_exercise(admin, "3565"))
   })
 }
 
@@ -48,7 +51,23 @@ test "another pair or composer can't tell what a pair wrote, or what was said of
       () => finish(lesson, "3.6.", "Just right."),
       () => finish(lesson, "1111", "Listen again."),
     )
+
+    try_composing([citra, copy ketut, anonymous()], ketut, exercise_id)
   })
+}
+
+// Sends the calls whose arguments two_worlds can't make up, since several have to agree.
+fn try_composing(
+  outsiders: [scenarios.TestClient],
+  composer: scenarios.TestClient,
+  source_id: Str,
+) {
+  spare_id = set_exercise(composer, "1212")
+  seen = calls.Seen.of(composer.send(Server.exercises.setting(spare_id)))
+  for outsider in outsiders {
+    _ = outsider.post_call(Server.pairing.reuse(spare_id, source_id, false))
+    _ = outsider.post_call(Server.exercises.delete(seen))
+  }
 }
 
 fn finish(lesson: Lesson, polos: Str, comment: state.CommentText) -> scenarios.Reply {

@@ -42,6 +42,8 @@ pub data ListedPair {
   progress: Progress,
 }
 
+pub data OtherExercise { key id: Text, title: Text }
+
 pub data ExercisePage {
   key id: Text,
   title: Text,
@@ -50,6 +52,7 @@ pub data ExercisePage {
   run_limit: RunLimit,
   is_closed: Bool,
   pairs: List<ListedPair>,
+  others_with_pairs: List<OtherExercise>,
 }
 
 pub fn stage_of(desk: Desk) -> Stage {
@@ -128,5 +131,9 @@ export query exercise(composer: Staff, db: State, id: Text) -> ExercisePage {
   who = access.staff_viewer(composer)
   Exercise { title, advice, melody, run_limit, is_closed, .. } = access.own_exercise(db, who, id)
   pairs = access.pairs_in(db, who, id).map(((pair_id, _)) => listed_pair(db, who, pair_id))
-  ExercisePage { id, title, advice, melody, run_limit, is_closed, pairs }
+  others_with_pairs = access.exercises_by(db, who)
+    .filter(((other_id, _)) => other_id != id and db.has_pairs(other_id))
+    .map(((other_id, other)) => OtherExercise { id: other_id, title: other.title })
+
+  ExercisePage { id, title, advice, melody, run_limit, is_closed, pairs, others_with_pairs }
 }

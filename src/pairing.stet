@@ -3,12 +3,13 @@ import calls { Seen }
 import server/backend { Staff, Tx }
 import server/members { Member }
 import server/private_rows { Private }
+import ../share/score { Side }
 import ../share/stage { Stage }
 import ./access
 import ./account
 import ./overview
 import ./roles { Role }
-import ./state { database, Pair, State }
+import ./state { database, Exercise, Pair, State }
 import ./work { Work }
 
 // The address tells apart two students who have the same name.
@@ -35,16 +36,63 @@ export mutation add(
   polos_id: Text,
   sangsih_id: Text,
 ) -> Text {
-  exercise = access.own_exercise(db, access.writer(tx), exercise_id)
-  if exercise.is_closed { fail calls.invalid("Reopen the exercise to add a pair.") }
+  exercise = open_exercise(db, tx, exercise_id)
   if polos_id == sangsih_id { fail calls.invalid("A pair needs two different students.") }
 
   pair = Pair { exercise_id, polos_id, sangsih_id }
   if not has_students(tx, pair) { fail calls.invalid("Only current students can be paired.") }
-  if access.pairs_in(db, access.writer(tx), exercise_id).any(((_, other)) => other == pair) {
+  if is_made(db, tx, pair) {
     fail calls.invalid("Those two already have those parts in this exercise.")
   }
 
+  save(edit db, edit tx, pair, exercise)
+}
+
+// Makes the same pairs as in another exercise, apart from any with a student who has left.
+export mutation reuse(
+  _composer: Staff,
+  edit db: State,
+  edit tx: Tx,
+  exercise_id: Text,
+  source_id: Text,
+  swaps_parts: Bool,
+) {
+  exercise = open_exercise(db, tx, exercise_id)
+  if db.has_pairs(exercise_id) { fail calls.invalid("This exercise already has pairs.") }
+
+  first: Side = if swaps_parts { :sangsih } else { :polos }
+  for (_, earlier) in access.pairs_in(db, access.writer(tx), source_id) {
+    // Each row that this has touched is new, and is the blank work of a pair in this exercise.
+    invariant every id: Text {
+      identical(db.work.row(id), (old db).work.row(id))
+        or ((old db).work.row(id) is none
+          and identical(db.work.row(id), some(Private(id, Work.blank(exercise.melody))))
+          and db.pairs.row(id)?.exercise_id == exercise_id)
+    }
+
+    pair = Pair {
+      exercise_id,
+      polos_id: earlier.player_id(first),
+      sangsih_id: earlier.player_id(first.other()),
+    }
+
+    if has_students(tx, pair) { _ = save(edit db, edit tx, pair, exercise) }
+  }
+
+  if not db.has_pairs(exercise_id) { fail calls.invalid("None of those pairs is still here.") }
+}
+
+fn open_exercise(db: State, tx: Tx, id: Str) -> Exercise {
+  exercise = access.own_exercise(db, access.writer(tx), id)
+  if exercise.is_closed { fail calls.invalid("Reopen the exercise to add a pair.") }
+  exercise
+}
+
+fn is_made(db: State, tx: Tx, pair: Pair) -> Bool {
+  access.pairs_in(db, access.writer(tx), pair.exercise_id).any(((_, other)) => other == pair)
+}
+
+fn save(edit db: State, edit tx: Tx, pair: Pair, exercise: Exercise) -> Text {
   id = tx.new_id()
   db.pairs.insert(id, pair)
   db.work.insert(id, Private(id, Work.blank(exercise.melody)))

@@ -1,6 +1,6 @@
 import calls { Edit, Seen }
 import server/scenarios
-import ./exercises { Details }
+import ./exercises { Details, set_exercise }
 import ./lessons { Lesson, start_lesson }
 import ./main { play }
 import ./people { invited }
@@ -37,6 +37,11 @@ test "another composer can't see or change an exercise, or its pairs" with scena
       and e.kind is :not_found
     expect ketut.send(Server.exercises.delete(Seen.of(setting))) fails e and e.kind is :not_found
     expect ketut.send(Server.pairing.add(exercise_id, budi_id, ayu_id)) fails e
+      and e.kind is :not_found
+    reusing = Server.pairing.reuse(set_exercise(ketut, "1212"), exercise_id, false)
+    expect ketut.send(reusing) fails e and e.kind is :not_found
+    expect ketut.send(Server.overview.exercise(exercise_id)) fails e and e.kind is :not_found
+    expect ketut.send(Server.exercises.set_closed(exercise_id, true)) fails e
       and e.kind is :not_found
     expect ketut.send(Server.pairing.remove(pair_id, Seen.of(:not_started))) fails e
       and e.kind is :not_found

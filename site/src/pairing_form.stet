@@ -17,6 +17,7 @@ pub view PairingForm(exercise: ExercisePage, students: [Student]) {
         <a href="/people">"invite them"</a> "."
       </p>
     } else {
+      // allow(unchecked-edit): This only adds a pair, and its fields start blank.
       <form
         on.submit={
           _ = await Server.pairing.add(exercise.id, form)
@@ -32,8 +33,35 @@ pub view PairingForm(exercise: ExercisePage, students: [Student]) {
       <p class="muted">
         "{@unpaired.with_noun("student has", "students have")} no partner here yet. In an odd-sized class, someone can be in two pairs."
       </p>
+      if exercise.pairs.is_empty() and not exercise.others_with_pairs.is_empty() {
+        <ReuseForm exercise={exercise}/>
+      }
     }
   </div>
+}
+
+view ReuseForm(exercise: ExercisePage) {
+  <h3>"Or reuse your pairs"</h3>
+
+  // allow(unchecked-edit): This only adds pairs.
+  <form on.submit={await Server.pairing.reuse(exercise.id, form)}>
+    <div class="pickers">
+      <div>
+        <label>
+          "From"
+          <select name="source_id">
+            for other in exercise.others_with_pairs {
+              <option value={other.id}>{other.title}</option>
+            }
+          </select>
+        </label>
+      </div>
+      <label class="swap">
+        <input type="checkbox" name="swaps_parts"/>"Swap polos and sangsih"
+      </label>
+      <button>"Use these pairs"</button>
+    </div>
+  </form>
 }
 
 view Picker(label: Str, name: HtmlName, students: [Student], paired_ids: [Text]) {

@@ -69,6 +69,7 @@ view RemoveButton(pair: ListedPair) {
       accept: "Remove",
       is_destructive: true,
     ) {
+      // allow(unchecked-edit): This is the stage that the question described.
       await Server.pairing.remove(pair.id, Seen.of(stage))
     }
   }

@@ -44,8 +44,8 @@ view Decision(pair: PairPage, side: Side, is_saving: Bool) {
   live me = if side is :polos { pair.polos } else { pair.sangsih }
   live partner = if side is :polos { pair.sangsih } else { pair.polos }
 
-  // The parts are meant to change while a student watches, so this is a plain Seen, which only the
-  // server checks. `deciding_on` would stop the first press after each of their partner's strikes.
+  // `deciding_on` would stop the first press after each of their partner's strikes.
+  // allow(unchecked-edit): The parts are meant to keep changing while a student watches.
   live seen = Seen.of(pair.versions)
 
   if @me.approval is not :given {
@@ -80,6 +80,7 @@ view Decision(pair: PairPage, side: Side, is_saving: Bool) {
 }
 
 fn hand_in(pair: PairPage) {
+  // allow(unchecked-edit): Any change since they approved has already taken the button away.
   (id, seen) = (copy pair.id, Seen.of(pair.versions))
   if not pair.score.passes() {
     detail = "Still to fix: {wording.faults(pair.score.tally())}. Only {pair.composer} can unlock the parts afterward."

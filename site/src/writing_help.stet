@@ -30,8 +30,11 @@ action clear(pair_id: Text, part: Line) {
   overlap if running
 
   silence: Line = List.filled(part.size, none)
+
+  // allow(unchecked-edit): Undo puts back whatever this clears.
   await Server.parts.replace(pair_id, Seen.of(part), silence)
   if await toasts.show_with_button("Your part was cleared.", "Undo") {
+    // allow(unchecked-edit): This is refused if they've written anything since.
     await Server.parts.replace(pair_id, Seen.of(silence), part)
   }
 }

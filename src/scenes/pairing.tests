@@ -2,8 +2,10 @@ import test_tabs { BrowserTab, css }
 import server/scenarios { becomes_true }
 import ../account { signed_in }
 import ../comments
+import ../exercises { set_exercise }
 import ../lessons { start_lesson, write_part }
 import ../main { play }
+import ../pairing
 import ../people { invited }
 
 with scenarios, test_tabs
@@ -94,5 +96,23 @@ test "a pair who start while the composer is deciding isn't removed unawares" {
     expect tab.is_visible("What they've written will be deleted.")
     tab.click(css("dialog button", text: "Remove"))
     expect becomes_true(5s, () => ayu.has_text(css("body"), "That pair has been removed"))
+  })
+}
+
+test "last week's pairs are reused with their parts swapped, without anyone who has left" {
+  play(() => {
+    lesson = start_lesson()
+    write_part(lesson.ayu, lesson.pair_id, "3.6. 3...")
+    lesson.made.send(Server.people.set_disabled(lesson.with_polos("citra").ayu_id, true))
+    _ = lesson.with_polos("dewi")
+    next_id = set_exercise(lesson.made, "1212", title: "Telu")
+    tab = lesson.made.open_tab("/exercises/{next_id}")
+    tab.click("Swap polos and sangsih")
+    tab.click("Use these pairs")
+    expect column(tab, 1) == ["budi", "budi"] and column(tab, 2) == ["ayu", "dewi"]
+    expect column(tab, 3) == ["Not started", "Not started"]
+
+    again = Server.pairing.reuse(next_id, lesson.exercise_id, false)
+    expect lesson.made.send(again) fails e and e.message == "This exercise already has pairs."
   })
 }
