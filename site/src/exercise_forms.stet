@@ -5,7 +5,7 @@ import router
 import widgets/dialog
 import ../../src/account
 import ../../src/exercises { Details, Setting }
-import ./layout { BackLink, Field, Shell }
+import ./layout { BackLink, Field, Refusal, Shell }
 import ./melody_fields { MelodyFields }
 
 view NewExercise() at "/new-exercise" in Shell {
@@ -14,10 +14,7 @@ view NewExercise() at "/new-exercise" in Shell {
 
   <title>"New exercise"</title>
   if not @is_composer {
-    <main class="flow narrow">
-      <h1>"Only a composer can set an exercise."</h1>
-      <a href="/">"Go to your exercises"</a>
-    </main>
+    <Refusal message="Only a composer can set an exercise."/>
     return
   }
   <main class="flow narrow">

@@ -82,3 +82,11 @@ pub view Field(label: Str, ...input) {<div><label>{label} <input .../></label></
 pub view BackLink(href: Href, label: Str) {
   <p><a class="back" href={href}><Icon name={icons.chevron_left}/>{label}</a></p>
 }
+
+// Takes the place of a screen that this person can't have.
+pub view Refusal(message: Str) {
+  <main class="flow narrow">
+    <h1>{message}</h1>
+    <a href="/">"Go to your exercises"</a>
+  </main>
+}
