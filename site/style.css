@@ -21,18 +21,21 @@ html, body { background: var(--paper) }
 h1, h2, h3 { font-family: var(--font-heading); overflow-wrap: anywhere }
 h1 { font-size: 2rem }
 h2 { font-size: 1.3rem }
+h3 { font-size: 1.1rem }
 .brand { font-family: var(--font-heading); font-size: 1.15rem }
 .brand svg { width: 1.6rem; height: 1.6rem }
 .account { display: flex; align-items: center; gap: 0.5rem; color: inherit; text-decoration: none }
 .back { display: inline-flex; align-items: center; gap: 0.25rem; text-decoration: none }
 form.card { max-width: none }
 .flow > p:has(> .back) + * { margin-top: 0.25rem }
+.empty { border: 1px dashed var(--bronze); border-radius: 12px }
 .prose { white-space: pre-wrap; overflow-wrap: anywhere; max-width: 70ch }
 
 /* Whatever is about one of the two parts takes its color from --side. */
 .side-polos { --side: var(--polos) }
 .side-sangsih { --side: var(--sangsih) }
 
+.sign-in button { width: 100% }
 .sign-in { width: 100%; max-width: 24rem; margin-inline: auto }
 .signed-out { visibility: hidden }
 .sign-in-again { width: 26rem; border: 0; background: none; box-shadow: none }

@@ -43,7 +43,7 @@ view ExerciseScreen(id: Text) at "/exercises/{id}" in Shell {
       <p class="empty">"Nobody can see this exercise until you put them in a pair."</p>
     } else {
       <Totals exercise={@exercise}/>
-      <PairsTable pairs={@exercise.pairs}/>
+      <div class="card pairs"><PairsTable pairs={@exercise.pairs}/></div>
     }
     if not @exercise.is_closed { <PairingForm exercise={@exercise} students={@students}/> }
   </main>

@@ -1,5 +1,6 @@
 .melody { --gap: 0.6rem }
 .melody input { font: 600 1.15rem ui-monospace, Menlo, Consolas, monospace; letter-spacing: 0.15em }
+.melody input::placeholder { font: 400 1rem var(--font-sans); letter-spacing: 0 }
 .hint { display: flex; align-items: center; justify-content: space-between; gap: 1rem }
 .hint p { margin: 0 }
 .limit { width: 6rem }

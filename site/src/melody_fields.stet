@@ -24,7 +24,7 @@ pub view MelodyFields(edit draft: Draft<Details>, is_fixed: Bool) {
         required
         autocomplete="off"
         spellcheck="false"
-        placeholder="3565 32.2"
+        placeholder="Such as 3565 32.2"
       />
     </label>
     if not is_fixed {

@@ -60,6 +60,9 @@ view PairScreen(id: Text) at "/pairs/{id}" in Shell {
             shown={@shown_try}
             on.select={@earlier_try = if value == @latest_try { none } else { value }}
           >
+            if @writable_side is some(side) {
+              <WritingHelp pair_id={id} side={side} part={@shown.part(side)}/>
+            }
             <Roll
               score={@shown}
               mine={@writable_side}
@@ -71,9 +74,6 @@ view PairScreen(id: Text) at "/pairs/{id}" in Shell {
             />
           </Tries>
           <Legend/>
-          if @writable_side is some(side) {
-            <WritingHelp pair_id={id} side={side} part={@shown.part(side)}/>
-          }
         </div>
         if not @pair.hand_ins.is_empty() { <Feedback pair={@pair} in_focus={@hand_in_in_focus}/> }
       </div>
@@ -97,7 +97,7 @@ view Heading(pair: PairPage) {
   if pair.seat is :composer {
     <BackLink href="/exercises/{pair.exercise_id}" label="All pairs"/>
   } else {
-    <BackLink href="/" label="Your exercises"/>
+    <BackLink href="/" label="Your parts"/>
   }
   <header>
     <hgroup>
@@ -124,6 +124,6 @@ view Tries(hand_ins: Int, latest: Int, shown: Int, on.select: Int, children: vie
         if position < hand_ins { "Hand-in {position + 1}" } else { "Working copy" }
       }
     </tabs.Tabs>
-    <tabs.Panel id="tries">children()</tabs.Panel>
+    <tabs.Panel id="tries" class="stack">children()</tabs.Panel>
   }
 }

@@ -2,4 +2,5 @@
 form { max-width: none }
 .pickers { display: flex; flex-wrap: wrap; align-items: end; gap: 0.75rem }
 .pickers > div { flex: 1 1 13rem }
+.pickers :global([role=combobox]) { width: 100% }
 .swap { padding-block: 0.4rem }

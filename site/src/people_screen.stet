@@ -1,4 +1,6 @@
-// The staff's list of accounts. For anyone else the query is refused, and they get the error page.
+// The composers' list of accounts. For anyone else the query is refused, and they get the error
+// page.
+import avatar { Avatar }
 import ../../src/account
 import ../../src/people { Person }
 import ../../src/roles { Role }
@@ -11,7 +13,7 @@ view PeopleScreen() at "/people" in Shell {
   <title>"People"</title>
   <main class="flow">
     <h1>"People"</h1>
-    <ul class="list">
+    <ul class="list card">
       for person in @everyone { <PersonRow person={person} is_admin={@is_admin}/> }
     </ul>
     <h2>"Invite someone"</h2>
@@ -22,16 +24,18 @@ view PeopleScreen() at "/people" in Shell {
         form.reset()
       }
     >
-      <Field label="Their name" name="name" required autocomplete="off"/>
-      <Field label="Their email" name="email" type="email" required autocomplete="off"/>
-      <label>
-        "Their role"
-        <select name="role">
-          for role in Role.all.filter(it => @is_admin or it is :student) key role {
-            <option value={role}>{role.name}</option>
-          }
-        </select>
-      </label>
+      <div class="columns">
+        <Field label="Their name" name="name" required autocomplete="off"/>
+        <Field label="Their email" name="email" type="email" required autocomplete="off"/>
+        <label>
+          "Their role"
+          <select name="role">
+            for role in Role.all.filter(it => @is_admin or it is :student) key role {
+              <option value={role}>{role.name}</option>
+            }
+          </select>
+        </label>
+      </div>
       if @is_admin {
         <p class="muted">"An admin can demote or disable any other admin, including you."</p>
       }
@@ -42,16 +46,20 @@ view PeopleScreen() at "/people" in Shell {
 
 view PersonRow(person: Person, is_admin: Bool) {
   <li tabindex="-1">
+    <Avatar name={person.name}/>
     <div>
-      "{person.name} ({person.email})"
-      <small>
-        {person.role.name}
-        if person.is_invited { ", invited" }
-      </small>
+      <span>
+        "{person.name} "
+        if person.role is not :student { <span class="badge primary">{person.role.name}</span> }
+        if person.is_invited { <span class="badge">"invited"</span> }
+        if person.is_disabled { <span class="badge danger">"disabled"</span> }
+      </span>
+      <small>{person.email}</small>
     </div>
     if person.may_change {
       for role in Role.all.filter(it => is_admin and it != person.role) key role {
         <button
+          class="ghost small"
           aria-label="Make {person.email} {role.name}"
           on.click={await Server.people.set_role(person.id, role)}
         >
@@ -60,6 +68,7 @@ view PersonRow(person: Person, is_admin: Bool) {
       }
       verb = if person.is_disabled { "Enable" } else { "Disable" }
       <button
+        class="ghost small"
         aria-label="{verb} {person.email}"
         on.click={await Server.people.set_disabled(person.id, not person.is_disabled)}
       >
@@ -67,6 +76,7 @@ view PersonRow(person: Person, is_admin: Bool) {
       </button>
       if person.is_invited {
         <button
+          class="ghost small"
           aria-label="Delete {person.email}"
           on.click={await Server.people.withdraw(person.id)}
         >

@@ -39,7 +39,7 @@ pub view Transport(score: Score, on.beat: Int?) {
   var mix = Mix.both
 
   <div class="transport">
-    <PlayButton class="primary" music={voices(score, @mix)} on.beat={on.beat(value)}/>
+    <PlayButton music={voices(score, @mix)} on.beat={on.beat(value)}/>
     <div class="segmented" role="group" aria-label="What to hear">
       for choice in Mix.all {
         <button

@@ -34,7 +34,7 @@ view PlayerRow(player: Player) {
     <div><b>{player.name}</b><small>{player.side.label}</small></div>
     match player.approval {
       :given => <span class="badge success"><Icon name={icons.check}/>"Approved"</span>
-      :lapsed => <span class="badge warning">"Changed since approval"</span>
+      :lapsed => <span class="badge warning">"Approval lapsed"</span>
       :not_given => <span class="badge">"Not approved"</span>
     }
   </li>

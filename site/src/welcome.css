@@ -2,8 +2,9 @@
 h1 { font-size: clamp(2rem, 5vw, 3rem) }
 h1 span { color: var(--side) }
 hgroup p { font-size: 1.05rem }
-.taster p { margin: 0; min-height: 3em }
+.taster p { margin: 0 }
 @media (min-width: 56rem) {
   .welcome { grid-template-columns: minmax(0, 1fr) 22rem }
-  .entrance { grid-area: 1 / 2 / 3; align-self: center }
+  hgroup, .taster { grid-column: 1 }
+  .entrance { grid-area: 2 / 2 }
 }

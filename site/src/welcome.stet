@@ -41,15 +41,7 @@ view Taster() {
   }
 
   <div class="card stack taster">
-    <p role="status">
-      if @score.passes() {
-        <b class="success">"One melody! "</b>
-        "Press Play to hear it."
-      } else {
-        <b>"Try it: "</b>
-        "you play sangsih. Tap the dashed notes, with no more than 2 in a row. To fix: {wording.faults(@score.tally())}."
-      }
-    </p>
+    <p><b>"Try it. "</b> "You play sangsih: tap the dashed notes, but no more than 2 in a row."</p>
     <Roll
       score={@score}
       mine={some(:sangsih)}
@@ -57,6 +49,14 @@ view Taster() {
       playing={@playing}
       on.write={write(value)}
     />
+    <p role="status">
+      if @score.passes() {
+        <b class="success">"One melody! "</b>
+        "Press Play to hear it."
+      } else {
+        "To fix: {wording.faults(@score.tally())}."
+      }
+    </p>
     <Transport score={@score} on.beat={@playing = value}/>
   </div>
 }

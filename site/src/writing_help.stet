@@ -11,7 +11,7 @@ pub view WritingHelp(pair_id: Text, side: Side, part: Line) {
       <b>"You play {side.name}. "</b>
       "Tap a note to strike it, and again to rest."
       <span class="wide-only">
-        " Or go on by typing: "
+        " Or type "
         <kbd>"1"</kbd>
         " to "
         <kbd>"7"</kbd>

@@ -30,6 +30,10 @@ test "a composer pairs two students, who then find the exercise" {
     tab.click("Add pair")
     expect column(tab, 1) == ["ayu", "dewi"] and column(tab, 2) == ["budi", "citra"]
     expect citra.open_tab("/").is_visible("You play sangsih, with dewi.")
+
+    // The next pair is picked from everyone, and not from the last search.
+    tab.press_in(css("label:has([name=polos_id]) [role=combobox]"), "down")
+    expect tab.count(css("[role=option]")) == 4
   })
 }
 

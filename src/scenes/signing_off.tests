@@ -37,7 +37,7 @@ test "a strike after approving shows that both have to approve again" {
     tab.click("Beat 2, note 5")
     expect tab.is_disabled("Hand in")
     wait(10s)
-    expect approvals(tab) == ["Changed since approval", "Changed since approval"]
+    expect approvals(tab) == ["Approval lapsed", "Approval lapsed"]
     expect tab.is_enabled("Approve both parts")
   })
 }
