@@ -45,3 +45,4 @@ The brief is silent on these. Each line says what the app does today.
 - A pair can be removed, with its work, until its first hand-in. An exercise can be deleted while it has no pairs.
 - A composer who is made a student loses sight of their exercises, until they're a composer again.
 - Once both have approved, either student hands in. A pair counts as passed in the lists only while its passing parts are handed in.
+- Anyone can change their own name. A student whose invitation is withdrawn stays in their pairs, as "A former student".

@@ -1,0 +1,30 @@
+import test_tabs { css }
+import server/scenarios
+import ../lessons { Lesson, start_lesson }
+import ../main { play }
+import ../pairing
+import ../people
+
+with scenarios, test_tabs
+
+test "a composer changes the name that their students see" {
+  play(() => {
+    lesson = start_lesson()
+    tab = lesson.made.open_tab("/")
+    tab.click("Your account")
+    tab.type("Your name", "Pak Made")
+    tab.click("Change name")
+    expect lesson.open(lesson.ayu).has_text(css("hgroup"), "Set by Pak Made.")
+  })
+}
+
+test "a pair still makes sense after one student's invitation is withdrawn" {
+  play(() => {
+    Lesson { made, ayu, ayu_id, exercise_id, .. } = start_lesson()
+    made.send(Server.people.invite("Citra", "citra@example.com", :student))
+    citra = made.send(Server.pairing.students()).first_where(it => it.name == "Citra") else never
+    _ = made.send(Server.pairing.add(exercise_id, ayu_id, citra.id))
+    made.send(Server.people.withdraw(citra.id))
+    expect ayu.open_tab("/").is_visible("You play polos, with A former student.")
+  })
+}
