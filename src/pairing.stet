@@ -62,7 +62,12 @@ export mutation reuse(
 
   first: Side = if swaps_parts { :sangsih } else { :polos }
   for (_, earlier) in access.pairs_in(db, access.writer(tx), source_id) {
-    // Each row that this has touched is new, and is the blank work of a pair in this exercise.
+    // Each row that this has touched is new, and is a pair in this exercise or its blank work.
+    invariant every id: Text {
+      identical(db.pairs.row(id), (old db).pairs.row(id))
+        or ((old db).pairs.row(id) is none and db.pairs.row(id)?.exercise_id == exercise_id)
+    }
+
     invariant every id: Text {
       identical(db.work.row(id), (old db).work.row(id))
         or ((old db).work.row(id) is none

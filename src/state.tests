@@ -46,7 +46,7 @@ test "only its composer sets an exercise" {
 test "only the composer makes or removes a pair, and nobody edits one" {
   rule = "only the composer makes or removes a pair, and nobody edits one"
   another = Pair { ..ayu_and_budi, sangsih_id: "citra" }
-  expect broken_by("made", db => db.pairs.put("new", another)) is none
+  expect broken_by("made", db => add_pair(edit db, blank)) is none
   expect broken_by(each("ayu", "ketut"), db => db.pairs.put("new", another)) == rule
   expect broken_by(each("ayu", "ketut"), db => db.pairs.remove("pair")) == rule
   expect broken_by("made", db => db.pairs.put("pair", another)) == rule
@@ -68,6 +68,8 @@ test "a pair's work starts blank, and lasts as long as the pair" {
   expect broken_by("made", db => add_pair(edit db, blank.with_beat(:polos, 0, 3))) == rule
   expect broken_by("made", db => add_pair(edit db, Work.blank([3, 5, 6, 5, 3]))) == rule
   expect broken_by("made", db => db.work.remove("pair")) == rule
+  expect broken_by("made", db => db.pairs.remove("pair")) == rule
+  expect broken_by("made", db => db.pairs.put("new", ayu_and_budi)) == rule
   expect broken_by("ayu", db => db.work.put("pair", Private("another", blank))) == rule
 }
 

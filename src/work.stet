@@ -21,6 +21,11 @@ pub data Work {
 } where polos.notes.size == sangsih.notes.size
 
 pub fn Work.blank(melody: Melody) -> Work {
+  // The rules and the code both call this, so only these claims would notice a mistake in it.
+  claim result.hand_ins.is_empty() and not result.is_locked and result.polos == result.sangsih
+  claim result.polos.approved is none and result.polos.notes.size == melody.size
+  claim every beat in result.polos.notes { beat is none }
+
   silence = Part { notes: List.filled(melody.size, none) }
   Work { polos: silence, sangsih: silence }
 }
