@@ -103,3 +103,14 @@ test "if both hand in while one edits, either the edit or one hand-in wins" with
     })
   })
 }
+
+test "a hand-in is saved once, even if the server crashes or its disk fails" with scenarios {
+  play(() => {
+    lesson = start_lesson("3565")
+    lesson.agree_on("3.6.", ".5.5")
+    handing_in = Server.handing_in.hand_in(lesson.pair_id, lesson.seen())
+    _ = simulate(() => lesson.ayu.post_call(handing_in))
+    lesson.budi.send(handing_in)
+    expect lesson.page().hand_ins.map(it => it.polos) == [line("3.6.")]
+  })
+}

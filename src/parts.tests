@@ -1,3 +1,4 @@
+import tasks
 import server/scenarios { anonymous }
 import ../share/score { line }
 import ./account { joined }
@@ -60,5 +61,20 @@ test "the composer can't write a part, and outsiders can't even look" with scena
       expect outsider.send(striking) fails e and e.kind is :not_found
       expect outsider.send(Server.pairs.get(pair_id)) fails e and e.kind is :not_found
     }
+  })
+}
+
+test "strikes that two students make at once are all kept" with scenarios {
+  play(() => {
+    Lesson { ayu, budi, pair_id, .. } = start_lesson("3565")
+    simulate(only: [], () => {
+      _ = tasks.map_index(4, beat => {
+        student = if beat % 2 == 0 { ayu } else { budi }
+        student.post_call(Server.parts.set_beat(pair_id, beat, Note.of(beat + 1)))
+      })
+
+      saved = ayu.send(Server.pairs.get(pair_id)).score
+      expect saved.polos == line("1.3.") and saved.sangsih == line(".2.4")
+    })
   })
 }
