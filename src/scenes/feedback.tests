@@ -45,8 +45,9 @@ test "each hand-in keeps its own parts, result and comments" {
     lesson.hand_in()
 
     tab = lesson.open(lesson.made)
-    expect tab.texts(css(".hand-in h3")) == ["Hand-in 2", "Hand-in 1"]
     expect tab.texts(css(".hand-in .badge")) == ["Passed", "Doesn't pass"]
+    expect tab.texts(css(".hand-in h3, .comment p"))
+      == ["Hand-in 2", "Hand-in 1", "Beat 3: Nearly."]
     expect lane(tab, "polos") == "3·6·" and beats_with(tab, ".pinned") == ""
     tab.click(css("[role=tab]", text: "Hand-in 1"))
     expect lane(tab, "polos") == "3···" and beats_with(tab, ".pinned") == "3"

@@ -79,6 +79,7 @@ test "a composer's card counts passes only once they're handed in, and what need
 
     tab = lesson.made.open_tab("/")
     expect tab.texts(css(".standing span")) == ["1 of 4 pairs passed", "2 to comment on"]
+    expect tab.attribute(css("progress"), "max") == "4" and tab.value(css("progress")) == "1"
     expect tab.is_visible("4 beats, at most 2 in a row")
   })
 }

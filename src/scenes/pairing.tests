@@ -28,6 +28,7 @@ test "a composer pairs two students, who then find the exercise" {
     pick(tab, "polos", "dew")
     pick(tab, "sangsih", "cit")
     tab.click("Add pair")
+    expect tab.has_text(css("main"), "0 students have no partner")
     expect column(tab, 1) == ["ayu", "dewi"] and column(tab, 2) == ["budi", "citra"]
     expect citra.open_tab("/").is_visible("You play sangsih, with dewi.")
 
@@ -66,21 +67,22 @@ test "the table and its totals show how each pair is getting on" {
   play(() => {
     lesson = start_lesson("3565")
     write_part(lesson.ayu, lesson.pair_id, "351.")
-    for (name, polos) in [("citra", "3.6."), ("dewi", "3..."), ("eka", "3.6.")] {
+    for (name, polos) in [("citra", "3.6."), ("dewi", "3..."), ("eka", "3.6."), ("fitri", "3.6.")] {
       other = lesson.with_polos(name)
       other.agree_on(polos, ".5.5")
       other.hand_in()
-      if name == "citra" { continue }
+      if name == "citra" or name == "fitri" { continue }
       lesson.made.send(Server.comments.add(other.pair_id, 0, "Thank you.", none))
     }
 
-    _ = lesson.with_polos("gede")
+    for name in ["gede", "hana", "indra"] { _ = lesson.with_polos(name) }
     tab = lesson.made.open_tab("/exercises/{lesson.exercise_id}")
-    expect tab.texts(css(".stats dd")) == ["2", "2", "1", "1"]
-    expect column(tab, 3) == ["Writing", "Passed", "Doesn't pass", "Passed", "Not started"]
+    expect tab.texts(css(".stats dd")) == ["4", "3", "1", "2"]
+    expect column(tab, 3)[..6]
+      == ["Writing", "Passed", "Doesn't pass", "Passed", "Passed", "Not started"]
     expect column(tab, 4)[..3] == ["2 gaps, 1 wrong note, 1 tiring run", "Nothing to fix", "1 gap"]
-    expect column(tab, 5) == ["0", "0", "1", "1", "0"]
-    expect tab.count(css("tbody button")) == 2
+    expect column(tab, 5) == ["0", "0", "1", "1", "0", "0", "0", "0"]
+    expect tab.count(css("tbody button")) == 4
     tab.click("Open dewi and budi")
     expect tab.is_visible("Send back for another try")
   })

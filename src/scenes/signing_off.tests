@@ -76,6 +76,8 @@ test "a student withdraws an approval, and the composer sends a hand-in back" {
     expect made.count(css(".sign-off button")) == 0
     budi.click("Withdraw approval")
     expect approvals(budi) == ["Approved", "Not approved"]
+    ayu = lesson.open(lesson.ayu)
+    expect ayu.is_disabled("Hand in") and ayu.is_visible("Waiting for budi to approve.")
 
     lesson.approve(lesson.budi)
     lesson.hand_in()

@@ -50,6 +50,7 @@ test "the roll marks each gap, wrong note and tiring run" {
     write_part(lesson.ayu, lesson.pair_id, "35.. 1..2")
     write_part(lesson.budi, lesson.pair_id, ".5.5 ..6.")
     tab = lesson.open(lesson.made)
+    expect tab.has_text(css("hgroup"), "Neither player may strike more than 2 beats in a row.")
     expect tab.texts(css(".beat .melody")).join("") == "356532·2"
     expect beats_with(tab, ".mark.covered") == "1 2 4 8"
     expect beats_with(tab, ".mark.gap") == "3 6" and beats_with(tab, ".mark.wrong") == "5 7"
