@@ -36,16 +36,35 @@ fn is_in_tiring_run(line: [Note?], limit: Int, beat: Int) -> Bool {
 
 test "the runs that are shown are those that are heard, for every rhythm of up to 9 beats" {
   for beats in 4..=9 {
-    for rhythm in 0..1 << beats {
-      line: List<Note?> =
-        List.filled_by(beats, beat => if (rhythm >> beat) & 1 == 1 { Note.of(1) } else { none })
-      for limit in 1..=8 {
-        runs = tiring_runs(line, limit)
-        expect runs.is_empty() == is_within_limit(line, limit)
-        for beat in 0..beats {
-          expect runs.any(run => run.covers(beat, beats)) == is_in_tiring_run(line, limit, beat)
-        }
-      }
+    for rhythm in 0..1 << beats { expect_runs_as_heard(beats, rhythm) }
+  }
+}
+
+type Beats = Int where 10 <= it <= notation.max_beats
+
+// Putting two rhythms together leaves few rests, so that runs get as long as the higher limits.
+test "the runs that are shown are those that are heard, in a longer part" (
+  beats: Beats,
+  first: u32,
+  second: u32,
+) {
+  expect_runs_as_heard(beats, first)
+  expect_runs_as_heard(beats, first | second)
+}
+
+test "the longest part's runs are found wherever its only rest is" {
+  for rest in 0..32 { expect_runs_as_heard(32, 0xffff_ffff ^ (1 << rest)) }
+}
+
+// Each bit of `rhythm` is a strike.
+fn expect_runs_as_heard(beats: Int, rhythm: Int) {
+  line: List<Note?> =
+    List.filled_by(beats, beat => if (rhythm >> beat) & 1 == 1 { Note.of(1) } else { none })
+  for limit in 1..=8 {
+    runs = tiring_runs(line, limit)
+    expect runs.is_empty() == is_within_limit(line, limit)
+    for beat in 0..beats {
+      expect runs.any(run => run.covers(beat, beats)) == is_in_tiring_run(line, limit, beat)
     }
   }
 }
