@@ -1,6 +1,6 @@
 // Two parts laid over a melody, and whether they pass. The server and the page both judge by this.
 import ./notation { Line, Melody, Note, RunLimit }
-import ./runs { always_rests_in_time, Run }
+import ./runs { always_rests_in_time, is_tiring_run, Run }
 
 pub table Side | label: Str {
   polos        | "Polos"
@@ -15,6 +15,11 @@ pub data Score { melody: Melody, run_limit: RunLimit, polos: Line, sangsih: Line
   where polos.size == melody.size and sangsih.size == melody.size
 
 pub fn Score.part(self, side: Side) -> read Line {
+  claim result == match side {
+    :polos => @polos
+    :sangsih => @sangsih
+  }
+
   if side is :polos { @polos } else { @sangsih }
 }
 
@@ -26,6 +31,7 @@ pub fn Score.with_beat(self, side: Side, beat: Int, note: Note?) -> Score {
 
 // The beats whose melody note neither part strikes.
 pub fn Score.gaps(self) -> List<Size> {
+  claim are_beats_in_order(result, @melody.size)
   claim every beat in 0..@melody.size {
     result.has(beat)
       == (@melody[beat] is some(note) and @polos[beat] != note and @sangsih[beat] != note)
@@ -40,12 +46,19 @@ pub fn Score.gaps(self) -> List<Size> {
 // The beats on which a part strikes a note that the melody doesn't have there.
 pub fn Score.wrong_notes(self, side: Side) -> List<Size> {
   spec played = if side is :polos { @polos } else { @sangsih }
+  claim are_beats_in_order(result, @melody.size)
   claim every beat in 0..@melody.size {
     result.has(beat) == (played[beat] is some(note) and @melody[beat] != note)
   }
 
   part = @part(side)
   beats_where(@melody.size, beat => part[beat] is not none and part[beat] != @melody[beat])
+}
+
+// No beat is listed twice, so the list's size counts them.
+spec fn are_beats_in_order(listed: [Size], beats: Int) -> Bool {
+  (every beat in listed { beat < beats })
+    and every i in 1..listed.size { listed[i - 1] < listed[i] }
 }
 
 fn beats_where(beats: Size, is_wanted: fn(Size) -> Bool) -> List<Size> {
@@ -58,6 +71,12 @@ fn beats_where(beats: Size, is_wanted: fn(Size) -> Bool) -> List<Size> {
 }
 
 pub fn Score.tiring_runs(self, side: Side) -> List<Run> {
+  claim every run: Run {
+    result.has(run) == is_tiring_run(@part(side), @run_limit, run)
+  }
+
+  claim every i in 1..result.size { result[i - 1].start < result[i].start }
+
   runs.tiring_runs(@part(side), @run_limit)
 }
 
@@ -97,6 +116,13 @@ pub fn Score.passes(self) -> Bool {
 pub data Tally { gaps: Int, wrong_notes: Int, tiring_runs: Int }
 
 pub fn Score.tally(self) -> Tally {
+  claim result.gaps == @gaps().size
+  claim result.wrong_notes == Side.all.sum(side => @wrong_notes(side).size)
+  claim result.tiring_runs == Side.all.sum(side => @tiring_runs(side).size)
+
+  // Nobody fails with nothing to fix, or passes with a fault on show.
+  claim @passes() == (result.gaps == 0 and result.wrong_notes == 0 and result.tiring_runs == 0)
+
   Tally {
     gaps: @gaps().size,
     wrong_notes: @wrong_notes(:polos).size + @wrong_notes(:sangsih).size,

@@ -1,5 +1,6 @@
 // What the roll draws on each beat.
 import ../../share/notation { Note }
+import ../../share/runs { is_tiring_run, Run }
 import ../../share/score { Score, Side }
 import ./numbers { all_notes }
 
@@ -15,6 +16,15 @@ pub table Outcome | label: Str {
 pub data Column { key beat: Int, melody: Note?, polos: Stroke, sangsih: Stroke, is_gap: Bool }
 
 pub fn of(score: Score) -> List<Column> {
+  claim result.size == score.melody.size
+  claim every beat, column in result {
+    column.beat == beat
+      and column.melody == score.melody[beat]
+      and column.is_gap == score.gaps().has(beat)
+      and is_marked(column.polos, score, :polos, beat)
+      and is_marked(column.sangsih, score, :sangsih, beat)
+  }
+
   (gaps, polos, sangsih) = (score.gaps(), strokes(score, :polos), strokes(score, :sangsih))
   List.filled_by(score.melody.size, beat => Column {
     beat,
@@ -25,7 +35,20 @@ pub fn of(score: Score) -> List<Column> {
   })
 }
 
+spec fn is_marked(stroke: Stroke, score: Score, side: Side, beat: Int) -> Bool {
+  part = score.part(side)
+  0 <= beat < part.size
+    and stroke.note == part[beat]
+    and stroke.is_wrong == (stroke.note is some(note) and score.melody[beat] != note)
+    and stroke.is_tiring == any run: Run {
+      is_tiring_run(part, score.run_limit, run) and run.covers(beat, part.size)
+    }
+}
+
 pub fn strokes(score: Score, side: Side) -> List<Stroke> {
+  claim result.size == score.melody.size
+  claim every beat, stroke in result { is_marked(stroke, score, side, beat) }
+
   (part, wrong, runs) = (score.part(side), score.wrong_notes(side), score.tiring_runs(side))
   List.filled_by(part.size, beat => Stroke {
     note: part[beat],
