@@ -30,6 +30,13 @@ pub data Exercise {
   is_closed: Bool = false,
 } where difficulty.can_be_passed(melody, run_limit)
 
+// Nobody is set an exercise that can't be passed.
+pub proof fn every_exercise_has_an_answer(exercise: Exercise) {
+  spec answer = difficulty.taking_turns(exercise.melody, exercise.run_limit)
+  claim answer.melody == exercise.melody and answer.run_limit == exercise.run_limit
+  claim answer.passes()
+}
+
 pub data ExerciseIndexes { composer: store.Index<Text> }
 
 pub ExerciseIndexes is store.Indexes<Text, Exercise> {
