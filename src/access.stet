@@ -9,9 +9,11 @@ import ./state { Comment, Exercise, Pair, State }
 import ./work { Seat, Work }
 
 // Who is asking. Only this file can make one, so a query can't ask as someone else.
-pub check Viewer { id: Text, pub readonly is_composer: Bool }
+pub check Viewer { pub readonly id: Text, pub readonly is_composer: Bool }
 
 pub fn viewer(user: User) -> Viewer {
+  claim result.id == user.id and result.is_composer == (user.role > Role.student.rank())
+
   Viewer { id: user.id, is_composer: user.role >= Role.composer.rank() }
 }
 
@@ -19,6 +21,8 @@ pub fn staff_viewer(staff: Staff) -> Viewer { viewer(User.of_staff(staff)) }
 
 // A mutation asks as this, since it's who `State.rules` judges.
 pub fn writer(tx: Tx) -> Viewer {
+  claim result.id == tx.user_id and result.is_composer == (tx.role > Role.student.rank())
+
   Viewer { id: tx.user_id, is_composer: tx.role >= Role.composer.rank() }
 }
 
@@ -26,11 +30,18 @@ pub fn writer(tx: Tx) -> Viewer {
 
 // The composer's own exercises and their ids, newest first.
 pub fn exercises_by(db: State, who: Viewer) -> List<(Text, Exercise)> {
+  claim every (id, exercise) in result {
+    who.is_composer and db.exercises.row(id) == exercise and exercise.composer_id == who.id
+  }
+
   if not who.is_composer { return [] }
   db.exercises.all_with_key(it => it.composer, who.id).to_list().reversed()
 }
 
 pub fn own_exercise(db: State, who: Viewer, id: Str) -> Exercise {
+  claim succeeds == (who.is_composer and db.exercises.row(id)?.composer_id == who.id)
+  claim if succeeds { db.exercises.row(id) == result }
+
   if who.is_composer and db.exercises.get(id) is some(found) and found.composer_id == who.id {
     return found
   }
@@ -40,6 +51,11 @@ pub fn own_exercise(db: State, who: Viewer, id: Str) -> Exercise {
 
 // The pairs in one of the composer's own exercises, oldest first.
 pub fn pairs_in(db: State, who: Viewer, exercise_id: Str) -> List<(Text, Pair)> {
+  claim succeeds == (who.is_composer and db.exercises.row(exercise_id)?.composer_id == who.id)
+  claim if succeeds {
+    every (id, pair) in result { db.pairs.row(id) == pair and pair.exercise_id == exercise_id }
+  }
+
   _ = own_exercise(db, who, exercise_id)
   db.pairs.all_with_key(it => it.exercise, exercise_id).to_list()
 }
@@ -48,6 +64,8 @@ pub fn pairs_in(db: State, who: Viewer, exercise_id: Str) -> List<(Text, Pair)> 
 
 // The pairs that someone plays in, newest first.
 pub fn own_pair_ids(db: State, who: Viewer) -> List<Text> {
+  claim every id: Text { result.has(id) == db.plays_in(who.id, id) }
+
   db.pairs.all_with_key(it => it.student, who.id).keys().reversed()
 }
 
@@ -73,6 +91,17 @@ pub fn comments(db: State, who: Viewer, pair_id: Str) -> List<(Text, Comment)> {
 pub data Desk { pair: Pair, exercise: Exercise, work: Work, seat: Seat }
 
 pub fn desk(db: State, who: Viewer, pair_id: Str) -> Desk {
+  claim if succeeds {
+    db.plays_in(who.id, pair_id) or (who.is_composer and db.oversees(who.id, pair_id))
+  }
+
+  claim if succeeds {
+    db.pairs.row(pair_id) == result.pair
+      and db.exercises.row(result.pair.exercise_id) == result.exercise
+      and db.saved_work(pair_id) == result.work
+      and db.seat_of(who.id, who.is_composer, pair_id) == result.seat
+  }
+
   // A stranger gets the same answer whether or not the pair exists.
   find_desk(db, who, pair_id)
     else fail calls.not_found("That pair has been removed, or you aren't in it.")
@@ -112,6 +141,9 @@ pub fn Desk.check_is_composer(self) {
 }
 
 pub fn Desk.score(self) -> Score {
+  claim result.melody == @exercise.melody and result.run_limit == @exercise.run_limit
+  claim result.polos == @work.polos.notes and result.sangsih == @work.sangsih.notes
+
   Exercise { melody, run_limit, .. } = @exercise
   Score { melody, run_limit, polos: @work.polos.notes, sangsih: @work.sangsih.notes }
 }

@@ -179,15 +179,27 @@ pub State is saved_state.Stored {
   }
 }
 
+pub spec fn State.plays_in(self, user_id: Str, pair_id: Str) -> Bool {
+  @pairs.row(pair_id) is some(pair) and (pair.polos_id == user_id or pair.sangsih_id == user_id)
+}
+
+// Whether this user set the pair's exercise.
+pub spec fn State.oversees(self, user_id: Str, pair_id: Str) -> Bool {
+  @pairs.row(pair_id) is some(pair) and @exercises.row(pair.exercise_id)?.composer_id == user_id
+}
+
+pub spec fn State.saved_work(self, pair_id: Str) -> Work? {
+  stored = try @work.row(pair_id)
+  stored.read(private_rows.read_as(stored.owner))
+}
+
 pub fn State.seat_of(self, user_id: Str, is_composer: Bool, pair_id: Str) -> Seat? {
   // The rules and the code both call this, so only this claim would notice a mistake in it.
   claim match result {
     some(:player(:polos)) => @pairs.row(pair_id)?.polos_id == user_id
     some(:player(:sangsih)) => @pairs.row(pair_id)?.sangsih_id == user_id
-    some(:composer) => is_composer
-      and @pairs.row(pair_id) is some(it)
-      and @exercises.row(it.exercise_id)?.composer_id == user_id
-    none => @pairs.row(pair_id)?.polos_id != user_id and @pairs.row(pair_id)?.sangsih_id != user_id
+    some(:composer) => is_composer and @oversees(user_id, pair_id)
+    none => not @plays_in(user_id, pair_id) and not (is_composer and @oversees(user_id, pair_id))
   }
 
   pair = try @pairs.get(pair_id)
