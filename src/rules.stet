@@ -95,7 +95,7 @@ fn is_on_hand_in(db: State, pair_id: Str, stored: Private<Comment>) -> Bool {
   stored.owner == pair_id and 0 <= inside(stored).hand_in < inside(stored_work).hand_ins.size
 }
 
-// Only `State.rules` may reach this, as a claim in main.stet says.
-fn inside<T: Copy>(stored: Private<T>) -> T {
+// Only `State.rules` and `State.invariants` may reach this, as a claim in main.stet says.
+pub fn inside<T: Copy>(stored: Private<T>) -> T {
   stored.read(private_rows.read_as(stored.owner)) else panic("a row's owner can read it")
 }

@@ -9,6 +9,7 @@ import ../share/notation { Melody, RunLimit }
 import ../share/score { Side }
 import ./roles { Role }
 import ./rules
+import ./soundness
 import ./work { Seat, Work }
 import ./work_rules
 
@@ -176,6 +177,24 @@ pub State is saved_state.Stored {
       rules.comments_only_as_composer(before, after, tx),
     )
     proved require kept_comments
+
+    // So `invariants` never has to refuse a change.
+    if not tx.skips_proof {
+      proved require if soundness.is_sound(before) { soundness.is_sound(after) }
+    }
+  }
+
+  // This runs after `rules`, and on all the rows at a start, if another build may have saved them.
+  fn invariants(before: State, after: State, edit checks: saved_state.Checks) {
+    checks.guard_rule(
+      "a pair's work fits its melody, and locked parts are the ones handed in",
+      soundness.changed_pairs_are_sound(before, after),
+    )
+
+    checks.guard_rule("a pair keeps its melody", rules.keeps_melody_and_limit(before, after))
+    proved require if soundness.is_sound(before) and checks.have_passed() {
+      soundness.is_sound(after)
+    }
   }
 }
 

@@ -185,3 +185,58 @@ test "nothing is written or handed in once it's closed" {
   expect broken_by("ayu", before, db => db.save_work("pair", changed))
     == "nothing is written or handed in once it's closed"
 }
+
+// ## Rows that this build didn't save
+
+const unsound = "a pair's work fits its melody, and locked parts are the ones handed in"
+
+// Work that no change could have made, each with one thing wrong.
+fn unsound_work() -> List<Work> {
+  short: List<notation.Note?> = [3, none, 6]
+  [latest] = locked.hand_ins else panic("there's one hand-in")
+  earlier = work.Versions { polos: 0, sangsih: 0 }
+  [
+    Work.blank([3, 5, 6, 5, 3]),
+    Work { ..locked.sent_back(), hand_ins: [work.HandIn { ..latest, polos: short }] },
+    Work { ..locked.sent_back(), hand_ins: [work.HandIn { ..latest, sangsih: short }] },
+    Work { ..locked, hand_ins: [] },
+    Work { ..locked, polos: work.Part { ..locked.polos, notes: [1, 1, 1, 1] } },
+    Work { ..locked, sangsih: work.Part { ..locked.sangsih, notes: [1, 1, 1, 1] } },
+    Work { ..locked, sangsih: work.Part { ..locked.sangsih, version: 7 } },
+    locked.with_approval(:polos, earlier),
+    locked.with_approval(:sangsih, none),
+  ]
+}
+
+// A start passes an empty `before`.
+fn can_start_on(rows: State) -> Bool { soundness.changed_pairs_are_sound(State {}, rows) }
+
+test "a start refuses work that doesn't fit its melody, or isn't what was handed in" {
+  var rows = sample_state()
+  for saved in [copy blank, copy approved, copy locked, locked.sent_back()] {
+    rows.save_work("pair", saved)
+    expect can_start_on(rows)
+  }
+
+  for saved in unsound_work() {
+    rows.save_work("pair", saved)
+    expect not can_start_on(rows)
+  }
+}
+
+test "a start refuses a pair, an exercise or work that has lost the others" {
+  var rows = sample_state()
+  match each(0..4) {
+    0 => rows.exercises.remove("norot")
+    1 => rows.pairs.remove("pair")
+    2 => rows.work.remove("pair")
+    else => rows.work.put("pair", Private("another", blank))
+  }
+
+  expect not can_start_on(rows)
+}
+
+test "a fair strike isn't saved in work that doesn't fit its melody" {
+  long = Work.blank([3, 5, 6, 5, 3])
+  expect step_breaks("ayu", long, long.with_beat(:polos, 0, 3)) == unsound
+}
