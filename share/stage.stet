@@ -1,4 +1,7 @@
-// How far a pair has got. `tone` is the class that colors its badge.
+// How far a pair has got.
+import ./score { Score }
+
+// `tone` is the class that colors its badge.
 pub table Stage | label: Str         | tone: Literal {
   not_started   | "Not started"      | "muted"
   writing       | "Writing"          | "hue-1"
@@ -11,3 +14,10 @@ pub table Stage | label: Str         | tone: Literal {
 }
 
 pub fn Stage.is_handed_in(self) -> Bool { self is :passed | :not_passed }
+
+// The verdict on a hand-in, both in the server's lists and on the pair's screen.
+pub fn of_hand_in(handed_in: Score) -> Stage {
+  claim (result is :passed) == handed_in.passes() and result.is_handed_in()
+
+  if handed_in.passes() { :passed } else { :not_passed }
+}

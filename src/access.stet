@@ -5,6 +5,7 @@ import server/backend { Staff, Tx, User }
 import server/private_rows { Private }
 import ../share/score { Score, Side }
 import ./roles { Role }
+import ./soundness
 import ./state { Comment, Exercise, Pair, State }
 import ./work { Seat, Work }
 
@@ -91,10 +92,9 @@ pub fn comments(db: State, who: Viewer, pair_id: Str) -> List<(Text, Comment)> {
 pub data Desk { pair: Pair, exercise: Exercise, work: Work, seat: Seat }
 
 pub fn desk(db: State, who: Viewer, pair_id: Str) -> Desk {
-  claim if succeeds {
-    db.plays_in(who.id, pair_id) or (who.is_composer and db.oversees(who.id, pair_id))
-  }
-
+  spec belongs = db.plays_in(who.id, pair_id) or (who.is_composer and db.oversees(who.id, pair_id))
+  claim if succeeds { belongs }
+  claim if belongs and soundness.is_sound_at(db, pair_id) { succeeds }
   claim if succeeds {
     db.pairs.row(pair_id) == result.pair
       and db.exercises.row(result.pair.exercise_id) == result.exercise

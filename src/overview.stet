@@ -5,7 +5,9 @@ import ../share/score { Score, Side }
 import ../share/stage { Stage }
 import ./access { Desk, Viewer }
 import ./account
+import ./roles { Role }
 import ./state { Exercise, State }
+import ./verdicts
 
 // `comments` counts those on the latest hand-in.
 pub data Progress { stage: Stage, score: Score, comments: Int, awaits_comment: Bool }
@@ -58,12 +60,10 @@ pub data ExercisePage {
 pub fn stage_of(desk: Desk) -> Stage {
   // Nobody is told that they've passed unless parts that pass were handed in.
   claim (result is :passed) == (desk.work.is_locked and desk.score().passes())
+  claim result.is_handed_in() == desk.work.is_locked
 
   work = desk.work
-  if work.is_locked {
-    return if desk.score().passes() { :passed } else { :not_passed }
-  }
-
+  if work.is_locked { return stage.of_hand_in(desk.score()) }
   if desk.exercise.is_closed { return :unfinished }
   if work.has_both_approvals() { return :agreed }
   if Side.all.any(side => work.approval(side) is :given) { return :half_approved }
@@ -71,7 +71,13 @@ pub fn stage_of(desk: Desk) -> Stage {
   if work.polos.version == 0 and work.sangsih.version == 0 { :not_started } else { :writing }
 }
 
+spec fn Progress.is_of(self, db: State, pair_id: Str) -> Bool {
+  verdicts.is_verdict_on(db, pair_id, @score, @stage)
+}
+
 fn progress_of(db: State, who: Viewer, pair_id: Str) -> Progress {
+  claim if succeeds { result.is_of(db, pair_id) }
+
   desk = access.desk(db, who, pair_id)
   latest = desk.work.hand_ins.size - 1
   comments = access.comments(db, who, pair_id).count(((_, comment)) => comment.hand_in == latest)
@@ -107,6 +113,20 @@ fn listed(db: State, who: Viewer, id: Str, exercise: Exercise) -> ListedExercise
 }
 
 export query home(user: User, db: State) -> Home {
+  claim if succeeds {
+    every shown in result.own_pairs {
+      db.plays_in(user.id, shown.id)
+        and verdicts.exercise_of(db, shown.id)?.title == shown.title
+        and shown.progress.is_of(db, shown.id)
+    }
+  }
+
+  claim if succeeds {
+    every shown in result.exercises {
+      user.role > Role.student.rank() and db.exercises.row(shown.id)?.composer_id == user.id
+    }
+  }
+
   who = access.viewer(user)
   Home {
     is_composer: who.is_composer,
@@ -128,6 +148,12 @@ fn listed_pair(db: State, who: Viewer, id: Str) -> ListedPair {
 }
 
 export query exercise(composer: Staff, db: State, id: Text) -> ExercisePage {
+  claim if succeeds {
+    every shown in result.pairs {
+      db.pairs.row(shown.id)?.exercise_id == id and shown.progress.is_of(db, shown.id)
+    }
+  }
+
   who = access.staff_viewer(composer)
   Exercise { title, advice, melody, run_limit, is_closed, .. } = access.own_exercise(db, who, id)
   pairs = access.pairs_in(db, who, id).map(((pair_id, _)) => listed_pair(db, who, pair_id))

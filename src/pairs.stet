@@ -3,7 +3,10 @@ import server/backend { User }
 import ../share/score { Score, Side }
 import ./access { Desk }
 import ./account
+import ./roles { Role }
+import ./soundness
 import ./state { Comment, State }
+import ./verdicts
 import ./work { Approval, HandIn, Seat, Versions }
 
 pub data Player { side: Side, name: Text, approval: Approval }
@@ -38,6 +41,22 @@ fn shown(id: Str, comment: Comment) -> ShownComment {
 }
 
 export query get(user: User, db: State, id: Text) -> PairPage {
+  spec belongs =
+    db.plays_in(user.id, id) or (user.role > Role.student.rank() and db.oversees(user.id, id))
+  claim if succeeds { belongs }
+  claim if belongs and soundness.is_sound_at(db, id) { succeeds }
+
+  // The notes and the version numbers are read together, so approving these numbers approves these
+  // notes.
+  claim if succeeds {
+    result.id == id
+      and verdicts.is_score_of(db, id, result.score)
+      and db.saved_work(id) is some(saved)
+      and result.versions == Versions { polos: saved.polos.version, sangsih: saved.sangsih.version }
+      and result.hand_ins == saved.hand_ins
+      and result.is_locked == saved.is_locked
+  }
+
   who = access.viewer(user)
   desk = access.desk(db, who, id)
   PairPage {

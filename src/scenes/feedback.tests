@@ -1,8 +1,10 @@
 import test_tabs { css }
 import server/scenarios { becomes_true }
 import ../comments
+import ../exercises { set_exercise }
 import ../lessons { Lesson, start_lesson, write_part }
 import ../main { play }
+import ../pairing
 import ./writing { beats_with, lane }
 
 with scenarios, test_tabs
@@ -71,5 +73,25 @@ test "an earlier hand-in can be looked at, but not written on or approved" {
     expect not tab.is_visible("Approve both parts")
     tab.click("Back to the latest")
     expect lane(tab, "polos") == "··6·"
+  })
+}
+
+test "the same parts are judged by each exercise's own melody and limit, wherever they're shown" {
+  play(() => {
+    first = start_lesson("1212")
+    Lesson { made, ayu, ayu_id, budi_id, .. } = first
+    (melody, limit, verdict) =
+      each(("3565", 3, "Passed"), ("3565", 2, "Doesn't pass"), ("3562", 3, "Doesn't pass"))
+    exercise_id = set_exercise(made, melody, run_limit: limit)
+    pair_id = made.send(Server.pairing.add(exercise_id, ayu_id, budi_id))
+    lesson = Lesson { ..first, exercise_id, pair_id }
+    lesson.agree_on("35.5", "..6.")
+    lesson.hand_in()
+    expect ayu.open_tab("/").texts(css("[aria-label='Handed in'] .stage")) == [verdict]
+
+    // It keeps its verdict when the working copy has moved on.
+    lesson.send_back()
+    write_part(ayu, pair_id, "1111")
+    expect lesson.open(ayu).texts(css(".hand-in .badge")) == [verdict]
   })
 }
