@@ -40,6 +40,35 @@ test "nobody approves a version that they haven't been shown" with scenarios {
   })
 }
 
+test "nor one that their own other tab has changed, even if it was changed back" with scenarios {
+  play(() => {
+    lesson = start_lesson("3565")
+    approving = Server.handing_in.approve(lesson.pair_id, lesson.seen())
+    for notes in ["3...", "...."] { write_part(lesson.ayu, lesson.pair_id, notes) }
+    expect lesson.ayu.send(approving) fails e and e.message == parts_changed
+  })
+}
+
+test "approvals that race a strike never count for the struck part" with scenarios {
+  play(() => {
+    lesson = start_lesson("3565")
+    approving = Server.handing_in.approve(lesson.pair_id, lesson.seen())
+    simulate(only: [], () => {
+      statuses = tasks.map_index(3, i => match i {
+        0 => lesson.ayu.post_call(approving).status()
+        1 => lesson.budi.post_call(approving).status()
+        else => lesson.budi.post_call(Server.parts.set_beat(lesson.pair_id, 1, 7)).status()
+      })
+
+      page = lesson.page()
+      expect statuses[2] == 200 and page.score.sangsih == line(".7..")
+      for i, approval in [page.polos.approval, page.sangsih.approval] {
+        expect if statuses[i] == 200 { approval is :lapsed } else { approval is :not_given }
+      }
+    })
+  })
+}
+
 test "an approval that's withdrawn no longer counts" with scenarios {
   play(() => {
     lesson = start_lesson("3565")

@@ -100,7 +100,7 @@ fn is_made(db: State, tx: Tx, pair: Pair) -> Bool {
 fn save(edit db: State, edit tx: Tx, pair: Pair, exercise: Exercise) -> Text {
   id = tx.new_id()
   db.pairs.insert(id, pair)
-  db.work.insert(id, Private(id, Work.blank(exercise.melody)))
+  db.start_work(id, exercise.melody)
   id
 }
 
@@ -117,5 +117,5 @@ export mutation remove(_composer: Staff, edit db: State, edit tx: Tx, id: Text, 
 
   seen.check_unchanged(overview.stage_of(desk), "They've moved on since you looked.")
   db.pairs.remove(id)
-  db.work.remove(id)
+  db.remove_work(id)
 }

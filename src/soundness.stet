@@ -18,8 +18,6 @@ pub spec fn is_sound(db: State) -> Bool {
   every pair_id: Text { is_sound_at(db, pair_id) }
 }
 
-pub proof fn starts_sound() { claim is_sound(State {}) }
-
 pub fn changed_pairs_are_sound(before: State, after: State) -> Bool {
   // At a start, `before` is empty. A proof can follow a walk there, but not `all_changes`.
   if before.pairs.size() == 0 { return all_pairs_are_sound(after) }

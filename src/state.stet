@@ -1,5 +1,6 @@
 // What the server saves, and the rules that it follows. Rows are held in memory, and each change is
 // synced to a log on disk before the reply is sent.
+import calls { Seen }
 import server/members
 import server/private_rows { Private }
 import server/saved_state
@@ -10,7 +11,7 @@ import ../share/score { Side }
 import ./roles { Role }
 import ./rules
 import ./soundness
-import ./work { Seat, Work }
+import ./work { Seat, Versions, Work }
 import ./work_rules
 
 // A form shows the message that follows each `where`.
@@ -72,12 +73,15 @@ pub type State {
   pub exercises: store.Table<Text, Exercise, store.InMemory, ExerciseIndexes> = store.Table(),
   pub pairs: store.Table<Text, Pair, store.InMemory, PairIndexes> = store.Table(),
 
-  // These are keyed by the pair's id, which is also each row's owner.
-  pub work: store.Table<Text, Private<Work>> = store.Table(),
+  // These are keyed by the pair's id, which is also each row's owner. Only this file edits `work`,
+  // so that nothing can go around `save_approval`.
+  pub readonly work: store.Table<Text, Private<Work>> = store.Table(),
   pub comments: store.Table<(Text, Text), Private<Comment>> = store.Table(),
 }
 
 pub State is store.Tables
+
+pub proof fn starts_sound() { claim soundness.is_sound(State {}) }
 
 pub const database = saved_state.Database<State>.new()
 
@@ -228,7 +232,30 @@ pub fn State.seat_of(self, user_id: Str, is_composer: Bool, pair_id: Str) -> Sea
   if is_composer and is_theirs { Seat.composer } else { none }
 }
 
+pub fn State.start_work(edit self, pair_id: Str, melody: Melody) {
+  @work.insert(pair_id, Private(pair_id, Work.blank(melody)))
+}
+
+pub fn State.remove_work(edit self, pair_id: Str) { @work.remove(pair_id) }
+
+// This may keep an approval or clear one, but not give one.
 pub fn State.save_work(edit self, pair_id: Str, take changed: Work) {
+  proved require @saved_work(pair_id) is some(saved)
+    and (changed.polos.approved is none or changed.polos.approved == saved.polos.approved)
+    and (changed.sangsih.approved is none or changed.sangsih.approved == saved.sangsih.approved)
+
+  @put_work(pair_id, changed)
+}
+
+// The only way to give an approval. It's of the versions that the student's page sent, since
+// main.stet rules out `Seen.of` on the server. `State.rules` adds that those are the current ones.
+pub fn State.save_approval(edit self, pair_id: Str, saved: Work, side: Side, seen: Seen<Versions>) {
+  proved require @saved_work(pair_id) == saved
+
+  @put_work(pair_id, saved.with_approval(side, seen.value))
+}
+
+fn State.put_work(edit self, pair_id: Str, take changed: Work) {
   @work.put(pair_id, Private(pair_id, changed))
 }
 

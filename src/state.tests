@@ -15,7 +15,7 @@ fn sample_state() -> State {
   var sample = State {}
   sample.exercises.insert("norot", exercise_by("made"))
   sample.pairs.insert("pair", ayu_and_budi)
-  sample.save_work("pair", blank)
+  sample.put_work("pair", blank)
   sample
 }
 
@@ -75,14 +75,14 @@ test "a pair's work starts blank, and lasts as long as the pair" {
 
 fn add_pair(edit db: State, first_work: Work) {
   db.pairs.put("new", ayu_and_budi)
-  db.save_work("new", first_work)
+  db.put_work("new", first_work)
 }
 
 // Returns the first rule that's broken by changing Ayu and Budi's work like this.
 fn step_breaks(user_id: Str, was: Work, now: Work) -> Text? {
   var before = sample_state()
-  before.save_work("pair", was)
-  broken_by(user_id, before, db => db.save_work("pair", now))
+  before.put_work("pair", was)
+  broken_by(user_id, before, db => db.put_work("pair", now))
 }
 
 test "students edit only their own part" {
@@ -151,7 +151,7 @@ test "a hand-in is never changed or lost" {
   expect step_breaks("made", locked, Work { ..locked.sent_back(), hand_ins: [] }) == rule
 
   var before = sample_state()
-  before.save_work("pair", locked)
+  before.put_work("pair", locked)
   removal = broken_by("made", before, db => {
     db.pairs.remove("pair")
     db.work.remove("pair")
@@ -168,7 +168,7 @@ test "only the composer comments, and only on a hand-in" {
   expect broken_by("made", db => db.comments.put(key, row)) == rule
 
   var before = sample_state()
-  before.save_work("pair", locked)
+  before.put_work("pair", locked)
   expect broken_by("made", before, db => db.comments.put(key, row)) is none
   expect broken_by(each("ayu", "ketut"), before, db => db.comments.put(key, row)) == rule
   expect broken_by("made", before, db => db.comments.put(key, Private("other", comment))) == rule
@@ -179,10 +179,10 @@ test "only the composer comments, and only on a hand-in" {
 
 test "nothing is written or handed in once it's closed" {
   var before = sample_state()
-  before.save_work("pair", approved)
+  before.put_work("pair", approved)
   before.exercises.put("norot", Exercise { ..exercise_by("made"), is_closed: true })
   changed = each(approved.with_beat(:polos, 1, 5), copy locked)
-  expect broken_by("ayu", before, db => db.save_work("pair", changed))
+  expect broken_by("ayu", before, db => db.put_work("pair", changed))
     == "nothing is written or handed in once it's closed"
 }
 
@@ -214,12 +214,12 @@ fn can_start_on(rows: State) -> Bool { soundness.changed_pairs_are_sound(State {
 test "a start refuses work that doesn't fit its melody, or isn't what was handed in" {
   var rows = sample_state()
   for saved in [copy blank, copy approved, copy locked, locked.sent_back()] {
-    rows.save_work("pair", saved)
+    rows.put_work("pair", saved)
     expect can_start_on(rows)
   }
 
   for saved in unsound_work() {
-    rows.save_work("pair", saved)
+    rows.put_work("pair", saved)
     expect not can_start_on(rows)
   }
 }
