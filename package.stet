@@ -15,5 +15,9 @@ limits src/main.stet
 limits site
   may connect to self
 
+  // The button that approves can't fetch newer versions than those that its screen gave it.
+  only site/src/sign_off may use src/handing_in.approve
+  only site/src/pair_screen may use src/pairs.get
+
 ui site/
 shared share/  // Both the server and the page may import these files, so anyone can read them.

@@ -3,23 +3,10 @@ import icons { Icon }
 import locale
 import widgets/dialog
 import widgets/relative_time { RelativeTime }
-import ../../share/score { Score }
 import ../../share/stage
 import ../../src/comments
 import ../../src/pairs { PairPage, ShownComment }
-
-pub fn score_of_hand_in(pair: PairPage, position: Int) -> Score? {
-  claim (result is not none) == (0 <= position < pair.hand_ins.size)
-  claim if result is some(judged) {
-    judged.melody == pair.score.melody
-      and judged.run_limit == pair.score.run_limit
-      and judged.polos == pair.hand_ins[position].polos
-      and judged.sangsih == pair.hand_ins[position].sangsih
-  }
-
-  hand_in = try pair.hand_ins.get(position)
-  Score { ..pair.score, polos: hand_in.polos, sangsih: hand_in.sangsih }
-}
+import ./tries
 
 // A new comment goes on the hand-in at `in_focus`.
 pub view Feedback(pair: PairPage, in_focus: Int) {
@@ -41,7 +28,7 @@ pub view Feedback(pair: PairPage, in_focus: Int) {
 }
 
 view HandInHeading(pair: PairPage, position: Int) {
-  handed_in = score_of_hand_in(pair, position) else return
+  handed_in = tries.score_of_hand_in(pair, position) else return
   verdict = stage.of_hand_in(handed_in)
 
   <div class="row">

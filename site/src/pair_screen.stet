@@ -1,6 +1,6 @@
 // Where a pair write their parts, and where their composer looks at them.
 import widgets/tabs
-import ../../share/score { Score, Side }
+import ../../share/score { Side }
 import ../../src/pairs { PairPage }
 import ../../src/parts
 import ./feedback { Feedback }
@@ -10,14 +10,14 @@ import ./layout { BackLink, Shell }
 import ./playback { Transport }
 import ./roll { Legend, Roll, Writing }
 import ./sign_off { SignOff }
+import ./tries
 import ./wording
 import ./writing_help { WritingHelp }
 
 view PairScreen(id: Text) at "/pairs/{id}" in Shell {
   live pair = await Server.pairs.get(id)
 
-  // Each try but the latest is a hand-in. The latest is one too while it's locked.
-  live latest_try = if @pair.is_locked { @pair.hand_ins.size - 1 } else { @pair.hand_ins.size }
+  live latest_try = tries.latest(@pair)
   var earlier_try: Int? = none
   live shown_try = @earlier_try else @latest_try
   live hand_in_in_focus = min(@shown_try, @pair.hand_ins.size - 1)
@@ -27,18 +27,10 @@ view PairScreen(id: Text) at "/pairs/{id}" in Shell {
     else => none
   }
 
-  // A strike shows at once, before the server has it.
-  live unsaved = Server.parts.set_beat.pending.filter(call => call.args.pair_id == id)
-  live shown: Score = {
-    var score = feedback.score_of_hand_in(@pair, @shown_try) else @pair.score
-    if @writable_side is some(side) {
-      for call in @unsaved {
-        score = score.with_beat(side, call.args.beat, call.args.note)
-      }
-    }
-
-    score
-  }
+  live unsaved = Server.parts.set_beat.pending
+    .filter(call => call.args.pair_id == id)
+    .map(call => Writing { beat: call.args.beat, note: call.args.note })
+  live shown = tries.on_show(@pair, @earlier_try, @writable_side, @unsaved)
 
   var playing: Int? = none
 

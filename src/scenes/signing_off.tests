@@ -42,6 +42,20 @@ test "a strike after approving shows that both have to approve again" {
   })
 }
 
+test "a student can't approve while their roll shows a strike that isn't saved yet" {
+  play(() => {
+    lesson = start_lesson("3565")
+    tab = lesson.open(lesson.ayu)
+    tab.set_network(:late_request(2s))
+    tab.click("Beat 1, note 3")
+    expect tab.is_disabled("Approve both parts")
+    tab.set_network(:ok)
+    wait(10s)
+    tab.click("Approve both parts")
+    expect lesson.page().polos.approval is :given and lesson.page().versions.polos == 1
+  })
+}
+
 test "an approval that's overtaken by the partner's strike is refused, and says why" {
   play(() => {
     lesson = start_lesson("3565")
