@@ -3,12 +3,14 @@ import server/access_test { Customer }
 import server/scenarios { anonymous }
 import server/two_worlds
 import ./account { joined, signed_in }
-import ./exercises { set_exercise }
+import ./exercises { Details, set_exercise }
 import ./lessons { Lesson, start_lesson }
 import ./main { play }
 import ./people { invited }
 import ./pairing
 import ./comments
+import ./overview
+import ./handing_in
 
 // This fails if a user can see or change what's another's, or use what's only for staff. It finds
 // each export by itself.
@@ -56,6 +58,67 @@ test "another pair or composer can't tell what a pair wrote, or what was said of
   })
 }
 
+test "a student can't tell what an exercise says, unless they're in one of its pairs"
+    with scenarios {
+  set_time_limit(5m)
+  two_worlds.run(play, worlds => {
+    // Ayu shares a composer and a partner with the secret exercise.
+    Lesson { made, ayu, budi_id, .. } = start_lesson("3565")
+    ((_, citra_id), (ketut, _)) = (invited("citra"), invited("ketut", :composer))
+    first = Details { title: "Telu", advice: "Slowly.", melody: "1212", run_limit: 1 }
+    second = Details { title: "Empat", advice: "Quickly.", melody: "65.3 2", run_limit: 3 }
+    reply = worlds.secretly_either(
+      owner: made,
+      outsiders: [ayu, ketut, anonymous()],
+      () => made.post_call(Server.exercises.add(first)),
+      () => made.post_call(Server.exercises.add(second)),
+    )
+
+    expect reply.status() == 200
+    secret_id = copy made.send(Server.overview.home()).exercises[0].id
+    pair_id = made.send(Server.pairing.add(secret_id, citra_id, budi_id))
+    try_marking([ayu, copy ketut, anonymous()], pair_id)
+    try_composing([ayu, copy ketut, anonymous()], ketut, secret_id)
+  })
+}
+
+test "a student can't tell who else is paired, even in their own exercise" with scenarios {
+  set_time_limit(5m)
+  two_worlds.run(play, worlds => {
+    Lesson { made, ayu, budi_id, exercise_id, .. } = start_lesson("3565")
+    ((citra, citra_id), (_, dewi_id)) = (invited("citra"), invited("dewi"))
+    ((eka, _), (ketut, _)) = (invited("eka"), invited("ketut", :composer))
+    other_id = set_exercise(made, "1212", title: "Telu")
+    _ = worlds.secretly_either(
+      owner: made,
+      outsiders: [ayu, eka, ketut, anonymous()],
+      () => made.post_call(Server.pairing.add(exercise_id, citra_id, budi_id)),
+      () => made.post_call(Server.pairing.add(other_id, dewi_id, citra_id)),
+    )
+
+    pair_id = copy citra.send(Server.overview.home()).own_pairs[0].id
+    try_marking([ayu, eka, copy ketut, anonymous()], pair_id)
+    try_composing([ayu, eka, copy ketut, anonymous()], ketut, exercise_id)
+  })
+}
+
+test "a student whose pair was removed can't tell what has become of its exercise" with scenarios {
+  set_time_limit(5m)
+  two_worlds.run(play, worlds => {
+    Lesson { made, ayu, exercise_id, pair_id, .. } = start_lesson("3565")
+    made.send(Server.pairing.remove(pair_id, calls.Seen.of(:not_started)))
+    seen = calls.Seen.of(made.send(Server.exercises.setting(exercise_id)))
+    _ = worlds.secretly_either(
+      owner: made,
+      outsiders: [ayu, anonymous()],
+      () => made.post_call(Server.exercises.set_closed(exercise_id, true)),
+      () => made.post_call(Server.exercises.delete(seen)),
+    )
+
+    try_composing([ayu, anonymous()], made, exercise_id)
+  })
+}
+
 // Sends the calls whose arguments two_worlds can't make up, since several have to agree.
 fn try_composing(
   outsiders: [scenarios.TestClient],
@@ -67,6 +130,13 @@ fn try_composing(
   for outsider in outsiders {
     _ = outsider.post_call(Server.pairing.reuse(spare_id, source_id, false))
     _ = outsider.post_call(Server.exercises.delete(seen))
+  }
+}
+
+fn try_marking(outsiders: [scenarios.TestClient], pair_id: Str) {
+  for outsider in outsiders {
+    _ = outsider.post_call(Server.handing_in.send_back(pair_id, calls.Seen.of(0)))
+    _ = outsider.post_call(Server.comments.add(pair_id, 0, "Who is this?", none))
   }
 }
 
