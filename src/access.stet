@@ -82,10 +82,13 @@ pub fn open<T>(db: State, who: Viewer, stored: Private<T>) -> read T? {
 
 // The comments for a pair and their ids, oldest first.
 pub fn comments(db: State, who: Viewer, pair_id: Str) -> List<(Text, Comment)> {
-  db.comments.all()
-    .under(pair_id)
-    .to_list()
-    .filter_map((((_, id), stored)) => { (id, try open(db, who, stored)) })
+  // privacy.stet's proofs can follow `db` into a `map`, but not into a `filter_map`.
+  rows = db.comments.all().under(pair_id).to_list()
+  rows.map((((_, id), stored)) => opened_comment(db, who, id, stored)).filter_map(it => it)
+}
+
+fn opened_comment(db: State, who: Viewer, id: Str, stored: Private<Comment>) -> (Text, Comment)? {
+  (id, try open(db, who, stored))
 }
 
 // All about one pair, for someone who has a seat there.
