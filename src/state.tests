@@ -70,6 +70,7 @@ test "a pair's work starts blank, and lasts as long as the pair" {
   expect broken_by("made", db => db.work.remove("pair")) == rule
   expect broken_by("made", db => db.pairs.remove("pair")) == rule
   expect broken_by("made", db => db.pairs.put("new", ayu_and_budi)) == rule
+  expect broken_by("made", db => db.put_work("no such pair", blank)) == rule
   expect broken_by("ayu", db => db.work.put("pair", Private("another", blank))) == rule
 }
 
@@ -92,6 +93,10 @@ test "students edit only their own part" {
   expect step_breaks("budi", blank, by_sangsih) is none
   expect step_breaks(each("budi", "made", "citra"), blank, by_polos) == rule
   expect step_breaks(each("ayu", "made", "citra"), blank, by_sangsih) == rule
+
+  // A new number alone would end the approvals.
+  renumbered = Work { ..blank, polos: work.Part { ..blank.polos, version: 1 } }
+  expect step_breaks("budi", blank, renumbered) == rule
 }
 
 test "a changed part is a new version, of the same length" {
@@ -100,6 +105,12 @@ test "a changed part is a new version, of the same length" {
   expect step_breaks("ayu", blank, Work { ..blank, polos: unversioned }) == rule
   expect step_breaks("budi", blank, Work { ..blank, sangsih: unversioned }) == rule
   expect step_breaks("ayu", blank.with_beat(:polos, 0, 3), blank) == rule
+}
+
+test "the rule on versions refuses a longer part" {
+  longer = work.Part { notes: [3, none, none, none, none], version: 1 }
+  step = work_rules.Step { was: blank, now: Work { polos: longer, sangsih: longer }, seat: none }
+  expect not work_rules.makes_new_versions(step)
 }
 
 const written = blank.with_notes(:polos, [3, none, 6, none])
@@ -114,8 +125,9 @@ test "a student approves only for themselves, and only what's there" {
   expect step_breaks(each("ayu", "made"), half_approved, approved) == rule
   expect step_breaks(each("budi", "made"), half_approved, written) == rule
 
-  in_advance = written.with_approval(:polos, work.Versions { polos: 1, sangsih: 1 })
-  expect step_breaks("ayu", written, in_advance) == rule
+  not_there = each(Versions { polos: 1, sangsih: 1 }, Versions { polos: 2, sangsih: 0 })
+  expect step_breaks("ayu", written, written.with_approval(:polos, not_there)) == rule
+  expect step_breaks("made", locked, locked.with_approval(:polos, none)) == rule
 }
 
 test "a hand-in needs both to approve the same versions" {
@@ -135,12 +147,32 @@ test "a hand-in needs both to approve the same versions" {
   expect step_breaks("ayu", approved, forged) == rule
 }
 
+test "locking adds just one hand-in, which is the parts and the versions as they are" {
+  rule = "a hand-in needs both to approve the same versions"
+  var forged = copy locked
+  forged.hand_ins[0].polos[1] = 5
+  for now in [forged, locked.handed_in(Moment.epoch()), Work { ..approved, is_locked: true }] {
+    expect step_breaks("ayu", approved, now) == rule
+  }
+
+  // These are newer notes, under the version numbers that were approved.
+  edited = approved.with_beat(:sangsih, 1, 5)
+  var backdated = edited.handed_in(Moment.epoch())
+  backdated.hand_ins[0].versions = approved.versions()
+  expect step_breaks("ayu", edited, backdated) == rule
+}
+
 test "handed-in parts are locked until they're sent back" {
   rule = "handed-in parts are locked until they're sent back"
   expect step_breaks("made", locked, locked.sent_back()) is none
   expect step_breaks("ayu", locked, locked.with_beat(:polos, 1, 5)) == rule
-  expect step_breaks("ayu", locked, locked.sent_back()) == rule
+  expect step_breaks("budi", locked, locked.with_beat(:sangsih, 1, 5)) == rule
+  expect step_breaks("ayu", locked, locked.with_approval(:polos, none)) == rule
+  expect step_breaks(each("ayu", "ketut"), locked, locked.sent_back()) == rule
   expect step_breaks("made", locked, Work { ..locked, is_locked: false }) == rule
+
+  still_approved = locked.sent_back().with_approval(each(Side.polos, :sangsih), locked.versions())
+  expect step_breaks("made", locked, still_approved) == rule
 }
 
 test "a hand-in is never changed or lost" {
@@ -173,6 +205,9 @@ test "only the composer comments, and only on a hand-in" {
   expect broken_by(each("ayu", "ketut"), before, db => db.comments.put(key, row)) == rule
   expect broken_by("made", before, db => db.comments.put(key, Private("other", comment))) == rule
 
+  stray = Private("pair", Comment { ..comment, hand_in: each(-1, 1) })
+  expect broken_by("made", before, db => db.comments.put(key, stray)) == rule
+
   before.comments.put(key, row)
   expect broken_by("ayu", before, db => db.comments.remove(key)) == rule
 }
@@ -186,6 +221,31 @@ test "nothing is written or handed in once it's closed" {
     == "nothing is written or handed in once it's closed"
 }
 
+test "reopening an exercise doesn't let the same change alter a pair's work" {
+  var before = sample_state()
+  before.put_work("pair", locked)
+  before.exercises.put("norot", Exercise { ..exercise_by("made"), is_closed: true })
+  broken = broken_by("made", before, db => {
+    db.exercises.put("norot", exercise_by("made"))
+    db.put_work("pair", locked.sent_back())
+  })
+
+  expect broken == "nothing is written or handed in once it's closed"
+}
+
+test "a composer who has been made a student can no longer pair, send back or comment" {
+  var before = sample_state()
+  before.exercises.put("norot", exercise_by("dewi"))
+  before.put_work("pair", locked)
+  comment = Private("pair", Comment { hand_in: 0, beat: none, text: "Good.", at: Moment.epoch() })
+  expect broken_by("dewi", before, db => add_pair(edit db, blank))
+    == "only the composer makes or removes a pair, and nobody edits one"
+  expect broken_by("dewi", before, db => db.put_work("pair", locked.sent_back()))
+    == "handed-in parts are locked until they're sent back"
+  expect broken_by("dewi", before, db => db.comments.put(("pair", "1"), comment))
+    == "only the composer comments, and only on a hand-in"
+}
+
 // ## Rows that this build didn't save
 
 const unsound = "a pair's work fits its melody, and locked parts are the ones handed in"
@@ -194,7 +254,7 @@ const unsound = "a pair's work fits its melody, and locked parts are the ones ha
 fn unsound_work() -> List<Work> {
   short: List<notation.Note?> = [3, none, 6]
   [latest] = locked.hand_ins else panic("there's one hand-in")
-  earlier = work.Versions { polos: 0, sangsih: 0 }
+  earlier = Versions { polos: 0, sangsih: 0 }
   [
     Work.blank([3, 5, 6, 5, 3]),
     Work { ..locked.sent_back(), hand_ins: [work.HandIn { ..latest, polos: short }] },
