@@ -1,4 +1,5 @@
 import calls { Edit, Seen }
+import tasks
 import server/scenarios
 import ./exercises { Details, set_exercise }
 import ./lessons { Lesson, start_lesson }
@@ -65,5 +66,25 @@ test "while an exercise has a pair, only its words can change" with scenarios {
     expect made.send(changing) == changed
     made.send(Server.exercises.delete(Seen.of(made.send(Server.exercises.setting(exercise_id)))))
     expect made.send(Server.overview.home()).exercises.is_empty()
+  })
+}
+
+test "if a pair is added while the melody is changed, its parts fit the melody that's kept"
+    with scenarios {
+  play(() => {
+    Lesson { made, ayu_id, budi_id, .. } = start_lesson()
+    id = set_exercise(made, "3565")
+    first = made.send(Server.exercises.setting(id)).details
+    changing = Server.exercises.update(id, Edit.of(first, Details { ..first, melody: "3565 32" }))
+    simulate(only: [], () => {
+      statuses = tasks.map_index(2, i => match i {
+        0 => made.post_call(changing).status()
+        else => made.post_call(Server.pairing.add(id, ayu_id, budi_id)).status()
+      })
+
+      [pair] = made.send(Server.overview.exercise(id)).pairs else panic("there's one pair")
+      expect statuses[1] == 200
+      expect pair.progress.score.polos.size == if statuses[0] == 200 { 6 } else { 4 }
+    })
   })
 }
