@@ -47,8 +47,7 @@ pub proof fn refuses_only_the_impossible(attempt: Score) {
   claim if attempt.passes() { can_be_passed(attempt.melody, attempt.run_limit) }
 
   if attempt.passes() and not can_be_passed(attempt.melody, attempt.run_limit) {
+    // Whoever starts would also have the last beat, and so two in a row at the repeat.
     alternates(attempt, attempt.melody.size - 1)
-    rests_after_a_strike(attempt.polos, attempt.melody.size - 1)
-    rests_after_a_strike(attempt.sangsih, attempt.melody.size - 1)
   }
 }

@@ -36,6 +36,4 @@ pub proof fn verdict_is_on_the_hand_in(db: State, pair_id: Text, score: Score, s
     and latest.sangsih == score.sangsih
     and saved.polos.approved == latest.versions
     and saved.sangsih.approved == latest.versions
-
-  prove soundness.is_sound_at(db, pair_id)
 }

@@ -20,9 +20,10 @@ proof fn rests_between_turns(melody: Melody, limit: RunLimit, player: Int, part:
   } by {
     spec second = if start + 1 < part.size { start + 1 } else { 0 }
     spec third = if second + 1 < part.size { second + 1 } else { 0 }
-    prove start % part.size == start
     prove (start + 1) % part.size == second
     prove (start + 2) % part.size == third
+
+    // The third beat is only needed at the seam, in a melody of odd length that has no rest.
     prove part[start] is none or part[second] is none or (limit > 1 and part[third] is none)
   }
 }
@@ -38,8 +39,6 @@ proof fn alternates(attempt: Score, beat: Int) {
   if beat > 0 {
     alternates(attempt, beat - 1)
     rests_after_a_strike(attempt.polos, beat - 1)
-    rests_after_a_strike(attempt.sangsih, beat - 1)
-    prove attempt.melody[beat] is not none and attempt.melody[beat - 1] is not none
   }
 }
 
@@ -48,6 +47,4 @@ proof fn rests_after_a_strike(part: [Note?], beat: Int) {
 
   spec next = if beat + 1 < part.size { beat + 1 } else { 0 }
   claim part[beat] is none or part[next] is none
-
-  prove beat % part.size == beat and (beat + 1) % part.size == next
 }

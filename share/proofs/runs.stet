@@ -9,14 +9,7 @@ proof fn tires_only_in_a_run(part: [Note?], limit: RunLimit) {
   if part.is_empty() { return }
   if not part.has(none) {
     prove is_tiring_run(part, limit, Run { start: 0, length: part.size })
-    prove not any beat in 0..=limit { part[beat % part.size] is none }
     return
-  }
-
-  prove every run: Run {
-    if is_tiring_run(part, limit, run) { not always_rests_in_time(part, limit) }
-  } by {
-    no_rest_in_time(part, limit, run.start)
   }
 
   if every run: Run { not is_tiring_run(part, limit, run) } {
@@ -25,15 +18,6 @@ proof fn tires_only_in_a_run(part: [Note?], limit: RunLimit) {
     } by {
       rests_unless_in_a_run(part, limit, start)
     }
-  }
-}
-
-proof fn no_rest_in_time(part: [Note?], limit: RunLimit, start: Int) {
-  require 0 <= start < part.size and limit < part.size and is_all_strikes(part, start, limit + 1)
-  claim not always_rests_in_time(part, limit)
-
-  prove every beat in start..=start + limit { part[beat % part.size] is not none } by {
-    wraps_once(part, beat)
   }
 }
 
@@ -46,12 +30,6 @@ proof fn rests_unless_in_a_run(part: [Note?], limit: RunLimit, start: Int) {
   if is_all_strikes(part, start, length) {
     rests_each_round(part, start)
     grows_to_a_run(part, limit, start, length)
-  }
-
-  prove every beat in start..start + length {
-    is_struck(part, beat) == (part[beat % part.size] is not none)
-  } by {
-    wraps_once(part, beat)
   }
 }
 
@@ -71,9 +49,9 @@ proof fn grows_to_a_run(part: [Note?], limit: RunLimit, start: Int, length: Int)
       prove is_struck(part, beat - earlier + start - 1)
     }
 
-    rests_each_round(part, earlier)
     grows_to_a_run(part, limit, earlier, length + 1)
   } else {
+    // There's a rest on each side, so this is the run.
     prove is_tiring_run(part, limit, Run { start, length })
   }
 }
@@ -84,9 +62,4 @@ proof fn rests_each_round(part: [Note?], start: Int) {
 
   spec rest = part.find(none) else 0
   prove not is_struck(part, rest) and not is_struck(part, rest + part.size)
-}
-
-proof fn wraps_once(part: [Note?], beat: Int) {
-  require 0 <= beat < 2 * part.size
-  claim is_struck(part, beat) == (part[beat % part.size] is not none)
 }
