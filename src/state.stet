@@ -251,6 +251,9 @@ pub fn State.save_work(edit self, pair_id: Str, take changed: Work) {
 // main.stet rules out `Seen.of` on the server. `State.rules` adds that those are the current ones.
 pub fn State.save_approval(edit self, pair_id: Str, saved: Work, side: Side, seen: Seen<Versions>) {
   proved require @saved_work(pair_id) == saved
+  claim @saved_work(pair_id) is some(now)
+    and now.part(side).approved == seen.value
+    and now.part(side.other()) == saved.part(side.other())
 
   @put_work(pair_id, saved.with_approval(side, seen.value))
 }
