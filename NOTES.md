@@ -13,7 +13,7 @@ The brief is silent on these. Each line says what the app does today.
 - Anyone can join, as a student. An admin makes someone a composer, and is a composer too.
 - Only a composer sets an exercise, and only that composer changes it or pairs students for it.
 - A pair's parts, hand-ins and comments are seen only by its two students and the exercise's composer.
-- A student sees an exercise only through a pair that they're in. Only composers see email addresses.
+- A student sees an exercise only through a pair that they're in, and not who is in its other pairs. Only composers see email addresses.
 
 ### Writing and handing in
 - A pair is two different students, one on polos and one on sangsih, and its players never change.
@@ -33,6 +33,7 @@ The brief is silent on these. Each line says what the app does today.
 - A melody note is covered when at least one part strikes that same note on that beat.
 - A strike is wrong when the melody has another note on that beat, or a rest.
 - Runs are counted around the repeat. A part with no rest never stops, so it exceeds every limit.
+- A hand-in is judged by its own parts, over its own exercise's melody and limit.
 - Nobody is set an exercise that can't be passed.
 
 ## Other rules that a user would notice

@@ -11,32 +11,54 @@ These need Node 22.15 or later, and the tests need Chromium. The server also sta
 [NOTES.md](NOTES.md) has the rules, and the questions that the brief leaves open.
 
 ## What's proved
-For every change that the server can save:
+The proofs trust Stet's store, and that sign-in found the right person. They stop at a query's result or a function's answer, so what's then drawn is only tested.
+
+**For every change that the server can save,** including by a mutation that's added later:
 - Students edit only their own part, and each edit makes a new version of the same length.
-- A student approves only for themselves, and only the versions that are there at that moment.
+- A student approves only for themselves, and only the versions that their page sent, which have to be the ones that are there at that moment.
 - A hand-in holds exactly the parts that both students approved.
 - Handed-in parts stay locked until the composer sends them back, which clears both approvals. A hand-in is never changed or lost.
 - Only its composer changes an exercise, makes or removes its pairs, or comments, and a comment is always on a hand-in.
 - A melody and its limit never change under a pair, and a pair's work doesn't change while the exercise is closed.
+- Every pair has an exercise, and its parts and hand-ins are as long as that melody. Locked parts are the latest hand-in.
 
-For any melody and parts:
+**Approving and handing in:**
+- While the parts are unlocked and the exercise is open, `approve` accepts a student exactly when they're in the pair and send the current versions. `hand_in` does too, once both have approved those.
+- The notes and the version numbers that a pair's screen is sent come from the same saved work. Those are the notes that the page picks to show for the working copy, once no strike is waiting to be saved. That the button is only offered then, and sends that screen's numbers, is only tested.
+
+**For any melody and parts:**
 - They pass exactly when every melody note is covered, no wrong note sounds, and neither part exceeds the run limit, counting around the repeat. Together, passing parts sound the melody and nothing else.
-- The beats that are found as gaps and as wrong notes are exactly the right ones.
-- Any melody and limit that the app accepts can be shared out by turns within that limit.
+- The gaps, wrong notes and tiring runs that are found are exactly the right ones, and so are their counts and the beats that the roll is told to mark. All three counts are 0 exactly when the parts pass.
+- The check for an impossible exercise accepts a melody and a limit exactly when some two parts would pass. So every saved exercise has an answer.
 
-A pair's saved parts and comments can be opened only for its two students and its composer. That covers the one function that opens them. That the replies give nothing away is only tested.
+**Verdicts:**
+- A pair is listed as "Passed" or "Doesn't pass" exactly while its parts are handed in. That's the verdict on those saved parts, over its own exercise's melody and limit.
+- The score that the page puts together for an earlier hand-in is that hand-in's parts, over the same melody and limit. One proved function gives both verdicts.
+
+**Who sees what:**
+- A pair's saved parts and comments can be opened only for its two students and its composer. That covers the one function that opens them for a reply.
+- A pair's screen is sent to exactly those three. Whichever pair a student asks for, the reply or the refusal doesn't depend on an exercise that they have no pair in, or on who is in a pair that they aren't in.
+- A student's first screen lists only pairs that they're in, each with its own exercise's title, melody and limit, and has no list of exercises.
+
+Exercises and pairs aren't private rows, so the last two cover only those two queries. A new query would be covered only by the tests below.
+
+## What's checked as it runs
+- Only a composer sets someone else's name.
+- A pair is two different people, and a saved exercise is one that can be passed. Those are conditions on their types.
+- The proofs about changes don't cover rows from a backup or another release. So a start checks that each pair has an exercise, that its work fits the melody, and that locked parts are the ones approved and handed in. If not, the server doesn't start.
 
 ## What's only tested
-- That an approval is refused if the parts have changed since they were on the student's screen.
-- Which runs are highlighted as tiring. That's compared with a slow model, for every rhythm of 4 to 9 beats.
-- That the allowed actions do work, including with two people at once, lost replies, crashes and restarts.
-- Everything that a screen shows, and accounts.
+- That no other reply gives away a pair's work, an exercise, who is paired, or an email address. Each test plays a scene twice with a different secret, and compares all that outsiders are sent. They don't compare timing, and an id starts with a counter, so it hints at how many rows the server has made.
+- That the other allowed actions do work. Lessons are compared with a plain model, and there are tests of several people at once, lost replies, crashes and restarts.
+- That the lists leave nobody out, their totals, and the stages before a hand-in.
+- That each rule about changes refuses what it should, since one that allowed too much would still be proved.
+- Reading a typed melody, everything that a screen shows, and accounts.
 
 The tests check which notes are sent to be played, but not how they sound. The tuning is a typical pelog, and won't match your own gamelan.
 
 ## Where things are
-- share/ has the music, which the server and the page both use: notation, runs and the judging of a score.
-- src/ is the server. Start at state.stet, for the data and the list of rules, and access.stet, for who may see what. src/scenes/ tests the page against the real server.
+- share/ has the music, which the server and the page both use: notation, runs and the judging of a score. Its lemmas are in share/proofs/.
+- src/ is the server. Start at state.stet, for the data and the list of rules, and access.stet, for who may see what. soundness.stet says how a pair's rows agree, and verdicts.stet and privacy.stet are only for proofs. src/scenes/ tests the page against the real server.
 - site/ is the page, which starts in site/src/app.stet.
 
 The page uses Stet's look, data table, combobox, tabs, dialogs, toasts, avatars, relative times and icons. The roll is written by hand, since it's a drawing of notes that wraps into lines, and not a table of records. Its keys don't use widgets/list_keys or widgets/shortcuts, since they move in two directions, write as they go, and only apply inside the roll.
