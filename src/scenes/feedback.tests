@@ -61,6 +61,20 @@ test "each hand-in keeps its own parts, result and comments" {
   })
 }
 
+test "a half-written comment is still there after a look at an earlier hand-in" {
+  play(() => {
+    lesson = after_first_try()
+    lesson.send_back()
+    lesson.agree_on("3.6.", ".5.5")
+    lesson.hand_in()
+
+    tab = lesson.open(lesson.made)
+    tab.type("Your comment", "Better than last time, when")
+    for label in ["Hand-in 1", "Hand-in 2"] { tab.click(css("[role=tab]", text: label)) }
+    expect tab.value("Your comment") == "Better than last time, when"
+  })
+}
+
 test "an earlier hand-in can be looked at, but not written on or approved" {
   play(() => {
     lesson = after_first_try()
