@@ -42,6 +42,7 @@ The brief is silent on these. Each line says what the app does today.
 - There are no due dates. A composer closes an exercise when it's over, can still comment on it, and can reopen it.
 - Only a current student can be put in a pair. One may be in several pairs of an exercise, since a class may have an odd number.
 - Reusing another exercise's pairs leaves out any pair with someone who is no longer a student.
+- A comment is on the hand-in that was showing when it was begun. Its box stays open until it's sent, whichever try is then showing.
 - A composer can watch a pair's parts as they're written.
 - A pair can be removed, with its work, until its first hand-in. An exercise can be deleted while it has no pairs.
 - A composer who is made a student loses sight of their exercises, until they're a composer again.

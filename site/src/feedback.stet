@@ -17,11 +17,14 @@ pub view Feedback(pair: PairPage, in_focus: Int) {
       <div class="stack hand-in">
         <HandInHeading pair={pair} position={position}/>
         for comment in comments { <CommentRow pair={pair} comment={comment}/> }
-        if pair.seat is :composer and position == in_focus {
-          <CommentForm pair_id={pair.id} position={position} beats={pair.score.melody.size}/>
-        } else if comments.is_empty() {
-          <p class="muted">"No comments yet."</p>
-        }
+        is_offered = pair.seat is :composer and position == in_focus
+        if comments.is_empty() and not is_offered { <p class="muted">"No comments yet."</p> }
+        <CommentForm
+          pair_id={pair.id}
+          position={position}
+          beats={pair.score.melody.size}
+          is_offered={is_offered}
+        />
       </div>
     }
   </div>
@@ -65,11 +68,18 @@ view CommentRow(pair: PairPage, comment: ShownComment) {
   </div>
 }
 
-view CommentForm(pair_id: Text, position: Int, beats: Int) {
+// Once a comment is begun, its form stays until it's sent, even if another hand-in comes into focus.
+view CommentForm(pair_id: Text, position: Int, beats: Int, is_offered: Bool) {
+  var is_begun = false
+
+  if not (is_offered or @is_begun) { return }
   <form
+    aria-label="Comment on hand-in {position + 1}"
+    on.input={@is_begun = true}
     on.submit={
       await Server.comments.add(pair_id, position, form)
       form.reset()
+      @is_begun = false
     }
   >
     <div>
