@@ -53,6 +53,19 @@ test "the picker lists the unpaired first, and tells namesakes apart" {
   })
 }
 
+test "namesakes are told apart even if a phone has put a space after one's name" {
+  play(() => {
+    lesson = start_lesson()
+    lesson.made.send(Server.people.invite("Wayan", "w1@example.com", :student))
+    lesson.made.send(Server.people.invite("Wayan ", "w2@example.com", :student))
+
+    tab = lesson.made.open_tab("/exercises/{lesson.exercise_id}")
+    tab.type(css("label:has([name=polos_id]) [role=combobox]"), "way")
+    expect tab.texts(css("[role=option]")).sorted()
+      == ["Wayan (w1@example.com)", "Wayan (w2@example.com)"]
+  })
+}
+
 test "pairing someone with themselves is explained" {
   play(() => {
     lesson = start_lesson()
