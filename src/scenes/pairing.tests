@@ -66,6 +66,40 @@ test "namesakes are told apart even if a phone has put a space after one's name"
   })
 }
 
+// Students choose their own names, and all of these read alike.
+table Spelling | typed: Str {
+  plain        | "Ni Wayan"
+  lower_case   | "ni wayan"
+  two_spaces   | "Ni  Wayan"
+  no_break     | "Ni\u{a0}Wayan"
+  zero_width   | "Ni Way\u{200b}an"
+  cyrillic     | "Ni W\u{430}yan"
+  with_address | "Ni Wayan (s0@example.com)"
+}
+
+type Class = List<Spelling> where 2 <= it.size <= 5
+
+// What's left of a label once the differences that nobody would notice are taken out.
+fn as_read(label: Str) -> Text {
+  var seen = label.replace("\u{430}", "a")
+  for unseen in [" ", "\u{a0}", "\u{200b}"] { seen = seen.replace(unseen, "") }
+  seen.lower_ascii()
+}
+
+test "no two students read alike in the picker, whatever they call themselves" (class: Class) {
+  set_time_limit(2m)
+  play(() => {
+    admin = signed_in("admin")
+    for i, spelling in class {
+      admin.send(Server.people.invite(spelling.typed, "s{i}@example.com", :student))
+    }
+
+    tab = admin.open_tab("/exercises/{set_exercise(admin, "3565")}")
+    tab.press_in(css("label:has([name=polos_id]) [role=combobox]"), "down")
+    expect Set.of(tab.texts(css("[role=option]")).map(as_read)).size == class.size
+  })
+}
+
 test "pairing someone with themselves is explained" {
   play(() => {
     lesson = start_lesson()
