@@ -41,6 +41,7 @@ The brief is silent on these. Each line says what the app does today.
 - The run limit is from 1 to 8 beats.
 - There are no due dates. A composer closes an exercise when it's over, can still comment on it, and can reopen it.
 - Only a current student can be put in a pair. One may be in several pairs of an exercise, since a class may have an odd number.
+- A composer who is making a pair sees each student's email address beside their name, since anyone can choose any name.
 - Reusing another exercise's pairs leaves out any pair with someone who is no longer a student.
 - A comment is on the hand-in that was showing when it was begun. Its box stays open until it's sent, whichever try is then showing.
 - A composer can watch a pair's parts as they're written.

@@ -83,22 +83,19 @@ view Picker(label: Str, name: HtmlName, students: [Student], paired_ids: [Text])
   </div>
 }
 
-// Those who still need a partner come first.
+// A match in the name comes before one that's only in the address, since Enter picks the first.
+// Then come those who still need a partner.
 fn options(students: [Student], paired_ids: [Text], search: Str) -> List<Option> {
-  var found = students.map(student => Option {
-    value: student.id,
-    label: label_of(student, students, paired_ids),
-  })
-
-  found.retain(option => text_search.contains(option.label, search))
-  locale.sort_by(edit found, option => option.label)
-  found.sorted_by(option => paired_ids.has(option.value))
+  var found = students.filter(it => text_search.contains(label_of(it, paired_ids), search))
+  locale.sort_by(edit found, it => label_of(it, paired_ids))
+  found.sort_by(it => (not text_search.contains(it.name, search), paired_ids.has(it.id)))
+  found.map(it => Option { value: it.id, label: label_of(it, paired_ids) })
 }
 
-// Balinese names go by order of birth, so a class may well have three called Wayan.
-fn label_of(student: Student, everyone: [Student], paired_ids: [Text]) -> Text {
-  var label = student.name
-  if everyone.count(other => other.name == student.name) > 1 { label += " ({student.email})" }
+// Anyone can join under any name, and a class may well have three called Wayan. Only the address
+// says who someone is.
+fn label_of(student: Student, paired_ids: [Text]) -> Text {
+  var label = "{student.name} ({student.email})"
   if paired_ids.has(student.id) { label += " · in a pair" }
   label
 }

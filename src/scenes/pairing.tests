@@ -49,7 +49,19 @@ test "the picker lists the unpaired first, and tells namesakes apart" {
     tab = lesson.made.open_tab("/exercises/{lesson.exercise_id}")
     tab.type(css("label:has([name=polos_id]) [role=combobox]"), "y")
     expect tab.texts(css("[role=option]"))
-      == ["Wayan (w1@example.com)", "Wayan (w2@example.com)", "ayu · in a pair"]
+      == ["Wayan (w1@example.com)", "Wayan (w2@example.com)", "ayu (ayu@example.com) · in a pair"]
+  })
+}
+
+test "Enter picks a student whose name matches, before one whose address does" {
+  play(() => {
+    lesson = start_lesson()
+    lesson.made.send(Server.people.invite("Agus", "not.budi@example.com", :student))
+    tab = lesson.made.open_tab("/exercises/{lesson.exercise_id}")
+    pick(tab, "polos", "budi")
+    pick(tab, "sangsih", "not.b")
+    tab.click("Add pair")
+    expect column(tab, 1) == ["ayu", "budi"] and column(tab, 2) == ["budi", "Agus"]
   })
 }
 
