@@ -1,9 +1,10 @@
 import test_tabs { css }
-import server/scenarios
+import server/scenarios { wait }
 import ../account { joined }
 import ../exercises { set_exercise }
-import ../lessons { start_lesson }
+import ../lessons { Lesson, start_lesson }
 import ../main { play }
+import ../pairing
 import ../people { invited }
 
 with scenarios, test_tabs
@@ -54,6 +55,21 @@ test "an exercise that has a pair can be renamed, but not rewritten or deleted" 
     tab.type("Title", "Telu")
     tab.click("Save")
     expect lesson.page().title == "Telu"
+  })
+}
+
+test "a form that's locked by a new pair shows the melody that they have, and can still be saved" {
+  play(() => {
+    Lesson { made, ayu_id, budi_id, .. } = start_lesson()
+    id = set_exercise(made, "1212")
+    tab = made.open_tab("/exercises/{id}/edit")
+    tab.type("Title", "Telu")
+    tab.type("Melody", "5656")
+    _ = made.send(Server.pairing.add(id, ayu_id, budi_id))
+    wait(2s)
+    expect tab.is_disabled("Melody") and tab.value("Melody") == "1212"
+    tab.click("Save")
+    expect made.send(Server.exercises.setting(id)).details.title == "Telu"
   })
 }
 
