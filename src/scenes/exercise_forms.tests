@@ -1,7 +1,8 @@
+import calls { Edit }
 import test_tabs { css }
 import server/scenarios { wait }
 import ../account { joined }
-import ../exercises { set_exercise }
+import ../exercises { Details, set_exercise }
 import ../lessons { Lesson, start_lesson }
 import ../main { play }
 import ../pairing
@@ -70,6 +71,32 @@ test "a form that's locked by a new pair shows the melody that they have, and ca
     expect tab.is_disabled("Melody") and tab.value("Melody") == "1212"
     tab.click("Save")
     expect made.send(Server.exercises.setting(id)).details.title == "Telu"
+  })
+}
+
+test "whatever was typed in it, a locked form shows what's saved, and saves the new words" {
+  play(() => {
+    Lesson { made, ayu_id, budi_id, .. } = start_lesson()
+    id = set_exercise(made, "1212", run_limit: 2)
+    tab = made.open_tab("/exercises/{id}/edit")
+    limit_field = "Most beats in a row for one player"
+    tab.type("Advice for the pairs (optional)", "Slowly.")
+    tab.type("Melody", each("1212", "5656", "59", ""))
+    tab.type(limit_field, each("2", "3", "9", ""))
+
+    // The other tab may have changed them too, before it added the pair.
+    first = made.send(Server.exercises.setting(id)).details
+    saved = each(copy first, Details { ..first, melody: "3232", run_limit: 1 })
+    _ = made.send(Server.exercises.update(id, Edit.of(first, saved)))
+    wait(each(0s, 2s))
+    _ = made.send(Server.pairing.add(id, ayu_id, budi_id))
+    wait(2s)
+    expect (tab.value("Melody"), tab.value(limit_field)) == (saved.melody, "{saved.run_limit}")
+
+    // A change from elsewhere stops the first press, to point it out.
+    if saved != first { tab.click("Save") }
+    tab.click("Save")
+    expect made.send(Server.exercises.setting(id)).details == Details { ..saved, advice: "Slowly." }
   })
 }
 
