@@ -40,6 +40,14 @@ view EditExercise(id: Text) at "/exercises/{id}/edit" in Shell {
   live setting = await Server.exercises.setting(id)
   var draft = Draft.of(@setting.details)
 
+  // A pair can be added in another tab, and locking a field doesn't take back what was typed in it.
+  task restore_fixed_fields {
+    run while @setting.has_pairs
+
+    @draft.melody.set(@setting.details.melody)
+    @draft.run_limit.set(@setting.details.run_limit)
+  }
+
   <title>"Edit {@setting.details.title}"</title>
   <main class="flow narrow">
     <h1>"Edit exercise"</h1>

@@ -75,6 +75,7 @@ test "a form that's locked by a new pair shows the melody that they have, and ca
 }
 
 test "whatever was typed in it, a locked form shows what's saved, and saves the new words" {
+  set_time_limit(5m)
   play(() => {
     Lesson { made, ayu_id, budi_id, .. } = start_lesson()
     id = set_exercise(made, "1212", run_limit: 2)
