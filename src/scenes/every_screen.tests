@@ -1,5 +1,7 @@
+import calls { Edit }
 import test_tabs { css }
 import server/scenarios
+import ../account
 import ../comments
 import ../lessons { Lesson, start_lesson }
 import ../main { play }
@@ -35,6 +37,16 @@ test "the screens fit a phone" {
       tab.visit(address)
       expect not tab.overflows_horizontally(css("html"))
     }
+  })
+}
+
+test "a partner's long name stays inside its card" {
+  play(() => {
+    lesson = start_lesson()
+    _ = lesson.ayu.send(Server.account.rename(Edit.of("ayu", "niluhputuayusriwahyunidewi2009")))
+    tab = lesson.budi.open_tab("/")
+    tab.resize(360, 740)
+    expect not tab.overflows_horizontally(css(".cards li"))
   })
 }
 
