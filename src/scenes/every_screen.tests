@@ -1,8 +1,10 @@
 import calls { Edit }
 import test_tabs { css }
 import server/scenarios
+import ../../share/stage { Stage }
 import ../account
 import ../comments
+import ../exercises { Details }
 import ../lessons { Lesson, start_lesson }
 import ../main { play }
 
@@ -47,6 +49,55 @@ test "a partner's long name stays inside its card" {
     tab = lesson.budi.open_tab("/")
     tab.resize(360, 740)
     expect not tab.overflows_horizontally(css(".cards li"))
+  })
+}
+
+// Makes each text that people write as long as it can be, with no space to break it at.
+fn fill_every_text(lesson: Lesson) {
+  Lesson { made, ayu, budi, exercise_id, pair_id, .. } = lesson
+  for person in [made, ayu, budi] {
+    name = person.send(Server.account.my_name())
+    _ = person.send(Server.account.rename(Edit.of(name, "W".repeat(100))))
+  }
+
+  details = made.send(Server.exercises.setting(exercise_id)).details
+  longest = Details { ..details, title: "W".repeat(80), advice: "W".repeat(1_000) }
+  _ = made.send(Server.exercises.update(exercise_id, Edit.of(details, longest)))
+  made.send(Server.comments.add(pair_id, 0, "W".repeat(2_000), none))
+}
+
+test "nothing that people write spills off a screen" {
+  set_time_limit(5m)
+  play(() => {
+    lesson = busy_lesson()
+    fill_every_text(lesson)
+
+    // Each stage puts people's names in sentences of its own.
+    stage = each(Stage.sent_back, :half_approved, :not_passed)
+    if stage is not :sent_back { lesson.approve(lesson.ayu) }
+    if stage is :not_passed {
+      lesson.approve(lesson.budi)
+      lesson.hand_in()
+    }
+
+    (exercise, pair) = ("/exercises/{lesson.exercise_id}", "/pairs/{lesson.pair_id}")
+    (made, ayu) = (lesson.made.open_tab("/"), lesson.ayu.open_tab("/"))
+    width = each(360, 1200)
+    var too_wide = List<Text>()
+    for (tab, address) in [
+      (made, "/"),
+      (made, "/people"),
+      (made, exercise),
+      (made, copy pair),
+      (ayu, "/"),
+      (ayu, pair),
+    ] {
+      tab.resize(width, 740)
+      tab.visit(address)
+      if tab.overflows_horizontally(css("html")) { too_wide.push(address) }
+    }
+
+    expect too_wide == []
   })
 }
 
