@@ -18,13 +18,15 @@
 }
 
 html, body { background: var(--paper) }
-h1, h2, h3 { font-family: var(--font-heading); overflow-wrap: anywhere }
+h1, h2, h3, p { overflow-wrap: anywhere }
+h1, h2, h3 { font-family: var(--font-heading) }
 h1 { font-size: 2rem }
 h2 { font-size: 1.3rem }
 h3 { font-size: 1.1rem }
 .brand { font-family: var(--font-heading); font-size: 1.15rem }
 .brand svg { width: 1.6rem; height: 1.6rem }
 .account { display: flex; align-items: center; gap: 0.5rem; color: inherit; text-decoration: none }
+.account .wide-only { max-width: 12rem; overflow: hidden; text-overflow: ellipsis; white-space: nowrap }
 .back { display: inline-flex; align-items: center; gap: 0.25rem; text-decoration: none }
 form.card { max-width: none }
 .flow > p:has(> .back) + * { margin-top: 0.25rem }
