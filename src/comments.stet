@@ -15,6 +15,17 @@ export mutation add(
   text: CommentText,
   beat: Int?,
 ) {
+  // Nobody reads a remark about one try under another.
+  claim if succeeds {
+    any id: Text {
+      (old db).comments.row((pair_id, id)) is none
+        and identical(
+          db.comments.row((pair_id, id)),
+          some(Private(pair_id, Comment { hand_in, beat, text, at: tx.now })),
+        )
+    }
+  }
+
   desk = access.desk(db, access.writer(tx), pair_id)
   desk.check_is_composer()
   if not 0 <= hand_in < desk.work.hand_ins.size {
