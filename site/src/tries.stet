@@ -28,6 +28,12 @@ pub fn on_show(pair: PairPage, earlier_try: Int?, mine: Side?, unsaved: [Writing
     result == pair.score
   }
 
+  // A hand-in is shown as it was handed in: the one that's chosen, or else the one that's locked.
+  spec position = earlier_try else if pair.is_locked { pair.hand_ins.size - 1 } else { -1 }
+  claim if mine is none and 0 <= position < pair.hand_ins.size {
+    score_of_hand_in(pair, position) == result
+  }
+
   var score = score_of_hand_in(pair, earlier_try else latest(pair)) else pair.score
   if mine is some(side) {
     for writing in unsaved { score = score.with_beat(side, writing.beat, writing.note) }
