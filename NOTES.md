@@ -6,6 +6,10 @@ The brief is silent on these. Each line says what the app does today.
 - **May one player do all the work?** Yes, if the run limit allows it, since the brief's three conditions are all that's judged. The composer is warned when a limit is that loose.
 - **May both players strike the same note?** Yes. Real kotekan often shares a note.
 - **Should composers share their exercises?** They don't, even with an admin. If a composer leaves, their students keep their work, but nobody else can comment on it.
+- **Should Approve stop a student whose partner has only just changed a note?** It doesn't. They approve what's on their screen as they press, even if it came a fifth of a second earlier, and the partner can then hand that in. The alternative is to refuse the first press after any change by the partner.
+- **Should closing an exercise protect unfinished work?** It doesn't. After a confirmation the composer can remove any pair that has never handed in, even one whose students have both approved, and that can't be undone.
+- **Should the composer's table of pairs tell namesakes apart?** It shows only names, which students can change at any time. Addresses are shown only while a pair is being made, and on the People screen.
+- **Should strangers be able to join?** They can, and see nothing until they're paired. But they're listed for every composer, and each account may save 100,000 times a day. Seven such accounts filled a 256 MB server, which then refused any student who had saved 1,000 times that day. The alternative is to invite everyone, by `anyone_may_join` in share/joining.stet.
 
 ## Rules that must always hold
 
@@ -37,8 +41,9 @@ The brief is silent on these. Each line says what the app does today.
 - Nobody is set an exercise that can't be passed.
 
 ## Other rules that a user would notice
-- A melody has 4 to 32 beats. Each is a note from 1 to 7 or a rest, which is written as a dot or a 0.
+- A melody has 4 to 32 beats. Each is a note from 1 to 7 or a rest, which is written as a dot, a 0 or a dash. So 3-5-6-5 has seven beats. Spaces, commas and bar lines are ignored.
 - The run limit is from 1 to 8 beats.
+- If a pair is added while the exercise's form is open, an unsaved melody or limit goes back to the saved one.
 - There are no due dates. A composer closes an exercise when it's over, can still comment on it, and can reopen it.
 - Only a current student can be put in a pair. One may be in several pairs of an exercise, since a class may have an odd number.
 - A composer who is making a pair sees each student's email address beside their name, since anyone can choose any name.

@@ -15,11 +15,11 @@ The proofs trust Stet's store, and that sign-in found the right person. They sto
 
 **For every change that the server can save,** including by a mutation that's added later:
 - Students edit only their own part, and each edit makes a new version of the same length.
-- A student approves only for themselves, and only the versions that their page sent, which have to be the ones that are there at that moment.
+- A student approves only for themselves, and only the versions that their page sent, which have to be the ones that are there at that moment. The server can't call `Seen.of` to make up what a page sent, but nothing stops code that sets out to decode one.
 - A hand-in holds exactly the parts that both students approved.
 - Handed-in parts stay locked until the composer sends them back, which clears both approvals. A hand-in is never changed or lost.
 - Only its composer changes an exercise, makes or removes its pairs, or comments, and a comment is always on a hand-in.
-- A melody and its limit never change under a pair, and a pair's work doesn't change while the exercise is closed.
+- A melody and its limit never change under a pair, and nothing is written, approved, handed in or sent back while the exercise is closed. A pair that has never handed in can still be removed then, with its work.
 - Every pair has an exercise, and its parts and hand-ins are as long as that melody. Locked parts are the latest hand-in.
 
 **Approving and handing in:**
@@ -33,7 +33,8 @@ The proofs trust Stet's store, and that sign-in found the right person. They sto
 
 **Verdicts:**
 - A pair is listed as "Passed" or "Doesn't pass" exactly while its parts are handed in. That's the verdict on those saved parts, over its own exercise's melody and limit.
-- The score that the page puts together for an earlier hand-in is that hand-in's parts, over the same melody and limit. One proved function gives both verdicts.
+- The score that the page puts together for a chosen or a locked hand-in is that hand-in's parts, over the same melody and limit. One proved function gives both verdicts.
+- A comment that's accepted is saved as it was sent, on that hand-in and that beat.
 
 **Who sees what:**
 - A pair's saved parts and comments can be opened only for its two students and its composer. That covers the one function that opens them for a reply.
@@ -48,8 +49,10 @@ Exercises and pairs aren't private rows, so the last two cover only those two qu
 - The proofs about changes don't cover rows from a backup or another release. So a start checks that each pair has an exercise, that its work fits the melody, and that locked parts are the ones approved and handed in. If not, the server doesn't start.
 
 ## What's only tested
-- That no other reply gives away a pair's work, an exercise, who is paired, or an email address. Each test plays a scene twice with a different secret, and compares all that outsiders are sent. They don't compare timing, and an id starts with a counter, so it hints at how many rows the server has made.
+- That no other reply gives away a pair's work, an exercise, who is paired, or an email address. Each test plays a scene twice with a different secret, and compares all that outsiders are sent. They don't compare timing, and an id starts with the time when it was made, so a student can tell when their exercise was set.
 - That the other allowed actions do work. Lessons are compared with a plain model, and there are tests of several people at once, lost replies, crashes and restarts.
+- That a strike lands on the beat that was sent, and that a pair's screen is sent the right names, approvals and comments.
+- That only current students are paired, so never the composer, and only while the exercise is open.
 - That the lists leave nobody out, their totals, and the stages before a hand-in.
 - That each rule about changes refuses what it should, since one that allowed too much would still be proved.
 - Reading a typed melody, everything that a screen shows, and accounts.

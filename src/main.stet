@@ -26,7 +26,7 @@ claim never uses private_rows.read_as except [
   state.State.invariants,
 ]
 
-// What someone saw always comes from their page, and is never made up here.
+// What someone saw should come from their page, so this bans the ordinary way to make it up.
 claim never uses calls.Seen.of
 
 fn main() {

@@ -247,7 +247,7 @@ pub fn State.save_work(edit self, pair_id: Str, take changed: Work) {
   @put_work(pair_id, changed)
 }
 
-// The only way to give an approval. It's of the versions that the student's page sent, since
+// The only way to give an approval. It takes the versions as the student's page sent them, and
 // main.stet rules out `Seen.of` on the server. `State.rules` adds that those are the current ones.
 pub fn State.save_approval(edit self, pair_id: Str, saved: Work, side: Side, seen: Seen<Versions>) {
   proved require @saved_work(pair_id) == saved

@@ -68,7 +68,7 @@ view CommentRow(pair: PairPage, comment: ShownComment) {
   </div>
 }
 
-// Once a comment is begun, its form stays until it's sent, even if another hand-in comes into focus.
+// Once a comment is begun, its form stays until it's sent, whichever hand-in is then in focus.
 view CommentForm(pair_id: Text, position: Int, beats: Int, is_offered: Bool) {
   var is_begun = false
 
