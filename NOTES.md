@@ -1,15 +1,7 @@
 # Notes
 
 ## Open questions about the spec
-The brief is silent on these. Each line says what the app does today.
-- **May a pair hand in parts that don't pass?** Yes, after a warning. The hand-in is marked "Doesn't pass", so that a pair who are stuck can get the composer's comments.
-- **May one player do all the work?** Yes, if the run limit allows it, since the brief's three conditions are all that's judged. The composer is warned when a limit is that loose.
-- **May both players strike the same note?** Yes. Real kotekan often shares a note.
-- **Should composers share their exercises?** They don't, even with an admin. If a composer leaves, their students keep their work, but nobody else can comment on it.
-- **Should Approve stop a student whose partner has only just changed a note?** It doesn't. They approve what's on their screen as they press, even if it came a fifth of a second earlier, and the partner can then hand that in. The alternative is to refuse the first press after any change by the partner.
-- **Should closing an exercise protect unfinished work?** It doesn't. After a confirmation the composer can remove any pair that has never handed in, even one whose students have both approved, and that can't be undone.
-- **Should the composer's table of pairs tell namesakes apart?** It shows only names, which students can change at any time. Addresses are shown only while a pair is being made, and on the People screen.
-- **Should strangers be able to join?** They can, and see nothing until they're paired. But they're listed for every composer, and each account may save 100,000 times a day. Seven such accounts filled a 256 MB server, which then refused any student who had saved 1,000 times that day. The alternative is to invite everyone, by `anyone_may_join` in share/joining.stet.
+None.
 
 ## Rules that must always hold
 
@@ -29,28 +21,43 @@ The brief is silent on these. Each line says what the app does today.
 - Handed-in parts stay locked until the composer sends them back, and then both have to approve again.
 - A hand-in is never changed or lost.
 - Nothing is written, approved, handed in or sent back while an exercise is closed.
-- The melody and the run limit never change under a pair.
+- What a pair is judged by never changes under them: the melody, the run limit, each part's keys, and whether both must strike a shared key.
 - Only the exercise's composer comments, and only on something that was handed in.
 
 ### Passing
 - A pair passes exactly when every melody note is covered, no wrong note sounds, and neither part exceeds the run limit.
-- A melody note is covered when at least one part strikes that same note on that beat.
-- A strike is wrong when the melody has another note on that beat, or a rest.
+- Each part has at least one key, from the notes 1 to 7. A key that both parts have is shared.
+- A melody note is covered when a part that has its key strikes that same note on that beat. Under "Both must strike a shared key", a note on a shared key is one gap until both parts strike it.
+- A strike is wrong when it's off that part's keys, or the melody has another note on that beat, or a rest. It covers nothing, is one wrong note, and counts in a run like any strike.
 - Runs are counted around the repeat. A part with no rest never stops, so it exceeds every limit.
-- A hand-in is judged by its own parts, over its own exercise's melody and limit.
-- Nobody is set an exercise that can't be passed.
+- A hand-in is judged by its own parts, over its own exercise's melody, limit and keys.
+- Nobody is set an exercise that can't be passed, and none that can be passed is refused.
+- No student's screen shows the composer's preview of passing parts.
 
 ## Other rules that a user would notice
 - A melody has 4 to 32 beats. Each is a note from 1 to 7 or a rest, which is written as a dot, a 0 or a dash. So 3-5-6-5 has seven beats. Spaces, commas and bar lines are ignored.
 - The run limit is from 1 to 8 beats.
-- If a pair is added while the exercise's form is open, an unsaved melody or limit goes back to the saved one.
+- A new exercise starts with all seven keys for both parts, and "Either may strike a shared key". So does every exercise that was saved before there were keys.
+- An exercise in which a part has no keys is refused, even if the other part could play it alone.
+- The form says why an exercise can't be passed before it's sent. It names the first beat whose note is on neither part's keys. Failing that, it gives the smallest limit that would work, or says that none up to 8 would.
+- One player may do all the work, if the keys and the limit allow it. The form, locked or not, warns exactly when a pair could pass with one part silent.
+- While the form holds an exercise that can be passed, locked or not, the composer can see and play one pair of parts that passes it.
+- If a pair is added while the exercise's form is open, an unsaved melody, limit, keys or choice about shared keys goes back to the saved one.
+- A student can write any note, on their keys or off them. Both players may strike the same note.
+- The findings say when a strike is off its part's keys, and which part is missing from a shared note that both must strike.
+- Unless both parts have all seven keys, the pair's screen and the composer's screen for the exercise state each part's keys, and the roll marks each row with P, S or both. Under "both", those screens say that both must strike a shared key.
+- A pair may hand in parts that don't pass, after a warning, so that they can get the composer's comments. The hand-in is marked "Doesn't pass".
+- A student approves what's on their screen as they press, even if their partner changed it a moment earlier.
+- After a send-back, both students are told so beside the approvals, with a link to the comments, until they hand in again.
 - There are no due dates. A composer closes an exercise when it's over, can still comment on it, and can reopen it.
 - Only a current student can be put in a pair. One may be in several pairs of an exercise, since a class may have an odd number.
-- A composer who is making a pair sees each student's email address beside their name, since anyone can choose any name.
+- A composer who is making a pair sees each student's email address beside their name, since anyone can choose any name. The table of pairs shows only names, so it doesn't tell namesakes apart.
 - Reusing another exercise's pairs leaves out any pair with someone who is no longer a student.
 - A comment is on the hand-in that was showing when it was begun. Its box stays open until it's sent, whichever try is then showing.
 - A composer can watch a pair's parts as they're written.
-- A pair can be removed, with its work, until its first hand-in. An exercise can be deleted while it has no pairs.
+- A pair can be removed, with its work, until its first hand-in, even if both have approved or the exercise is closed. An exercise can be deleted while it has no pairs.
+- Composers don't share exercises, even with an admin. If one leaves, their students keep their work, but nobody else can comment on it.
+- A stranger who joins sees nothing until they're paired, but is listed for every composer, and may save 100,000 times a day like anyone else.
 - A composer who is made a student loses sight of their exercises, until they're a composer again.
 - Once both have approved, either student hands in. A pair counts as passed in the lists only while its passing parts are handed in.
 - Anyone can change their own name. A student whose invitation is withdrawn stays in their pairs, as "A former student".

@@ -8,7 +8,7 @@ A web app for learning Balinese kotekan. A composer sets a short melody in numbe
 
 These need Node 22.15 or later, and the tests need Chromium. The server also starts with no settings, but then nobody can set an exercise. Sign in as the admin, who is a composer too, and change your name under your account. Anyone can join as a student, with a mailed code that `stet run` prints. On the People screen, composers invite and disable students, and admins give roles. Any admin can demote or disable another.
 
-[NOTES.md](NOTES.md) has the rules, and the questions that the brief leaves open.
+[NOTES.md](NOTES.md) has the rules.
 
 ## What's proved
 The proofs trust Stet's store, and that sign-in found the right person. They stop at a query's result or a function's answer, so what's then drawn is only tested.
