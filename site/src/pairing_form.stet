@@ -31,7 +31,12 @@ pub view PairingForm(exercise: ExercisePage, students: [Student]) {
         </div>
       </form>
       <p class="muted">
-        "{@unpaired.with_noun("student has", "students have")} no partner here yet. In an odd-sized class, someone can be in two pairs."
+        if @unpaired == 0 {
+          "Everyone has a partner here. "
+        } else {
+          "{@unpaired.with_noun("student has", "students have")} no partner here yet. "
+        }
+        "In an odd-sized class, someone can be in two pairs."
       </p>
       if exercise.pairs.is_empty() and not exercise.others_with_pairs.is_empty() {
         <ReuseForm exercise={exercise}/>

@@ -2,6 +2,7 @@
 import avatar { Avatar }
 import calls { Seen }
 import icons { Icon }
+import locale
 import widgets/dialog
 import widgets/relative_time { RelativeTime }
 import ../../share/score { Side }
@@ -97,7 +98,7 @@ view HandedIn(pair: PairPage) {
   if pair.hand_ins.last() is some(latest) {
     <p class="handed-in" role="status">
       <Icon name={icons.lock}/>
-      <span>"Handed in " <RelativeTime at={latest.at} is_past={true}/></span>
+      <span>"Handed in " <HowLongAgo key={pair.hand_ins.size} at={latest.at}/></span>
     </p>
   }
   if pair.is_closed {
@@ -108,5 +109,21 @@ view HandedIn(pair: PairPage) {
     </button>
   } else {
     <p class="muted">"The parts are locked, unless {pair.composer} sends them back."</p>
+  }
+}
+
+// For the first minute, RelativeTime would say only "now".
+view HowLongAgo(at: Moment) {
+  var is_recent = Clock.now() < at + 1m
+
+  task grow_old {
+    while Clock.now() < at + 1m { await sleep(at + 1m - Clock.now()) }
+    @is_recent = false
+  }
+
+  if @is_recent {
+    <time datetime="{at}" title={locale.date_time(at)}>"just now"</time>
+  } else {
+    <RelativeTime at={at} is_past={true}/>
   }
 }

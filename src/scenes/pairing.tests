@@ -28,7 +28,8 @@ test "a composer pairs two students, who then find the exercise" {
     pick(tab, "polos", "dew")
     pick(tab, "sangsih", "cit")
     tab.click("Add pair")
-    expect tab.has_text(css("main"), "0 students have no partner")
+    expect tab.has_text(css("main"), "Everyone has a partner here.")
+    expect not tab.has_text(css("main"), "no partner")
     expect column(tab, 1) == ["ayu", "dewi"] and column(tab, 2) == ["budi", "citra"]
     expect citra.open_tab("/").is_visible("You play sangsih, with dewi.")
 

@@ -1,5 +1,6 @@
 import test_tabs { BrowserTab, css }
 import server/scenarios { becomes_true, wait }
+import ../comments
 import ../lessons { start_lesson, write_part }
 import ../main { play }
 
@@ -99,5 +100,29 @@ test "a student withdraws an approval, and the composer sends a hand-in back" {
     made.click("Send back for another try")
     expect becomes_true(2s, () => approvals(budi) == ["Not approved", "Not approved"])
     expect budi.is_enabled("Beat 1, note 3")
+  })
+}
+
+test "each hand-in was just now for a minute, and then a minute ago" {
+  play(() => {
+    lesson = start_lesson("3565")
+    tab = lesson.open(lesson.budi)
+    for _ in 0..2 {
+      lesson.agree_on("3.6.", ".5.5")
+      lesson.hand_in()
+
+      // The comments' times keep the page's clock ticking at other moments.
+      wait(17s)
+      lesson.made.send(Server.comments.add(lesson.pair_id, 0, "Good.", none))
+      var said = List<Text>()
+      for _ in 0..80 {
+        [words] = tab.texts(css(".handed-in")) else panic("it's said once")
+        if said.last() != words { said.push(words) }
+        wait(1s)
+      }
+
+      expect said == ["Handed in just now", "Handed in 1 minute ago"]
+      lesson.send_back()
+    }
   })
 }
