@@ -1,3 +1,5 @@
+/* A link to the comments has to stop short of the header. */
+.feedback { scroll-margin-top: 4.5rem }
 .feedback :is(h2, h3, p) { margin: 0 }
 .hand-in { --gap: 0.6rem }
 .hand-in + .hand-in { padding-top: 1rem; border-top: 1px solid var(--border) }

@@ -10,7 +10,7 @@ import ./tries
 
 // A new comment goes on the hand-in at `in_focus`.
 pub view Feedback(pair: PairPage, in_focus: Int) {
-  <div class="card stack feedback">
+  <div id="comments" class="card stack feedback">
     <h2>"Comments from {pair.composer}"</h2>
     for position in reverse 0..pair.hand_ins.size key position {
       comments = pair.comments.filter(comment => comment.hand_in == position)

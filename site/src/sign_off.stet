@@ -17,6 +17,14 @@ pub view SignOff(pair: PairPage, is_saving: Bool) {
       <PlayerRow player={pair.polos}/>
       <PlayerRow player={pair.sangsih}/>
     </ul>
+    if pair.seat is :player(_) and not pair.is_locked and not pair.hand_ins.is_empty() {
+      <p class="alert warning sent-back" role="status">
+        <span>
+          "{pair.composer} sent this back. "
+          <a href="#comments">"Read the comments"</a>
+        </span>
+      </p>
+    }
     if pair.is_locked {
       <HandedIn pair={pair}/>
     } else if pair.is_closed {

@@ -161,3 +161,62 @@ test "the same parts are judged by each exercise's own melody and limit, whereve
     expect lesson.open(ayu).texts(css(".hand-in .badge")) == [verdict]
   })
 }
+
+// The pair's hand-in of the longest melody, with a comment.
+fn after_long_try() -> Lesson {
+  lesson = start_lesson("1234 567.".repeat(4))
+  lesson.agree_on("12.4 5...".repeat(4), "..3. .67.".repeat(4))
+  lesson.hand_in()
+  lesson.made.send(Server.comments.add(lesson.pair_id, 0, "Try it faster.", none))
+  lesson
+}
+
+test "both students are told of a send-back beside the approvals, until they hand in again" {
+  play(() => {
+    lesson = after_long_try()
+    tab = lesson.open(each(copy lesson.ayu, copy lesson.budi))
+    notice = css(".sign-off .sent-back")
+    expect tab.count(notice) == 0
+    lesson.send_back()
+    wait(2s)
+    expect tab.texts(notice) == ["made sent this back. Read the comments"]
+    write_part(lesson.ayu, lesson.pair_id, "1...".repeat(8))
+    for student in [copy lesson.ayu, copy lesson.budi] {
+      lesson.approve(student)
+      wait(2s)
+      expect tab.count(notice) == 1
+    }
+
+    lesson.hand_in()
+    wait(2s)
+    expect tab.count(notice) == 0
+  })
+}
+
+test "a pair that has never handed in isn't told of a send-back" {
+  play(() => {
+    lesson = start_lesson()
+    expect lesson.open(lesson.ayu).count(css(".sent-back")) == 0
+  })
+}
+
+test "the link beside the approvals brings the comments into view, each time" {
+  set_time_limit(2m)
+  play(() => {
+    lesson = after_long_try()
+    lesson.send_back()
+    tab = lesson.open(lesson.budi)
+    (width, height) = each((360, 640), (1200, 700))
+    tab.resize(width, height)
+    for _ in 0..2 {
+      tab.click("Hear both")
+      expect tab.bounding_box(css(".comment")).y > F64(height)
+      tab.click("Read the comments")
+      wait(1s)
+      (header, comment) =
+        (tab.bounding_box(css(".shell > header")), tab.bounding_box(css(".comment")))
+      expect tab.bounding_box(css(".feedback h2")).y >= max(0.0, header.y + header.height)
+      expect comment.y + comment.height <= F64(height)
+    }
+  })
+}
