@@ -1,6 +1,7 @@
 // Whether a melody and a run limit make a fair exercise.
 part proofs/difficulty
 
+import ./keys
 import ./notation { Line, Melody, Note, RunLimit }
 import ./runs { always_rests_in_time }
 import ./score { Score }
@@ -29,7 +30,7 @@ pub fn taking_turns(melody: Melody, limit: RunLimit) -> Score {
     proof rests_between_turns(melody, limit, 1, sangsih)
   }
 
-  Score { melody, run_limit: limit, polos, sangsih }
+  Score { melody, run_limit: limit, keys: keys.unrestricted, polos, sangsih }
 }
 
 fn turns(melody: Melody, player: Int) -> Line {

@@ -8,7 +8,7 @@ fn has_answer(melody: Melody, run_limit: RunLimit) -> Bool {
       if (choice >> beat) & 1 == 1 { polos[beat] = none } else { sangsih[beat] = none }
     }
 
-    attempt = Score { melody, run_limit, polos, sangsih }
+    attempt = Score { melody, run_limit, keys: keys.unrestricted, polos, sangsih }
     if attempt.passes() { return true }
   }
 

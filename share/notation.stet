@@ -15,6 +15,8 @@ pub type MelodyText = Text
 // The most beats in a row that one player may strike.
 pub type RunLimit = Int where 1 <= it <= 8, "Choose a limit from 1 to 8."
 
+pub const all_notes: List<Note> = [1, 2, 3, 4, 5, 6, 7]
+
 pub fn is_melody(line: [Note?]) -> Bool {
   min_beats <= line.size <= max_beats and line.any(beat => beat is not none)
 }

@@ -1,4 +1,5 @@
 // Two parts laid over a melody, and whether they pass. The server and the page both judge by this.
+import ./keys { Keys }
 import ./notation { Line, Melody, Note, RunLimit }
 import ./runs { always_rests_in_time, is_tiring_run, Run }
 
@@ -11,7 +12,7 @@ pub fn Side.other(self) -> Side {
   if self is :polos { :sangsih } else { :polos }
 }
 
-pub data Score { melody: Melody, run_limit: RunLimit, polos: Line, sangsih: Line }
+pub data Score { melody: Melody, run_limit: RunLimit, keys: Keys, polos: Line, sangsih: Line }
   where polos.size == melody.size and sangsih.size == melody.size
 
 pub fn Score.part(self, side: Side) -> read Line {
@@ -29,30 +30,48 @@ pub fn Score.with_beat(self, side: Side, beat: Int, note: Note?) -> Score {
   changed
 }
 
-// The beats whose melody note neither part strikes.
+// Whether this part strikes the melody's note on this beat, and on a key of its own.
+pub fn Score.covers(self, side: Side, beat: Int) -> Bool {
+  @melody[beat] is some(note) and @part(side)[beat] == note and @keys.has(side, note)
+}
+
+// The beats whose melody note neither part covers, or only one when both must.
 pub fn Score.gaps(self) -> List<Size> {
   claim are_beats_in_order(result, @melody.size)
   claim every beat in 0..@melody.size {
     result.has(beat)
-      == (@melody[beat] is some(note) and @polos[beat] != note and @sangsih[beat] != note)
+      == (@melody[beat] is some(note)
+        and if @keys.needs_both(note) {
+          @polos[beat] != note or @sangsih[beat] != note
+        } else {
+          not (@polos[beat] == note and @keys.polos.has(note))
+            and not (@sangsih[beat] == note and @keys.sangsih.has(note))
+        })
   }
 
   beats_where(@melody.size, beat => {
-    wanted = @melody[beat]
-    wanted is not none and @polos[beat] != wanted and @sangsih[beat] != wanted
+    note = @melody[beat] else return false
+    (by_polos, by_sangsih) = (@covers(:polos, beat), @covers(:sangsih, beat))
+    if @keys.needs_both(note) {
+      not (by_polos and by_sangsih)
+    } else {
+      not (by_polos or by_sangsih)
+    }
   })
 }
 
-// The beats on which a part strikes a note that the melody doesn't have there.
+// The beats on which a part strikes a note that the melody doesn't have there, or that's off its
+// keys.
 pub fn Score.wrong_notes(self, side: Side) -> List<Size> {
   spec played = if side is :polos { @polos } else { @sangsih }
   claim are_beats_in_order(result, @melody.size)
   claim every beat in 0..@melody.size {
-    result.has(beat) == (played[beat] is some(note) and @melody[beat] != note)
+    result.has(beat)
+      == (played[beat] is some(note) and (@melody[beat] != note or not @keys.has(side, note)))
   }
 
   part = @part(side)
-  beats_where(@melody.size, beat => part[beat] is not none and part[beat] != @melody[beat])
+  beats_where(@melody.size, beat => part[beat] is not none and not @covers(side, beat))
 }
 
 // No beat is listed twice, so the list's size counts them.
@@ -90,9 +109,22 @@ pub fn Score.passes(self) -> Bool {
       and (@sangsih[beat] is none or @sangsih[beat] == @melody[beat])
   }
 
+  spec is_on_keys = every beat in 0..@melody.size {
+    (if @polos[beat] is some(note) { @keys.polos.has(note) })
+      and (if @sangsih[beat] is some(note) { @keys.sangsih.has(note) })
+  }
+
+  spec is_doubled = every beat in 0..@melody.size {
+    if @melody[beat] is some(note) and @keys.needs_both(note) {
+      @polos[beat] == note and @sangsih[beat] == note
+    }
+  }
+
   claim result
     == (is_covered
       and is_in_tune
+      and is_on_keys
+      and is_doubled
       and always_rests_in_time(@polos, @run_limit)
       and always_rests_in_time(@sangsih, @run_limit))
 
@@ -101,6 +133,15 @@ pub fn Score.passes(self) -> Bool {
     every beat in 0..@melody.size {
       every note: Note {
         (@polos[beat] == note or @sangsih[beat] == note) == (@melody[beat] == note)
+      }
+    }
+  }
+
+  // Under "both", neither player is ever left alone on a key that they share.
+  claim if result and @keys.sharing is :both {
+    every note in @keys.polos {
+      if @keys.sangsih.has(note) {
+        every beat in 0..@melody.size { (@polos[beat] == note) == (@sangsih[beat] == note) }
       }
     }
   }

@@ -3,6 +3,7 @@
 import calls
 import server/backend { Staff, Tx, User }
 import server/private_rows { Private }
+import ../share/keys
 import ../share/score { Score, Side }
 import ./roles { Role }
 import ./soundness
@@ -148,5 +149,5 @@ pub fn Desk.score(self) -> Score {
   claim result.polos == @work.polos.notes and result.sangsih == @work.sangsih.notes
 
   Exercise { melody, run_limit, .. } = @exercise
-  Score { melody, run_limit, polos: @work.polos.notes, sangsih: @work.sangsih.notes }
+  Score { melody, run_limit, keys: keys.unrestricted, polos: @work.polos.notes, sangsih: @work.sangsih.notes }
 }

@@ -1,8 +1,7 @@
 // What the roll draws on each beat.
-import ../../share/notation { Note }
+import ../../share/notation { all_notes, Note }
 import ../../share/runs { is_tiring_run, Run }
 import ../../share/score { Score, Side }
-import ./numbers { all_notes }
 
 pub data Stroke { note: Note?, is_wrong: Bool, is_tiring: Bool }
 
@@ -39,7 +38,8 @@ spec fn is_marked(stroke: Stroke, score: Score, side: Side, beat: Int) -> Bool {
   part = score.part(side)
   0 <= beat < part.size
     and stroke.note == part[beat]
-    and stroke.is_wrong == (stroke.note is some(note) and score.melody[beat] != note)
+    and stroke.is_wrong == (stroke.note is some(note)
+      and (score.melody[beat] != note or not score.keys.has(side, note)))
     and stroke.is_tiring == any run: Run {
       is_tiring_run(part, score.run_limit, run) and run.covers(beat, part.size)
     }

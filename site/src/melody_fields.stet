@@ -2,10 +2,10 @@
 import editing { Draft }
 import icons { Icon }
 import ../../share/difficulty
-import ../../share/notation { Melody, Note, RunLimit }
+import ../../share/notation { all_notes, Melody, Note, RunLimit }
 import ../../src/exercises { Details }
 import ./gamelan
-import ./numbers { all_notes, syllable }
+import ./numbers { syllable }
 import ./playback { PlayButton }
 
 pub view MelodyFields(edit draft: Draft<Details>, is_fixed: Bool) {

@@ -24,5 +24,3 @@ pub table syllable(note: Note) -> Str {
   6 => "dang"
   7 => "daing"
 }
-
-pub const all_notes: List<Note> = [1, 2, 3, 4, 5, 6, 7]

@@ -1,7 +1,10 @@
+import ../../share/keys
+
 fn heard(mix: Mix) -> List<List<Note>> {
   music = Score {
     melody: [3, 5, 6, none],
     run_limit: 2,
+    keys: keys.unrestricted,
     polos: [3, none, 1, none],
     sangsih: [3, 5, none, none],
   }

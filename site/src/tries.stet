@@ -13,6 +13,7 @@ pub fn score_of_hand_in(pair: PairPage, position: Int) -> Score? {
   claim if result is some(judged) {
     judged.melody == pair.score.melody
       and judged.run_limit == pair.score.run_limit
+      and judged.keys == pair.score.keys
       and judged.polos == pair.hand_ins[position].polos
       and judged.sangsih == pair.hand_ins[position].sangsih
   }

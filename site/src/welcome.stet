@@ -1,4 +1,5 @@
 // What a visitor sees: the sign-in form, and a pattern to try.
+import ../../share/keys
 import ../../share/score { Score }
 import ./gamelan
 import ./playback { Transport }
@@ -26,6 +27,7 @@ pub view Welcome() {
 const unfinished = Score {
   melody: [3, 5, 6, 3, 5, 6, 5, 2],
   run_limit: 2,
+  keys: keys.unrestricted,
   polos: [3, none, none, 3, 5, none, none, 2],
   sangsih: [none, 5, 6, none, none, none, none, none],
 }
