@@ -23,6 +23,20 @@ pub fn Keys.has(self, side: Side, note: Note) -> Bool {
   if side is :polos { @polos.has(note) } else { @sangsih.has(note) }
 }
 
+// Each key once, lowest first, so that the same keys are equal however they were chosen.
+pub fn Keys.in_order(self) -> Keys {
+  claim result.sharing == @sharing
+  claim every side: Side {
+    every note: Note { result.has(side, note) == @has(side, note) }
+  }
+
+  Keys {
+    ..self,
+    polos: all_notes.filter(note => @polos.has(note)),
+    sangsih: all_notes.filter(note => @sangsih.has(note)),
+  }
+}
+
 pub fn Keys.is_shared(self, note: Note) -> Bool { @polos.has(note) and @sangsih.has(note) }
 
 pub fn Keys.needs_both(self, note: Note) -> Bool {

@@ -2,6 +2,7 @@
 
 pub const min_beats = 4
 pub const max_beats = 32
+pub const max_limit = 8
 
 pub type Note = Int where 1 <= it <= 7
 pub type Line = List<Note?> where it.size <= max_beats
@@ -13,7 +14,7 @@ pub type MelodyText = Text
     "Write 4 to 32 beats, each a note from 1 to 7 or a dot for a rest."
 
 // The most beats in a row that one player may strike.
-pub type RunLimit = Int where 1 <= it <= 8, "Choose a limit from 1 to 8."
+pub type RunLimit = Int where 1 <= it <= max_limit, "Choose a limit from 1 to 8."
 
 pub const all_notes: List<Note> = [1, 2, 3, 4, 5, 6, 7]
 

@@ -3,7 +3,6 @@
 import calls
 import server/backend { Staff, Tx, User }
 import server/private_rows { Private }
-import ../share/keys
 import ../share/score { Score, Side }
 import ./roles { Role }
 import ./soundness
@@ -146,8 +145,8 @@ pub fn Desk.check_is_composer(self) {
 
 pub fn Desk.score(self) -> Score {
   claim result.melody == @exercise.melody and result.run_limit == @exercise.run_limit
+  claim result.keys == @exercise.keys
   claim result.polos == @work.polos.notes and result.sangsih == @work.sangsih.notes
 
-  Exercise { melody, run_limit, .. } = @exercise
-  Score { melody, run_limit, keys: keys.unrestricted, polos: @work.polos.notes, sangsih: @work.sangsih.notes }
+  @exercise.puzzle().with_parts(@work.polos.notes, @work.sangsih.notes)
 }

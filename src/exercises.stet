@@ -2,29 +2,39 @@
 import calls { Edit, Seen }
 import server/backend { Staff, Tx }
 import ../share/difficulty
+import ../share/keys { Keys, unrestricted }
 import ../share/notation { MelodyText, RunLimit }
+import ../share/puzzle { Puzzle }
 import ./access
 import ./state { Advice, Exercise, State, Title }
 
 // What a composer fills in.
-pub data Details { title: Title, advice: Advice = "", melody: MelodyText, run_limit: RunLimit = 2 }
+pub data Details {
+  title: Title,
+  advice: Advice = "",
+  melody: MelodyText,
+  run_limit: RunLimit = 2,
+  keys: Keys = unrestricted,
+}
 
-// Once an exercise has pairs, its melody and its limit are fixed.
+// Once an exercise has pairs, its melody, its limit and its keys are fixed.
 pub data Setting { key id: Text, details: Details, has_pairs: Bool }
 
 fn Details.new(exercise: Exercise) -> Details {
-  Exercise { title, advice, run_limit, .. } = exercise
-  Details { title, advice, melody: notation.write_line(exercise.melody), run_limit }
+  Exercise { title, advice, run_limit, keys, .. } = exercise
+  Details { title, advice, melody: notation.write_line(exercise.melody), run_limit, keys }
 }
 
 fn to_exercise(composer_id: Str, details: Details) -> Exercise {
   Details { title, advice, run_limit, .. } = details
   melody = notation.read_melody(details.melody) else panic("a MelodyText can be read")
-  if not difficulty.can_be_passed(melody, run_limit) {
-    fail calls.invalid(difficulty.impossible_reason, field: "run_limit")
+  keys = details.keys.in_order()
+  if difficulty.obstacle(Puzzle { melody, run_limit, keys }) is some(obstacle) {
+    field = if obstacle is :needs_limit(_) { "run_limit" } else { "melody" }
+    fail calls.invalid(obstacle.reason(), field: field)
   }
 
-  Exercise { composer_id, title, advice, melody, run_limit }
+  Exercise { composer_id, title, advice, melody, run_limit, keys }
 }
 
 export query setting(composer: Staff, db: State, id: Text) -> Setting {
@@ -47,8 +57,10 @@ export mutation update(
 ) -> Details {
   saved = access.own_exercise(db, access.writer(tx), id)
   edited = to_exercise(saved.composer_id, change.over(Details(saved)))
-  if db.has_pairs(id) and (edited.melody != saved.melody or edited.run_limit != saved.run_limit) {
-    fail calls.invalid("Pairs are working on this melody and limit, so those can't change now.")
+  if db.has_pairs(id) and edited.puzzle() != saved.puzzle() {
+    fail calls.invalid(
+      "Pairs are working on this melody, limit and keys, so those can't change now."
+    )
   }
 
   db.exercises.put(id, Exercise { ..edited, is_closed: saved.is_closed })

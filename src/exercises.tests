@@ -1,7 +1,11 @@
 import test_tabs { css }
 import server/scenarios { TestClient }
+import ../share/keys { keys_of, telu }
 import ./account { joined }
+import ./lessons { Lesson, start_lesson }
 import ./main { play }
+import ./overview
+import ./pairing
 import ./people { invited }
 
 pub fn set_exercise(
@@ -9,8 +13,9 @@ pub fn set_exercise(
   melody: MelodyText,
   run_limit: RunLimit = 2,
   title: Title = "Norot",
+  keys: Keys = unrestricted,
 ) -> Text {
-  composer.send(Server.exercises.add(Details { title, melody, run_limit }))
+  composer.send(Server.exercises.add(Details { title, melody, run_limit, keys }))
 }
 
 test "a composer sees their own exercises, newest first" with scenarios, test_tabs {
@@ -34,5 +39,74 @@ test "an exercise that no pair could pass is refused" with scenarios {
     (made, _) = invited("made", :composer)
     expect set_exercise(made, "35653", run_limit: 1) fails e and e.message.contains("No pair could")
     _ = set_exercise(made, "35.53", run_limit: 1)
+  })
+}
+
+fn saved_details(composer: TestClient, id: Str) -> Details {
+  composer.send(Server.exercises.setting(id)).details
+}
+
+fn change_to(composer: TestClient, id: Str, details: Details) {
+  _ = composer.send(Server.exercises.update(id, Edit.of(saved_details(composer, id), details)))
+}
+
+test "the server says why no pair could pass, for a new exercise or a change" with scenarios {
+  play(() => {
+    (made, _) = invited("made", :composer)
+    id = set_exercise(made, "3356 53..", keys: telu(:either))
+    no_limit = "With these keys, no limit up to 8 would work."
+    for (melody, keys, why) in [
+      ("3356 533.", telu(:either), "The smallest limit that would work is 3."),
+      ("3366 5633", telu(:either), "The smallest limit that would work is 4."),
+      ("3565 3212", telu(:either), "Beat 6 has a 2, which is on neither part's keys."),
+      ("3535", keys_of("35", "6"), no_limit),
+      ("3565", Keys { ..unrestricted, sharing: :both }, no_limit),
+    ] {
+      details = Details { title: "Telu", melody, run_limit: 2, keys }
+      reason: Text = "No pair could pass this. {why}"
+      expect made.send(Server.exercises.add(details)) fails e and e.message == reason
+      expect change_to(made, id, details) fails e and e.message == reason
+    }
+
+    expect made.send(Server.overview.home()).exercises.size == 1
+  })
+}
+
+test "a part with no keys is refused, even if the other could play alone" with scenarios {
+  play(() => {
+    (made, _) = invited("made", :composer)
+    for (sangsih, status) in [("[]", 400), ("[8]", 400), ("[6]", 200)] {
+      keys: Text = `{"polos": [3, 5], "sharing": "either", "sangsih": ` + sangsih + "}"
+      body =
+        `{"details": {"title": "Solo", "advice": "", "melody": "35..", "run_limit": 2, "keys": `
+          + keys
+          + "}}"
+      sender = made.with_header("Idempotency-Key", "keys-{sangsih}")
+      expect sender.post("/_calls/exercises/add", body).status() == status
+    }
+  })
+}
+
+test "the keys are fixed while there's a pair, and the title isn't" with scenarios {
+  play(() => {
+    Lesson { made, exercise_id, pair_id, .. } =
+      start_lesson("3563 5635 6536 5365", run_limit: 3, keys: telu(:both))
+    first = saved_details(made, exercise_id)
+    keys = each(keys_of("135", "56", :both), keys_of("35", "567", :both), telu(:either))
+    expect change_to(made, exercise_id, Details { ..first, keys }) fails e
+      and e.message.contains("can't change now")
+
+    // The same keys, ticked in another order, aren't a change.
+    change_to(made, exercise_id, Details {
+      ..first,
+      title: "Telu",
+      keys: keys_of("535", "65", :both),
+    })
+
+    expect saved_details(made, exercise_id) == Details { ..first, title: "Telu" }
+
+    made.send(Server.pairing.remove(pair_id, Seen.of(:not_started)))
+    change_to(made, exercise_id, Details { ..first, keys })
+    expect saved_details(made, exercise_id).keys == keys
   })
 }

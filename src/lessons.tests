@@ -2,6 +2,7 @@
 import calls { Seen }
 import test_tabs { BrowserTab }
 import server/scenarios { TestClient }
+import ../share/keys { Keys, unrestricted }
 import ../share/notation { MelodyText, RunLimit }
 import ../share/score { line }
 import ./exercises { set_exercise }
@@ -23,10 +24,14 @@ pub data Lesson {
   pair_id: Text,
 }
 
-pub fn start_lesson(melody: MelodyText = "3565 32.2", run_limit: RunLimit = 2) -> Lesson {
+pub fn start_lesson(
+  melody: MelodyText = "3565 32.2",
+  run_limit: RunLimit = 2,
+  keys: Keys = unrestricted,
+) -> Lesson {
   (made, _) = invited("made", :composer)
   ((ayu, ayu_id), (budi, budi_id)) = (invited("ayu"), invited("budi"))
-  exercise_id = set_exercise(made, melody, run_limit: run_limit)
+  exercise_id = set_exercise(made, melody, run_limit: run_limit, keys: keys)
   pair_id = made.send(Server.pairing.add(exercise_id, ayu_id, budi_id))
   Lesson { made, ayu, budi, ayu_id, budi_id, exercise_id, pair_id }
 }

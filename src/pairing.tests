@@ -1,11 +1,13 @@
 import calls { Edit, Seen }
 import tasks
 import server/scenarios
+import ../share/keys { telu }
 import ./exercises { Details, set_exercise }
 import ./lessons { Lesson, start_lesson }
 import ./main { play }
 import ./people { invited }
 import ./overview
+import ./pairs
 
 test "a pair is two different, current students, and isn't made twice" with scenarios {
   play(() => {
@@ -66,6 +68,29 @@ test "while an exercise has a pair, only its words can change" with scenarios {
     expect made.send(changing) == changed
     made.send(Server.exercises.delete(Seen.of(made.send(Server.exercises.setting(exercise_id)))))
     expect made.send(Server.overview.home()).exercises.is_empty()
+  })
+}
+
+test "if a pair is added while the keys are changed, it's only ever judged by one set of them"
+    with scenarios {
+  play(() => {
+    Lesson { made, ayu, ayu_id, budi_id, .. } = start_lesson()
+    id = set_exercise(made, "3565")
+    first = made.send(Server.exercises.setting(id)).details
+    changing = Server.exercises.update(id, Edit.of(first, Details { ..first, keys: telu(:either) }))
+    simulate(only: [], () => {
+      seen = tasks.map_index(2, i => {
+        if i == 0 {
+          _ = made.post_call(changing)
+          return none
+        }
+
+        pair_id = made.send(Server.pairing.add(id, ayu_id, budi_id))
+        some(ayu.send(Server.pairs.get(pair_id)).score.keys)
+      })
+
+      expect seen[1] == made.send(Server.exercises.setting(id)).details.keys
+    })
   })
 }
 

@@ -31,11 +31,13 @@ pub fn pairs_only_for_own_exercises(before: State, after: State, tx: Tx) -> Bool
   })
 }
 
-pub fn keeps_melody_and_limit(before: State, after: State) -> Bool {
+pub fn keeps_what_pairs_are_judged_by(before: State, after: State) -> Bool {
   after.exercises.all_changes(before.exercises, (id, was, now) => {
     after.pairs.count_by(it => it.exercise, id) == 0
       or was is none
-      or (was?.melody == now?.melody and was?.run_limit == now?.run_limit)
+      or (was?.melody == now?.melody
+        and was?.run_limit == now?.run_limit
+        and was?.keys == now?.keys)
   })
 }
 

@@ -6,7 +6,9 @@ import server/private_rows { Private }
 import server/saved_state
 import server/store
 import ../share/difficulty
+import ../share/keys { Keys, unrestricted }
 import ../share/notation { Melody, RunLimit }
+import ../share/puzzle { Puzzle }
 import ../share/score { Side }
 import ./roles { Role }
 import ./rules
@@ -30,13 +32,22 @@ pub data Exercise {
   melody: Melody,
   run_limit: RunLimit,
   is_closed: Bool = false,
-} where difficulty.can_be_passed(melody, run_limit)
+  keys: Keys = unrestricted,
+} where difficulty.can_be_passed(Puzzle { melody, run_limit, keys })
+
+pub fn Exercise.puzzle(self) -> Puzzle {
+  claim result.melody == @melody and result.run_limit == @run_limit and result.keys == @keys
+
+  Puzzle { melody: @melody, run_limit: @run_limit, keys: @keys }
+}
 
 // Nobody is set an exercise that can't be passed.
 pub proof fn every_exercise_has_an_answer(exercise: Exercise) {
-  spec answer = difficulty.taking_turns(exercise.melody, exercise.run_limit)
-  claim answer.melody == exercise.melody and answer.run_limit == exercise.run_limit
-  claim answer.passes()
+  claim exercise.puzzle().answer() is some(answer)
+    and answer.melody == exercise.melody
+    and answer.run_limit == exercise.run_limit
+    and answer.keys == exercise.keys
+    and answer.passes()
 }
 
 pub data ExerciseIndexes { composer: store.Index<Text> }
@@ -125,8 +136,8 @@ pub State is saved_state.Stored {
     proved require kept_pairs
 
     kept_melody = tx.keeps_rule(
-      "the melody and the limit never change under a pair",
-      rules.keeps_melody_and_limit(before, after),
+      "the melody, the limit and the keys never change under a pair",
+      rules.keeps_what_pairs_are_judged_by(before, after),
     )
     proved require kept_melody
 
@@ -195,7 +206,10 @@ pub State is saved_state.Stored {
       soundness.changed_pairs_are_sound(before, after),
     )
 
-    checks.guard_rule("a pair keeps its melody", rules.keeps_melody_and_limit(before, after))
+    checks.guard_rule(
+      "a pair keeps its melody",
+      rules.keeps_what_pairs_are_judged_by(before, after),
+    )
     proved require if soundness.is_sound(before) and checks.have_passed() {
       soundness.is_sound(after)
     }

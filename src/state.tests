@@ -1,5 +1,6 @@
 // These tests break each rule in `State.rules` on purpose. The mutations never do, so nothing else
 // would notice if a rule were weakened or removed.
+import ../share/keys { telu }
 
 const composers: List<Text> = ["made", "ketut"]
 
@@ -52,14 +53,30 @@ test "only the composer makes or removes a pair, and nobody edits one" {
   expect broken_by("made", db => db.pairs.put("pair", another)) == rule
 }
 
-test "the melody and the limit never change under a pair" {
-  rule = "the melody and the limit never change under a pair"
+test "the melody, the limit and the keys never change under a pair" {
+  rule = "the melody, the limit and the keys never change under a pair"
   norot = exercise_by("made")
   expect broken_by("made", db => db.exercises.put("norot", Exercise { ..norot, title: "New" }))
     is none
-  changed = each(Exercise { ..norot, run_limit: 3 }, Exercise { ..norot, melody: [1, 2, 3, 2] })
+  changed = each(
+    Exercise { ..norot, run_limit: 3 },
+    Exercise { ..norot, melody: [1, 2, 3, 2] },
+    Exercise { ..norot, keys: Keys { ..unrestricted, polos: [3, 5] } },
+    Exercise { ..norot, keys: Keys { ..unrestricted, sangsih: [5, 6] } },
+  )
+
   expect broken_by("made", db => db.exercises.put("norot", changed)) == rule
   expect broken_by("made", db => db.exercises.remove("norot")) == rule
+}
+
+test "nor does whether both must strike a shared key" {
+  either = Exercise { ..exercise_by("made"), run_limit: 3, keys: telu(:either) }
+  var before = sample_state()
+  before.exercises.put("norot", either)
+  expect broken_by("made", before, db => db.exercises.put("norot", Exercise {
+    ..either,
+    keys: telu(:both),
+  })) == "the melody, the limit and the keys never change under a pair"
 }
 
 test "a pair's work starts blank, and lasts as long as the pair" {

@@ -8,12 +8,13 @@ pub spec fn exercise_of(db: State, pair_id: Str) -> Exercise? {
   db.exercises.row((try db.pairs.row(pair_id)).exercise_id)
 }
 
-// The score is this pair's saved parts, over its own exercise's melody and limit.
+// The score is this pair's saved parts, over its own exercise's melody, limit and keys.
 pub spec fn is_score_of(db: State, pair_id: Str, score: Score) -> Bool {
   exercise_of(db, pair_id) is some(exercise)
     and db.saved_work(pair_id) is some(saved)
     and score.melody == exercise.melody
     and score.run_limit == exercise.run_limit
+    and score.keys == exercise.keys
     and score.polos == saved.polos.notes
     and score.sangsih == saved.sangsih.notes
 }

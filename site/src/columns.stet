@@ -38,8 +38,9 @@ spec fn is_marked(stroke: Stroke, score: Score, side: Side, beat: Int) -> Bool {
   part = score.part(side)
   0 <= beat < part.size
     and stroke.note == part[beat]
-    and stroke.is_wrong == (stroke.note is some(note)
-      and (score.melody[beat] != note or not score.keys.has(side, note)))
+    and stroke.is_wrong
+      == (stroke.note is some(note)
+        and (score.melody[beat] != note or not score.keys.has(side, note)))
     and stroke.is_tiring == any run: Run {
       is_tiring_run(part, score.run_limit, run) and run.covers(beat, part.size)
     }

@@ -2,7 +2,8 @@
 import editing { Draft }
 import icons { Icon }
 import ../../share/difficulty
-import ../../share/notation { all_notes, Melody, Note, RunLimit }
+import ../../share/notation { all_notes, Note }
+import ../../share/puzzle { Puzzle }
 import ../../src/exercises { Details }
 import ./gamelan
 import ./numbers { syllable }
@@ -61,8 +62,9 @@ pub view MelodyFields(edit draft: Draft<Details>, is_fixed: Bool) {
   if is_fixed {
     <p class="alert">"Pairs are working on this melody and limit, so those can't change."</p>
   } else if notation.read_melody(@draft.melody.text()) is some(melody)
-      and @draft.run_limit.value() is some(limit) {
-    <Fairness melody={melody} limit={limit}/>
+      and @draft.run_limit.value() is some(limit)
+      and @draft.keys.value() is some(keys) {
+    <Fairness puzzle={Puzzle { melody, run_limit: limit, keys }}/>
   }
 }
 
@@ -99,10 +101,10 @@ view Keys(is_disabled: Bool, on.add: Note?, on.take_back) {
   </fieldset>
 }
 
-view Fairness(melody: Melody, limit: RunLimit) {
-  if not difficulty.can_be_passed(melody, limit) {
-    <p class="alert danger">{difficulty.impossible_reason}</p>
-  } else if difficulty.can_be_played_alone(melody, limit) {
+view Fairness(puzzle: Puzzle) {
+  if difficulty.obstacle(puzzle) is some(obstacle) {
+    <p class="alert danger">{obstacle.reason()}</p>
+  } else if difficulty.can_be_played_alone(puzzle) {
     <p class="alert warning">
       "With this limit, one student could play the whole melody alone and still pass."
     </p>
