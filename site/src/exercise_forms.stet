@@ -46,6 +46,7 @@ view EditExercise(id: Text) at "/exercises/{id}/edit" in Shell {
 
     @draft.melody.set(@setting.details.melody)
     @draft.run_limit.set(@setting.details.run_limit)
+    @draft.keys.set(@setting.details.keys)
   }
 
   <title>"Edit {@setting.details.title}"</title>

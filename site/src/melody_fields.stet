@@ -1,4 +1,4 @@
-// The part of the composer's form that sets the melody and the run limit.
+// The part of the composer's form that sets the melody, the keys and the run limit.
 import editing { Draft }
 import icons { Icon }
 import ../../share/difficulty
@@ -6,6 +6,7 @@ import ../../share/notation { all_notes, Note }
 import ../../share/puzzle { Puzzle }
 import ../../src/exercises { Details }
 import ./gamelan
+import ./key_fields { KeyFields }
 import ./numbers { syllable }
 import ./playback { PlayButton }
 
@@ -45,6 +46,7 @@ pub view MelodyFields(edit draft: Draft<Details>, is_fixed: Bool) {
       </div>
     }
   </div>
+  <KeyFields draft={edit @draft.keys} is_fixed={is_fixed}/>
   <div>
     <label>
       "Most beats in a row for one player"
@@ -60,11 +62,12 @@ pub view MelodyFields(edit draft: Draft<Details>, is_fixed: Bool) {
     </label>
   </div>
   if is_fixed {
-    <p class="alert">"Pairs are working on this melody and limit, so those can't change."</p>
-  } else if notation.read_melody(@draft.melody.text()) is some(melody)
-      and @draft.run_limit.value() is some(limit)
+    <p class="alert">"Pairs are working on this melody, limit and keys, so those can't change."</p>
+  }
+  if notation.read_melody(@draft.melody.text()) is some(melody)
+      and @draft.run_limit.value() is some(run_limit)
       and @draft.keys.value() is some(keys) {
-    <Fairness puzzle={Puzzle { melody, run_limit: limit, keys }}/>
+    <Fairness puzzle={Puzzle { melody, run_limit, keys }}/>
   }
 }
 
@@ -106,7 +109,7 @@ view Fairness(puzzle: Puzzle) {
     <p class="alert danger">{obstacle.reason()}</p>
   } else if difficulty.can_be_played_alone(puzzle) {
     <p class="alert warning">
-      "With this limit, one student could play the whole melody alone and still pass."
+      "With these keys and this limit, one student could play the whole melody alone and still pass."
     </p>
   }
 }
