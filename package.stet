@@ -19,5 +19,9 @@ limits site
   only site/src/sign_off may use src/handing_in.approve
   only site/src/pair_screen may use src/pairs.get
 
+  // Only the composer's form shows parts that pass.
+  only site/src/preview, share/difficulty may use share/puzzle.Puzzle.answer
+  only site/src/melody_fields may use site/src/preview.stet
+
 ui site/
 shared share/  // Both the server and the page may import these files, so anyone can read them.

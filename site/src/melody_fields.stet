@@ -9,6 +9,7 @@ import ./gamelan
 import ./key_fields { KeyFields }
 import ./numbers { syllable }
 import ./playback { PlayButton }
+import ./preview { Preview }
 
 pub view MelodyFields(edit draft: Draft<Details>, is_fixed: Bool) {
   live line = notation.read_line(@draft.melody.text())
@@ -67,7 +68,9 @@ pub view MelodyFields(edit draft: Draft<Details>, is_fixed: Bool) {
   if notation.read_melody(@draft.melody.text()) is some(melody)
       and @draft.run_limit.value() is some(run_limit)
       and @draft.keys.value() is some(keys) {
-    <Fairness puzzle={Puzzle { melody, run_limit, keys }}/>
+    puzzle = Puzzle { melody, run_limit, keys }
+    <Fairness puzzle={puzzle}/>
+    <Preview puzzle={puzzle}/>
   }
 }
 
