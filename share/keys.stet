@@ -39,6 +39,8 @@ pub fn Keys.in_order(self) -> Keys {
 
 pub fn Keys.is_shared(self, note: Note) -> Bool { @polos.has(note) and @sangsih.has(note) }
 
+pub fn Keys.are_all_shared(self) -> Bool { all_notes.all(note => @is_shared(note)) }
+
 pub fn Keys.needs_both(self, note: Note) -> Bool {
   claim result == (@sharing is :both and @polos.has(note) and @sangsih.has(note))
 

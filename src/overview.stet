@@ -1,5 +1,6 @@
 // The lists of pairs: a student's own, and those in a composer's exercises.
 import server/backend { Staff, User }
+import ../share/keys { Keys }
 import ../share/notation { Melody, RunLimit }
 import ../share/score { Score, Side }
 import ../share/stage { Stage }
@@ -52,6 +53,7 @@ pub data ExercisePage {
   advice: Text,
   melody: Melody,
   run_limit: RunLimit,
+  keys: Keys,
   is_closed: Bool,
   pairs: List<ListedPair>,
   others_with_pairs: List<OtherExercise>,
@@ -155,11 +157,11 @@ export query exercise(composer: Staff, db: State, id: Text) -> ExercisePage {
   }
 
   who = access.staff_viewer(composer)
-  Exercise { title, advice, melody, run_limit, is_closed, .. } = access.own_exercise(db, who, id)
+  Exercise { title, advice, melody, run_limit, keys, is_closed, .. } = access.own_exercise(db, who, id)
   pairs = access.pairs_in(db, who, id).map(((pair_id, _)) => listed_pair(db, who, pair_id))
   others_with_pairs = access.exercises_by(db, who)
     .filter(((other_id, _)) => other_id != id and db.has_pairs(other_id))
     .map(((other_id, other)) => OtherExercise { id: other_id, title: other.title })
 
-  ExercisePage { id, title, advice, melody, run_limit, is_closed, pairs, others_with_pairs }
+  ExercisePage { id, title, advice, melody, run_limit, keys, is_closed, pairs, others_with_pairs }
 }

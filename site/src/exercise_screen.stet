@@ -3,6 +3,7 @@ import icons { Icon }
 import ../../src/exercises
 import ../../src/overview { ExercisePage }
 import ../../src/pairing
+import ./key_rules { KeyRules }
 import ./layout { BackLink, Shell }
 import ./numbers { Numbers }
 import ./pairing_form { PairingForm }
@@ -21,6 +22,7 @@ view ExerciseScreen(id: Text) at "/exercises/{id}" in Shell {
       <hgroup>
         <h1>{@exercise.title}</h1>
         <p>"{@exercise.melody.size} beats. {wording.limit(@exercise.run_limit)}"</p>
+        <KeyRules keys={@exercise.keys}/>
       </hgroup>
       <a class="button" href="/exercises/{id}/edit"><Icon name={icons.pencil}/>"Edit"</a>
       <ClosingButton exercise={@exercise}/>

@@ -6,6 +6,7 @@ import ../../src/parts
 import ./feedback { Feedback }
 import ./findings { Findings }
 import ./gamelan
+import ./key_rules { KeyRules }
 import ./layout { BackLink, Shell }
 import ./playback { Transport }
 import ./roll { Legend, Roll, Writing }
@@ -95,6 +96,7 @@ view Heading(pair: PairPage) {
     <hgroup>
       <h1>{pair.title}</h1>
       <p>"Set by {pair.composer}. {wording.limit(pair.score.run_limit)}"</p>
+      <KeyRules keys={pair.score.keys}/>
     </hgroup>
   </header>
   if not pair.advice.is_blank() { <blockquote class="prose">{pair.advice}</blockquote> }

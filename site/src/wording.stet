@@ -21,7 +21,18 @@ pub fn beat_list(beats: [Size]) -> Text {
 
 pub fn gaps(score: Score) -> List<Text> {
   found = score.gaps()
-  if found.is_empty() { [] } else { ["Nobody has the note on {beat_list(found)}."] }
+  var said = List<Text>()
+  unplayed = found.filter(beat => not Side.all.any(side => score.covers(side, beat)))
+  if not unplayed.is_empty() { said.push("Nobody has the note on {beat_list(unplayed)}.") }
+
+  // A gap that one part covers is a shared note, which the other has to strike too.
+  for side in Side.all {
+    missed = found.filter(beat => score.covers(side.other(), beat))
+    if missed.is_empty() { continue }
+    said.push("{side.label} is missing on {beat_list(missed)}, where both must strike.")
+  }
+
+  said
 }
 
 pub fn wrong_notes(score: Score) -> List<Text> {
@@ -30,6 +41,10 @@ pub fn wrong_notes(score: Score) -> List<Text> {
 
 fn wrong_note(score: Score, side: Side, beat: Size) -> Text {
   struck = score.part(side)[beat] else panic("a rest is never wrong")
+  if not score.keys.has(side, struck) {
+    return "{side.label} strikes {struck} on beat {beat + 1}, which is off that part's keys."
+  }
+
   wanted = if score.melody[beat] is some(note) { "has {note}" } else { "rests" }
   "{side.label} strikes {struck} on beat {beat + 1}, where the melody {wanted}."
 }

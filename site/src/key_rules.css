@@ -1,0 +1,1 @@
+b { color: var(--side, var(--foreground)); font-weight: 600 }

@@ -1,0 +1,93 @@
+import test_tabs { BrowserTab, css }
+import server/scenarios { wait }
+import ../../share/keys { Keys, keys_of, telu, unrestricted }
+import ../lessons { Lesson, start_lesson, write_part }
+import ../main { play }
+
+with scenarios, test_tabs
+
+// Sangsih rests on beat 2, where polos strikes the shared 5.
+fn nearly_telu(keys: Keys) -> Lesson {
+  lesson = start_lesson("3563 5635 6536 5365", run_limit: 3, keys: keys)
+  lesson.agree_on("35.3 5.35 .53. 53.5", "..6. 56.5 65.6 5.65")
+  lesson
+}
+
+fn strict_turns(keys: Keys) -> Lesson {
+  lesson = start_lesson("3563 5653", keys: keys)
+  lesson.agree_on("3.6. 5.5.", ".5.3 .6.3")
+  lesson
+}
+
+test "the students and the composer read the same about the keys" {
+  play(() => {
+    (keys, expected): (Keys, List<Text>) = each(
+      (copy unrestricted, []),
+      (telu(:either), ["Polos keys: 3, 5. Sangsih keys: 5, 6."]),
+      (telu(:both), ["Polos keys: 3, 5. Sangsih keys: 5, 6. Both must strike a shared key."]),
+      (Keys { ..unrestricted, sharing: :both }, ["Both must strike a shared key."]),
+      (keys_of("1234567", "6"), ["Polos keys: 1, 2, 3, 4, 5, 6, 7. Sangsih keys: 6."]),
+    )
+
+    lesson = start_lesson("35.6 5...", keys: keys)
+    expect lesson.open(lesson.budi).texts(css(".key-rules")) == expected
+    expect lesson.made.open_tab("/exercises/{lesson.exercise_id}").texts(css(".key-rules"))
+      == expected
+  })
+}
+
+test "the findings say which part is missing from a shared note" {
+  play(() => {
+    lesson = nearly_telu(telu(:both))
+    tab = lesson.open(lesson.budi)
+    expect tab.texts(css(".verdict p")) == ["1 gap"]
+    expect tab.texts(css(".checks p")) == ["Sangsih is missing on beat 2, where both must strike."]
+    tab.click("Beat 2, note 5")
+    expect tab.is_visible("These parts pass.")
+
+    write_part(lesson.ayu, lesson.pair_id, "3..3 ..3. ..3. 53.5")
+    write_part(lesson.budi, lesson.pair_id, ".56. 56.. 65.6 ..65")
+    wait(2s)
+    expect tab.texts(css(".checks p")) == [
+      "Nobody has the note on beat 8.",
+      "Polos is missing on beats 2, 5, 10, where both must strike.",
+      "Sangsih is missing on beat 13, where both must strike.",
+    ]
+  })
+}
+
+test "the findings and the warning before a hand-in count strikes that are off the keys" {
+  play(() => {
+    lesson = strict_turns(telu(:either))
+    tab = lesson.open(lesson.ayu)
+    expect tab.texts(css(".checks p")) == [
+      "Nobody has the note on beats 3–4, 8.",
+      "Polos strikes 6 on beat 3, which is off that part's keys.",
+      "Sangsih strikes 3 on beat 4, which is off that part's keys.",
+      "Sangsih strikes 3 on beat 8, which is off that part's keys.",
+    ]
+
+    tab.click("Hand in")
+    expect tab.has_text(css("dialog"), "Still to fix: 3 gaps, 3 wrong notes.")
+  })
+}
+
+test "each list and each hand-in's verdict goes by the exercise's keys" {
+  set_time_limit(2m)
+  play(() => {
+    (lesson, verdict) = match each(0..4) {
+      0 => (strict_turns(telu(:either)), "Doesn't pass")
+      1 => (strict_turns(unrestricted), "Passed")
+      2 => (nearly_telu(telu(:both)), "Doesn't pass")
+      else => (nearly_telu(telu(:either)), "Passed")
+    }
+
+    lesson.hand_in()
+    for tab in [lesson.ayu.open_tab("/"), lesson.made.open_tab("/exercises/{lesson.exercise_id}")] {
+      expect tab.texts(css(".stage")) == [verdict]
+    }
+
+    lesson.send_back()
+    expect lesson.open(lesson.budi).texts(css(".hand-in .badge")) == [verdict]
+  })
+}
