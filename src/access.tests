@@ -2,6 +2,7 @@ import calls
 import server/access_test { Customer }
 import server/scenarios { anonymous }
 import server/two_worlds
+import ../share/keys { keys_of }
 import ./account { joined, signed_in }
 import ./exercises { Details, set_exercise }
 import ./lessons { Lesson, start_lesson }
@@ -66,7 +67,14 @@ test "a student can't tell what an exercise says, unless they're in one of its p
     Lesson { made, ayu, budi_id, .. } = start_lesson("3565")
     ((_, citra_id), (ketut, _)) = (invited("citra"), invited("ketut", :composer))
     first = Details { title: "Telu", advice: "Slowly.", melody: "1212", run_limit: 1 }
-    second = Details { title: "Empat", advice: "Quickly.", melody: "65.3 2", run_limit: 3 }
+    second = Details {
+      title: "Empat",
+      advice: "Quickly.",
+      melody: "65.3 2",
+      run_limit: 3,
+      keys: keys_of("235", "56", :both),
+    }
+
     reply = worlds.secretly_either(
       owner: made,
       outsiders: [ayu, ketut, anonymous()],

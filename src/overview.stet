@@ -157,7 +157,8 @@ export query exercise(composer: Staff, db: State, id: Text) -> ExercisePage {
   }
 
   who = access.staff_viewer(composer)
-  Exercise { title, advice, melody, run_limit, keys, is_closed, .. } = access.own_exercise(db, who, id)
+  Exercise { title, advice, melody, run_limit, keys, is_closed, .. } =
+    access.own_exercise(db, who, id)
   pairs = access.pairs_in(db, who, id).map(((pair_id, _)) => listed_pair(db, who, pair_id))
   others_with_pairs = access.exercises_by(db, who)
     .filter(((other_id, _)) => other_id != id and db.has_pairs(other_id))

@@ -62,6 +62,10 @@ pub fn Column.stroke(self, side: Side) -> Stroke {
   if side is :polos { @polos } else { @sangsih }
 }
 
+pub fn Column.has_wrong(self, note: Note) -> Bool {
+  [@polos, @sangsih].any(stroke => stroke.note == note and stroke.is_wrong)
+}
+
 pub fn Column.outcome(self) -> Outcome {
   if @polos.is_wrong or @sangsih.is_wrong { return :wrong }
   if @is_gap { return :gap }
@@ -69,8 +73,11 @@ pub fn Column.outcome(self) -> Outcome {
 }
 
 // The roll's rows, highest first. A five-tone gamelan has no 4 or 7, so those wait until they're
-// used.
+// used, or are among the keys that the composer has picked out.
 pub fn rows(score: Score) -> List<Note> {
-  is_seven_tone = (score.melody + score.polos + score.sangsih).any(it => it == 4 or it == 7)
+  is_picked = not score.keys.are_all_shared()
+    and (score.keys.polos + score.keys.sangsih).any(it => it == 4 or it == 7)
+  is_seven_tone =
+    is_picked or (score.melody + score.polos + score.sangsih).any(it => it == 4 or it == 7)
   all_notes.filter(note => is_seven_tone or (note != 4 and note != 7)).reversed()
 }

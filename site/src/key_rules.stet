@@ -8,9 +8,7 @@ pub view KeyRules(keys: Keys) {
   <p class="key-rules">
     if not keys.are_all_shared() {
       for side in Side.all {
-        <b class="side-{side.name}">
-          "{side.label} keys: {listed(keys, side)}."
-        </b>
+        <b class="side-{side.name}">"{side.label} keys: {listed(keys, side)}."</b>
         " "
       }
     }

@@ -66,7 +66,7 @@ view PairScreen(id: Text) at "/pairs/{id}" in Shell {
               on.write={write(value)}
             />
           </Tries>
-          <Legend/>
+          <Legend keys={@shown.keys}/>
         </div>
         if not @pair.hand_ins.is_empty() { <Feedback pair={@pair} in_focus={@hand_in_in_focus}/> }
       </div>

@@ -8,6 +8,7 @@ pub view Preview(puzzle: Puzzle) {
   live answer = puzzle.answer()
 
   score = @answer else return
+
   <div class="stack preview" role="group" aria-label="Preview">
     <div class="heading">
       <p><b>"One way to pass. "</b><span class="muted">"Your students don't see this."</span></p>

@@ -1,8 +1,14 @@
 .frame { container-type: inline-size }
-.roll { --row: 2.25rem; display: grid; grid-template-columns: 3.6rem repeat(8, minmax(0, 1fr)); row-gap: 1.25rem }
+.roll { --row: 2.25rem; display: grid; grid-template-columns: var(--labels, 3.6rem) repeat(8, minmax(0, 1fr)); row-gap: 1.25rem }
 @container (min-width: 38rem) {
-  .roll.long { grid-template-columns: 4rem repeat(16, minmax(0, 1fr)) }
+  .roll.long { grid-template-columns: var(--labels, 4rem) repeat(16, minmax(0, 1fr)) }
   .roll.long .midway { display: none }
+  .roll.keyed { --labels: 6rem }
+}
+
+/* A narrow roll has room for the parts' letters or the syllable, and not both. */
+@container (width < 38rem) {
+  .keyed .syllable { display: none }
 }
 
 .beat, .labels { display: flex; flex-direction: column }
@@ -15,6 +21,7 @@
 .sounding { border-radius: 6px; background: color-mix(in srgb, var(--bronze) 22%, transparent) }
 .beat .melody { background: var(--bronze-soft) }
 .sounding .melody { background: var(--primary); color: var(--primary-foreground) }
+.owner { flex: none; width: 0.9rem; border-radius: 3px; background: var(--side); color: var(--on-strike); font-size: 0.68rem; line-height: 1.05rem; text-align: center }
 .labels .melody { font-weight: 650; color: var(--foreground) }
 
 .beat .cell {
@@ -31,7 +38,10 @@ button.cell:hover .disc:not(.by-polos, .by-sangsih) { background: color-mix(in s
 .disc.by-polos { background: var(--polos) }
 .disc.by-sangsih { background: var(--sangsih) }
 .disc.by-polos.by-sangsih { background: linear-gradient(90deg, var(--polos) 50%, var(--sangsih) 50%) }
-.disc:is(.by-polos, .by-sangsih, .stray):not(.wanted) { width: 1.45rem; height: 1.45rem; outline: 3px solid var(--wrong); outline-offset: 1px }
+/* A gap keeps its dashes round a strike that doesn't fill it. */
+.disc.missed:is(.by-polos, .by-sangsih) { border: 2px dashed var(--bronze); padding: 1px; background-clip: content-box; font-size: 0.78rem }
+.disc.stray.missed { width: 1.6rem; height: 1.6rem; outline-offset: 0 }
+.disc.stray { width: 1.45rem; height: 1.45rem; outline: 3px solid var(--wrong); outline-offset: 1px }
 @keyframes strike { from { scale: 1.3 } }
 @media (prefers-reduced-motion: reduce) { .roll .disc { animation: none } }
 
@@ -47,4 +57,4 @@ button.cell:hover .disc:not(.by-polos, .by-sangsih) { background: color-mix(in s
 .legend { display: flex; flex-wrap: wrap; gap: 0.4rem 1.1rem; margin: 0; padding: 0; list-style: none; font-size: 0.85rem; color: var(--muted-foreground) }
 .legend li { display: flex; align-items: center; gap: 0.4rem; margin: 0 }
 .legend .disc, .legend .tiring { width: 1rem; height: 1rem; animation: none }
-.legend .disc.stray:not(.wanted) { width: 0.6rem; height: 0.6rem; margin: 0.2rem; background: var(--muted-foreground); outline-width: 2px }
+.legend .disc.stray { width: 0.6rem; height: 0.6rem; margin: 0.2rem; background: var(--muted-foreground); outline-width: 2px }

@@ -1,5 +1,6 @@
 // The two parts, laid over the melody. Time runs across, and higher notes are higher up.
 import icons { Icon }
+import ../../share/keys { Keys }
 import ../../share/notation { Note }
 import ../../share/score { Score, Side }
 import ./columns { Column, Outcome, Stroke }
@@ -28,12 +29,15 @@ pub view Roll(score: Score, mine: Side?, pins: [Int], playing: Int?, on.write: W
     <div
       class="roll"
       class.long={score.melody.size > 8}
+      class.keyed={not score.keys.are_all_shared()}
       role="group"
       aria-label="Score"
       on.keydown={press(event)}
     >
       for column in columns.of(score) {
-        if column.beat % 8 == 0 { <Labels rows={@rows} is_midway={column.beat % 16 != 0}/> }
+        if column.beat % 8 == 0 {
+          <Labels rows={@rows} keys={score.keys} is_midway={column.beat % 16 != 0}/>
+        }
         <div
           class="beat"
           class.strong={column.beat % 4 == 0}
@@ -75,15 +79,26 @@ pub view Roll(score: Score, mine: Side?, pins: [Int], playing: Int?, on.write: W
 }
 
 // A narrow roll starts a new line every 8 beats, and a wide one every 16.
-view Labels(rows: [Note], is_midway: Bool) {
+view Labels(rows: [Note], keys: Keys, is_midway: Bool) {
   <div class="labels" class.midway={is_midway} aria-hidden="true">
     <span class="count">"Beat"</span>
     <span class="melody">"Melody"</span>
     for note in rows {
-      <span class="cell">"{syllable(note)} " <b>{note}</b></span>
+      <span class="cell">
+        if not keys.are_all_shared() {
+          for side in Side.all if keys.has(side, note) { <Owner side={side}/> }
+        }
+        <span class="syllable">"{syllable(note)} "</span>
+        <b>{note}</b>
+      </span>
     }
     for side in Side.all { <span class="lane side-{side.name}">{side.label}</span> }
   </div>
+}
+
+// Marks a row as one of a part's keys.
+view Owner(side: Side) {
+  <b class="owner side-{side.name}">{side.label.first_bytes(1)}</b>
 }
 
 view Disc(column: Column, note: Note) {
@@ -92,6 +107,8 @@ view Disc(column: Column, note: Note) {
   <span
     class="disc"
     class.wanted={is_wanted}
+    class.missed={is_wanted and column.is_gap}
+    class.stray={column.has_wrong(note)}
     class.by-polos={column.polos.note == note}
     class.by-sangsih={column.sangsih.note == note}
     aria-hidden="true"
@@ -117,13 +134,19 @@ view Mark(outcome: Outcome) {
   </span>
 }
 
-pub view Legend() {
+pub view Legend(keys: Keys) {
   <ul class="legend">
     <li><span class="disc wanted by-polos"></span>"Polos"</li>
     <li><span class="disc wanted by-sangsih"></span>"Sangsih"</li>
     <li><span class="disc wanted by-polos by-sangsih"></span>"Both"</li>
     <li><span class="disc wanted"></span>"Gap"</li>
+    if keys.sharing is :both {
+      <li><span class="disc wanted missed by-polos"></span>"One part missing"</li>
+    }
     <li><span class="disc stray"></span>"Wrong note"</li>
     <li><span class="tiring"></span>"Tiring run"</li>
+    if not keys.are_all_shared() {
+      for side in Side.all { <li><Owner side={side}/>"{side.label} key"</li> }
+    }
   </ul>
 }

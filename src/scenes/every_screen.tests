@@ -30,6 +30,7 @@ test "the screens fit a phone" {
       (made, "/"),
       (made, "/new-exercise"),
       (made, "/people"),
+      (made, "{exercise}/edit"),
       (made, exercise),
       (made, copy pair),
       (ayu, "/"),
