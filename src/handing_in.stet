@@ -69,6 +69,9 @@ export mutation hand_in(edit db: State, edit tx: Tx, pair_id: Text, seen: Seen<V
       and saved.hand_ins.last()?.versions == seen.value
   }
 
+  // `State.rules` asks this of every change, and it's a much shorter proof here.
+  claim if succeeds and soundness.is_sound(old db) { soundness.is_sound(db) }
+
   desk = access.desk(db, access.writer(tx), pair_id)
   _ = desk.own_side()
   seen.check_unchanged(desk.work.versions(), parts_changed)
@@ -79,6 +82,10 @@ export mutation hand_in(edit db: State, edit tx: Tx, pair_id: Text, seen: Seen<V
   }
 
   db.save_work(pair_id, desk.work.handed_in(tx.now))
+  prove if soundness.is_sound_at(old db, pair_id) { soundness.is_sound_at(db, pair_id) }
+  prove every id: Text {
+    id == pair_id or soundness.is_sound_at(db, id) == soundness.is_sound_at(old db, id)
+  }
 }
 
 // `seen` is how many hand-ins there were, so that an old screen can't send back a newer one unread.

@@ -9,6 +9,7 @@ import ./access
 import ./account
 import ./overview
 import ./roles { Role }
+import ./soundness
 import ./state { database, Exercise, Pair, State }
 import ./work { Work }
 
@@ -57,6 +58,9 @@ export mutation reuse(
   source_id: Text,
   swaps_parts: Bool,
 ) {
+  // `State.rules` asks this of every change, and it's a much shorter proof here.
+  claim if succeeds and soundness.is_sound(old db) { soundness.is_sound(db) }
+
   exercise = open_exercise(db, tx, exercise_id)
   if db.has_pairs(exercise_id) { fail calls.invalid("This exercise already has pairs.") }
 
@@ -73,6 +77,11 @@ export mutation reuse(
         or ((old db).work.row(id) is none
           and identical(db.work.row(id), some(Private(id, Work.blank(exercise.melody))))
           and db.pairs.row(id)?.exercise_id == exercise_id)
+    }
+
+    invariant every id: Text {
+      identical(db.pairs.row(id), (old db).pairs.row(id))
+        == identical(db.work.row(id), (old db).work.row(id))
     }
 
     pair = Pair {
