@@ -46,6 +46,7 @@ None.
 - A student can write any note, on their keys or off them. Both players may strike the same note.
 - The findings say when a strike is off its part's keys, and which part is missing from a shared note that both must strike.
 - Unless both parts have all seven keys, the pair's screen and the composer's screen for the exercise state each part's keys, and the roll marks each row with P, S or both. Under "both", those screens say that both must strike a shared key.
+- The roll has rows for 4 and 7 only once one is in the melody or a part, or is a key in an exercise that doesn't give both parts all seven.
 - A pair may hand in parts that don't pass, after a warning, so that they can get the composer's comments. The hand-in is marked "Doesn't pass".
 - A student approves what's on their screen as they press, even if their partner changed it a moment earlier.
 - After a send-back, both students are told so beside the approvals, with a link to the comments, until they hand in again.

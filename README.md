@@ -1,6 +1,6 @@
 # Two Parts, One Melody
 
-A web app for learning Balinese kotekan. A composer sets a short melody in numbered notes, limits how many beats in a row one player may strike, and puts students in pairs. One student writes the polos part and the other the sangsih, and each sees the other's strikes as they're made. The app lays both over the melody, marks the gaps, wrong notes and tiring runs, and plays the result. Once both approve the same versions they hand in, and the composer comments, or sends it back for another try.
+A web app for learning Balinese kotekan. A composer sets a short melody in numbered notes, gives each part its keys, limits how many beats in a row one player may strike, and puts students in pairs. One student writes the polos part and the other the sangsih, and each sees the other's strikes as they're made. The app lays both over the melody, marks the gaps, wrong notes and tiring runs, and plays the result. Once both approve the same versions they hand in, and the composer comments, or sends it back for another try.
 
     ADMIN_EMAIL=you@example.com ADMIN_PASSWORD=… stet run --watch    # http://127.0.0.1:8081
     stet test     # checks the code and runs its tests
@@ -19,38 +19,44 @@ The proofs trust Stet's store, and that sign-in found the right person. They sto
 - A hand-in holds exactly the parts that both students approved.
 - Handed-in parts stay locked until the composer sends them back, which clears both approvals. A hand-in is never changed or lost.
 - Only its composer changes an exercise, makes or removes its pairs, or comments, and a comment is always on a hand-in.
-- A melody and its limit never change under a pair, and nothing is written, approved, handed in or sent back while the exercise is closed. A pair that has never handed in can still be removed then, with its work.
+- A melody, its limit, each part's keys and the choice about shared keys never change under a pair, and nothing is written, approved, handed in or sent back while the exercise is closed. A pair that has never handed in can still be removed then, with its work.
 - Every pair has an exercise, and its parts and hand-ins are as long as that melody. Locked parts are the latest hand-in.
 
 **Approving and handing in:**
 - While the parts are unlocked and the exercise is open, `approve` accepts a student exactly when they're in the pair and send the current versions. `hand_in` does too, once both have approved those.
 - The notes and the version numbers that a pair's screen is sent come from the same saved work. Those are the notes that the page picks to show for the working copy, once no strike is waiting to be saved. That the button is only offered then, and sends that screen's numbers, is only tested.
 
-**For any melody and parts:**
-- They pass exactly when every melody note is covered, no wrong note sounds, and neither part exceeds the run limit, counting around the repeat. Together, passing parts sound the melody and nothing else.
+**For any melody, keys and parts:**
+- They pass exactly when every melody note is covered, no wrong note sounds, and neither part exceeds the run limit, counting around the repeat. So a pair never passes with a strike off its part's keys, or, under "both", with a shared note that only one part strikes. Together, passing parts sound the melody and nothing else.
 - The gaps, wrong notes and tiring runs that are found are exactly the right ones, and so are their counts and the beats that the roll is told to mark. All three counts are 0 exactly when the parts pass.
-- The check for an impossible exercise accepts a melody and a limit exactly when some two parts would pass. So every saved exercise has an answer.
+- The check for an impossible exercise accepts a melody, a limit and keys exactly when some two parts would pass. So every saved exercise has an answer, and the parts that are found for the preview pass.
+- When it refuses, it finds the first beat whose note is on neither part's keys. If there's none, it finds the smallest limit that would work, or that none up to 8 would.
+- The check behind the warning about playing alone says yes exactly when a pair could pass with one part silent.
+- Every melody and limit that was accepted before there were keys is still accepted, with all seven keys for both and "either".
 
 **Verdicts:**
-- A pair is listed as "Passed" or "Doesn't pass" exactly while its parts are handed in. That's the verdict on those saved parts, over its own exercise's melody and limit.
-- The score that the page puts together for a chosen or a locked hand-in is that hand-in's parts, over the same melody and limit. One proved function gives both verdicts.
+- A pair is listed as "Passed" or "Doesn't pass" exactly while its parts are handed in. That's the verdict on those saved parts, over its own exercise's melody, limit and keys.
+- The score that the page puts together for a chosen or a locked hand-in is that hand-in's parts, over the same melody, limit and keys. One proved function gives both verdicts.
 - A comment that's accepted is saved as it was sent, on that hand-in and that beat.
 
 **Who sees what:**
 - A pair's saved parts and comments can be opened only for its two students and its composer. That covers the one function that opens them for a reply.
 - A pair's screen is sent to exactly those three. Whichever pair a student asks for, the reply or the refusal doesn't depend on an exercise that they have no pair in, or on who is in a pair that they aren't in.
-- A student's first screen lists only pairs that they're in, each with its own exercise's title, melody and limit, and has no list of exercises.
+- A student's first screen lists only pairs that they're in, each with its own exercise's title, melody, limit and keys, and has no list of exercises.
 
 Exercises and pairs aren't private rows, so the last two cover only those two queries. A new query would be covered only by the tests below.
 
 ## What's checked as it runs
 - Only a composer sets someone else's name.
-- A pair is two different people, and a saved exercise is one that can be passed. Those are conditions on their types.
+- A pair is two different people, each part has a key, and a saved exercise is one that can be passed. Those are conditions on their types.
 - The proofs about changes don't cover rows from a backup or another release. So a start checks that each pair has an exercise, that its work fits the melody, and that locked parts are the ones approved and handed in. If not, the server doesn't start.
 
 ## What's only tested
 - That no other reply gives away a pair's work, an exercise, who is paired, or an email address. Each test plays a scene twice with a different secret, and compares all that outsiders are sent. They don't compare timing, and an id starts with the time when it was made, so a student can tell when their exercise was set.
 - That the other allowed actions do work. Lessons are compared with a plain model, and there are tests of several people at once, lost replies, crashes and restarts.
+- That the form and the server give those checks what the composer chose, and put their answers into the right words. So it's only tested that a passable exercise is then saved.
+- That no student's screen shows the preview. package.stet lets only the composer's form draw it, and the server never sends one. But the search is in the page's code, which anyone can read.
+- That data from before there were keys keeps its work, approvals and verdicts. src/samples/ has a store that such a build wrote.
 - That a strike lands on the beat that was sent, and that a pair's screen is sent the right names, approvals and comments.
 - That only current students are paired, so never the composer, and only while the exercise is open.
 - That the lists leave nobody out, their totals, and the stages before a hand-in.
@@ -60,14 +66,16 @@ Exercises and pairs aren't private rows, so the last two cover only those two qu
 The tests check which notes are sent to be played, but not how they sound. The tuning is a typical pelog, and won't match your own gamelan.
 
 ## Where things are
-- share/ has the music, which the server and the page both use: notation, runs and the judging of a score. Its lemmas are in share/proofs/.
+- share/ has the music, which the server and the page both use: notation, runs, keys, the judging of a score, and the search for parts that pass, in puzzle.stet. Its lemmas are in share/proofs/.
 - src/ is the server. Start at state.stet, for the data and the list of rules, and access.stet, for who may see what. soundness.stet says how a pair's rows agree, and verdicts.stet and privacy.stet are only for proofs. src/scenes/ tests the page against the real server.
 - site/ is the page, which starts in site/src/app.stet.
 
-The page uses Stet's look, data table, combobox, tabs, dialogs, toasts, avatars, relative times and icons. The roll is written by hand, since it's a drawing of notes that wraps into lines, and not a table of records. Its keys don't use widgets/list_keys or widgets/shortcuts, since they move in two directions, write as they go, and only apply inside the roll.
+The page uses Stet's look, data table, combobox, tabs, dialogs, toasts, avatars, relative times and icons. The roll is written by hand, since it's a drawing of notes that wraps into lines, and not a table of records. Its keys don't use widgets/list_keys or widgets/shortcuts, since they move in two directions, write as they go, and only apply inside the roll. A part's keys are seven plain checkboxes, and not a MultiSelect, so that all of them show at once.
 
 ## Putting it online
 Stet's pages are experimental.
+
+If you're upgrading from a release without keys, take a backup first, since that release won't start on exercises that have them. Have everyone reload too. A tab that's still on the old page ignores the keys in its own findings, though the server's verdicts don't.
 
 For a hosting service, run `stet release --verify --target x86_64-linux-gnu` and then `stet deploy docker`, which adds a Dockerfile and out/backup. Ship everything in out/, and give it these settings. `stet doc DEPLOY BACKUPS` has the rest.
 - HOST=0.0.0.0 serves other machines, and PORT is 8080 by default. HOSTS lists the names that people call it by, separated by commas, such as notes.example.com or a router's nas.lan or nas.fritz.box. The server refuses any other, apart from an address or a local name such as localhost.
