@@ -169,6 +169,12 @@ fn set_up_users(name: Str) -> Customer {
   ((polos, polos_id), (sangsih, sangsih_id)) = (invited(name), invited("partner-{name}"))
   exercise_id = set_exercise(clerk, "3565", title: "Norot of {name}")
 
+  // An exercise with no pairs can have its keys changed.
+  spare_id = set_exercise(clerk, "3565", title: "Telu of {name}")
+  spare = clerk.send(Server.exercises.setting(spare_id)).details
+  with_keys = calls.Edit.of(spare, Details { ..spare, keys: keys_of("35", "56") })
+  _ = clerk.send(Server.exercises.update(spare_id, with_keys))
+
   // One pair has handed in, and the other is ready to.
   for (first, second) in [(copy polos_id, copy sangsih_id), (sangsih_id, polos_id)] {
     pair_id = clerk.send(Server.pairing.add(exercise_id, first, second))
