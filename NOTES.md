@@ -1,7 +1,7 @@
 # Notes
 
 ## Open questions about the spec
-None.
+- The ticket on collecting at closing doesn't say when a pair "has finished". It's taken to mean that both students have approved the parts as they now are, since nothing may be handed in without that. So passing parts that lack an approval aren't collected, and stay "Unfinished". Should they be? That would need an exception to the rule on approvals.
 
 ## Rules that must always hold
 
@@ -21,6 +21,10 @@ None.
 - Handed-in parts stay locked until the composer sends them back, and then both have to approve again.
 - A hand-in is never changed or lost.
 - Nothing is written, approved, handed in or sent back while an exercise is closed.
+- Closing an open exercise collects exactly its pairs that aren't handed in, have both approved, and pass, going by what's saved at that moment. That's the only way that anyone but a pair's students hands in.
+- Closing never hands in parts that don't pass, changes no note, and leaves a pair that it doesn't collect just as it is.
+- An exercise is closed and its work collected together, or neither happens. The same work is never collected twice.
+- A hand-in is marked as collected exactly when a closing made it.
 - What a pair is judged by never changes under them: the melody, the run limit, each part's keys, and whether both must strike a shared key.
 - Only the exercise's composer comments, and only on something that was handed in.
 
@@ -41,7 +45,7 @@ None.
 - An exercise in which a part has no keys is refused, even if the other part could play it alone.
 - The form says why an exercise can't be passed before it's sent. It names the first beat whose note is on neither part's keys. Failing that, it gives the smallest limit that would work, or says that none up to 8 would.
 - One player may do all the work, if the keys and the limit allow it. The form, locked or not, warns exactly when a pair could pass with one part silent.
-- While the form holds an exercise that can be passed, locked or not, the composer can see and play one pair of parts that passes it.
+- While the form holds an exercise that can be passed, locked or not, the composer can see and play one pair of parts that passes it. However that preview wraps, each beat of sangsih is directly under the same beat of polos.
 - If a pair is added while the exercise's form is open, an unsaved melody, limit, keys or choice about shared keys goes back to the saved one.
 - A student can write any note, on their keys or off them. Both players may strike the same note.
 - The findings say when a strike is off its part's keys, and which part is missing from a shared note that both must strike.
@@ -49,8 +53,11 @@ None.
 - The roll has rows for 4 and 7 only once one is in the melody or a part, or is a key in an exercise that doesn't give both parts all seven.
 - A pair may hand in parts that don't pass, after a warning, so that they can get the composer's comments. The hand-in is marked "Doesn't pass".
 - A student approves what's on their screen as they press, even if their partner changed it a moment earlier.
-- After a send-back, both students are told so beside the approvals, with a link to the comments, until they hand in again.
+- After a send-back, both students are told so beside the approvals, until their parts are handed in again. The notice links to the comments only while the hand-in that was sent back has one. A comment on an earlier hand-in doesn't count.
 - There are no due dates. A composer closes an exercise when it's over, can still comment on it, and can reopen it.
+- A collected hand-in is like any other, and has the time of closing. Its heading says "Collected at closing" for good, to both students and the composer.
+- After closing, the composer is told how many hand-ins that press collected, or "Nothing was collected."
+- Reopening collects nothing and undoes nothing. Closing an exercise that's already closed collects nothing either, even if an earlier release closed it with finished work in it. To collect that, reopen it and close it again.
 - Only a current student can be put in a pair. One may be in several pairs of an exercise, since a class may have an odd number.
 - A composer who is making a pair sees each student's email address beside their name, since anyone can choose any name. The table of pairs shows only names, so it doesn't tell namesakes apart.
 - Reusing another exercise's pairs leaves out any pair with someone who is no longer a student.
