@@ -21,7 +21,9 @@ pub view SignOff(pair: PairPage, is_saving: Bool) {
       <p class="alert warning sent-back" role="status">
         <span>
           "{pair.composer} sent this back. "
-          <a href="#comments">"Read the comments"</a>
+          if pair.comments.any(comment => comment.hand_in == pair.hand_ins.size - 1) {
+            <a href="#comments">"Read the comments"</a>
+          }
         </span>
       </p>
     }

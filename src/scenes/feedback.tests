@@ -193,6 +193,33 @@ test "both students are told of a send-back beside the approvals, until they han
   })
 }
 
+test "a send-back links to the comments only while that hand-in has one" {
+  play(() => {
+    lesson = after_first_try()
+    Lesson { made, pair_id, .. } = lesson
+    lesson.send_back()
+    tab = lesson.open(each(copy lesson.ayu, copy lesson.budi))
+    notice = css(".sign-off .sent-back")
+    expect tab.texts(notice) == ["made sent this back."]
+    made.send(Server.comments.add(pair_id, 0, "Who takes the 6?", none))
+    wait(2s)
+    expect tab.texts(notice) == ["made sent this back. Read the comments"]
+
+    // A comment on an earlier hand-in doesn't count.
+    lesson.agree_on("3.6.", ".5..")
+    lesson.hand_in()
+    lesson.send_back()
+    wait(2s)
+    expect tab.texts(notice) == ["made sent this back."]
+    made.send(Server.comments.add(pair_id, 1, "And the last 5?", none))
+    wait(2s)
+    expect tab.is_visible("Read the comments")
+    made.send(Server.comments.delete(pair_id, lesson.page().comments[1].id))
+    wait(2s)
+    expect tab.texts(notice) == ["made sent this back."]
+  })
+}
+
 test "a pair that has never handed in isn't told of a send-back" {
   play(() => {
     lesson = start_lesson()
