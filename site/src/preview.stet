@@ -14,11 +14,13 @@ pub view Preview(puzzle: Puzzle) {
       <p><b>"One way to pass. "</b><span class="muted">"Your students don't see this."</span></p>
       <PlayButton music={playback.voices(score, :both)}/>
     </div>
-    for side in Side.all {
-      <div class="part side-{side.name}">
-        <b>{side.label}</b>
-        <Numbers line={score.part(side)}/>
-      </div>
-    }
+    <div class="parts">
+      for side in Side.all {
+        <div class="part side-{side.name}">
+          <b>{side.label}</b>
+          <Numbers line={score.part(side)}/>
+        </div>
+      }
+    </div>
   </div>
 }

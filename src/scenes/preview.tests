@@ -37,6 +37,32 @@ test "a locked form's preview can be seen and played, and that doesn't send the 
   })
 }
 
+test "however the preview wraps, each beat of sangsih is directly under that beat of polos" {
+  set_time_limit(2m)
+  play(() => {
+    tab = invited("made", :composer).0.open_tab("/new-exercise")
+    tab.type("Melody", "3563 5653".repeat(4))
+    for width in [360, 480, 1200] {
+      tab.resize(width, 740)
+      expect not tab.overflows_horizontally(css("html"))
+
+      // Each box holds four beats, so the last begins with beat 29.
+      polos = tab.bounding_boxes(css(".preview .side-polos span"))
+      sangsih = tab.bounding_boxes(css(".preview .side-sangsih span"))
+      expect polos.size == 8 and sangsih.size == 8
+      if width == 360 { expect polos[7].y > polos[0].y }
+      for i, upper in polos {
+        lower = sangsih[i]
+        expect lower.x == upper.x and lower.width == upper.width
+        expect 0.0 <= lower.y - (upper.y + upper.height) < upper.height / 2.0
+
+        // The next line of polos is clear of this line of sangsih.
+        expect polos.all(other => other.y <= upper.y or other.y > lower.y + lower.height)
+      }
+    }
+  })
+}
+
 test "no address shows a student the preview" {
   set_time_limit(2m)
   play(() => {
