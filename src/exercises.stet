@@ -6,6 +6,7 @@ import ../share/keys { Keys, unrestricted }
 import ../share/notation { MelodyText, RunLimit }
 import ../share/puzzle { Puzzle }
 import ./access
+import ./collecting
 import ./state { Advice, Exercise, State, Title }
 
 // What a composer fills in.
@@ -67,14 +68,23 @@ export mutation update(
   Details(edited)
 }
 
+// Returns how many hand-ins this collected.
 export mutation set_closed(
   _composer: Staff,
   edit db: State,
   edit tx: Tx,
   id: Text,
   is_closed: Bool,
-) {
-  db.exercises.put(id, Exercise { ..access.own_exercise(db, access.writer(tx), id), is_closed })
+) -> Int {
+  saved = access.own_exercise(db, access.writer(tx), id)
+  collected = if is_closed and not saved.is_closed {
+    collecting.collect(edit db, tx, id)
+  } else {
+    0
+  }
+
+  db.exercises.put(id, Exercise { ..saved, is_closed })
+  collected
 }
 
 export mutation delete(_composer: Staff, edit db: State, edit tx: Tx, seen: Seen<Setting>) {

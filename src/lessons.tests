@@ -64,6 +64,13 @@ pub fn Lesson.send_back(self) {
   @made.send(Server.handing_in.send_back(@pair_id, Seen.of(@page().hand_ins.size)))
 }
 
+// Returns how many hand-ins were collected.
+pub fn Lesson.close(self) -> Int { @made.send(Server.exercises.set_closed(@exercise_id, true)) }
+
+pub fn Lesson.reopen(self) {
+  expect @made.send(Server.exercises.set_closed(@exercise_id, false)) == 0
+}
+
 pub fn Lesson.open(self, person: TestClient) -> BrowserTab { person.open_tab("/pairs/{@pair_id}") }
 
 // Adds a pair to the exercise, in which a new student takes Ayu's place.

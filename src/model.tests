@@ -43,6 +43,7 @@ data Model {
   approvers: Set<Person> = Set(),
   up_to_date: Set<Person> = Set.of(Person.all),
   hand_ins: List<(Text, Text)> = [],
+  collected: List<Int> = [],  // positions in `hand_ins`
   comments: List<Int> = [],
   is_locked: Bool = false,
   is_closed: Bool = false,
@@ -88,16 +89,26 @@ fn Model.apply(edit self, action: Action) -> Bool {
       if who is not :made or @hand_ins.is_empty() { return false }
       @comments.push(@hand_ins.size - 1)
     }
-    :set_closed(is_closed) => @is_closed = is_closed
+    :set_closed(is_closed) => {
+      if is_closed and is_open and @approvers.size == 2 and @has_passing_parts() {
+        @collected.push(@hand_ins.size)
+        @hand_ins.push(@parts)
+        @is_locked = true
+      }
+
+      @is_closed = is_closed
+    }
     :crash => {}
   }
 
   true
 }
 
-fn Model.has_passed(self) -> Bool {
-  @is_locked and (@parts == ("3.6.", ".5.5") or @parts == (".5.5", "3.6."))
+fn Model.has_passing_parts(self) -> Bool {
+  @parts == ("3.6.", ".5.5") or @parts == (".5.5", "3.6.")
 }
+
+fn Model.has_passed(self) -> Bool { @is_locked and @has_passing_parts() }
 
 fn client_of(lesson: Lesson, who: Person) -> read TestClient {
   match who {
@@ -127,8 +138,10 @@ fn is_accepted(lesson: Lesson, edit screens: [Versions], action: Action) -> Bool
         client_of(lesson, who).send(Server.handing_in.send_back(id, Seen.of(page.hand_ins.size)))
       :comment(who) =>
         client_of(lesson, who).send(Server.comments.add(id, page.hand_ins.size - 1, "Hm.", none))
-      :set_closed(is_closed) =>
-        lesson.made.send(Server.exercises.set_closed(lesson.exercise_id, is_closed))
+      :set_closed(is_closed) => {
+        collected = lesson.made.send(Server.exercises.set_closed(lesson.exercise_id, is_closed))
+        expect collected == lesson.page().hand_ins.size - page.hand_ins.size
+      }
       :crash => {
         kill()
         start([])
@@ -153,6 +166,7 @@ fn expect_agreement(lesson: Lesson, model: Model) {
   expect (page.polos.approval is :given) == model.approvers.has(:ayu)
   expect (page.sangsih.approval is :given) == model.approvers.has(:budi)
   expect page.hand_ins.map(it => written(it.polos, it.sangsih)) == model.hand_ins
+  for i, hand_in in page.hand_ins { expect hand_in.is_collected == model.collected.has(i) }
   expect page.comments.map(it => it.hand_in) == model.comments
   expect page.is_locked == model.is_locked and page.is_closed == model.is_closed
 
@@ -200,6 +214,10 @@ test "each person's every action gets the model's answer, at each point of a les
     :comment(who),
   )
 
-  // It's tried while the exercise is closed, and then again once it's open.
-  play_both(opening[..each(0..=8)] + [:set_closed(true), action, :set_closed(false), action])
+  // It's tried while the exercise is closed, and then again once it's open. After 5 steps, closing
+  // collects the parts. After 12, both have approved parts that don't pass, so those stay unlocked.
+  play_both(
+    opening[..each(0, 1, 2, 3, 4, 5, 6, 7, 8, 12)]
+      + [:set_closed(true), action, :set_closed(false), action]
+  )
 }

@@ -61,7 +61,8 @@ pub fn all_steps(before: State, after: State, tx: Tx, rule: fn(Step) -> Bool) ->
   after.work.all_changes(before.work, (pair_id, was, now) => {
     (some(old_row), some(new_row)) = (was, now) else return true
     seat = before.seat_of(tx.user_id, is_by_composer(tx), pair_id)
-    rule(Step { was: inside(old_row), now: inside(new_row), seat })
+    is_closing = closes(exercise_of(before, pair_id), exercise_of(after, pair_id))
+    rule(Step { was: inside(old_row), now: inside(new_row), seat, is_closing })
   })
 }
 
@@ -76,6 +77,22 @@ pub fn works_only_while_open(before: State, after: State) -> Bool {
   after.work.all_changes(before.work, (pair_id, was, now) => {
     was is none or now is none or exercise_of(before, pair_id)?.is_closed == false
   })
+}
+
+// `work_rules.hands_in_only_approved` says what a pair that's locked by this has handed in.
+pub fn collects_at_closing(before: State, after: State) -> Bool {
+  after.exercises.all_changes(before.exercises, (id, was, now) => {
+    exercise = was else return true
+    not closes(was, now) or before.pairs.all_with_key(it => it.exercise, id).keys().all(pair_id => {
+      (some(old_row), some(new_row)) =
+        (before.work.get(pair_id), after.work.get(pair_id)) else return false
+      work_rules.collects_if_finished(inside(old_row), inside(new_row), exercise.puzzle())
+    })
+  })
+}
+
+fn closes(was: Exercise?, now: Exercise?) -> Bool {
+  was?.is_closed == false and now?.is_closed == true
 }
 
 fn exercise_of(db: State, pair_id: Str) -> Exercise? {

@@ -187,6 +187,12 @@ pub State is saved_state.Stored {
     )
     proved require kept_closing
 
+    kept_collecting = tx.keeps_rule(
+      "closing collects the finished pairs that pass, and leaves the rest alone",
+      rules.collects_at_closing(before, after),
+    )
+    proved require kept_collecting
+
     kept_comments = tx.keeps_rule(
       "only the composer comments, and only on a hand-in",
       rules.comments_only_as_composer(before, after, tx),

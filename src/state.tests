@@ -250,6 +250,52 @@ test "reopening an exercise doesn't let the same change alter a pair's work" {
   expect broken == "nothing is written or handed in once it's closed"
 }
 
+const passing = written.with_notes(:sangsih, [none, 5, none, 5])
+
+const finished =
+  passing.with_approval(:polos, passing.versions()).with_approval(:sangsih, passing.versions())
+
+fn collected(was: Work) -> Work { was.handed_in(Moment.epoch(), is_collected: true) }
+
+// Returns the first rule that's broken by changing their work like this as the exercise closes.
+fn closing_breaks(was: Work, now: Work, user_id: Str = "made") -> Text? {
+  var before = sample_state()
+  before.put_work("pair", was)
+  broken_by(user_id, before, db => {
+    db.exercises.put("norot", Exercise { ..exercise_by("made"), is_closed: true })
+    if now != was { db.put_work("pair", now) }
+  })
+}
+
+test "closing collects the finished pairs that pass, and leaves the rest alone" {
+  rule = "closing collects the finished pairs that pass, and leaves the rest alone"
+  expect closing_breaks(finished, collected(finished)) is none
+  for left in [copy blank, copy passing, copy approved, collected(finished)] {
+    expect closing_breaks(left, left) is none
+  }
+
+  expect closing_breaks(finished, finished) == rule
+  expect closing_breaks(approved, collected(approved)) == rule
+  expect closing_breaks(locked, locked.sent_back()) == rule
+}
+
+test "only a closing collects, and only once, with the mark and both approvals" {
+  rule = "a hand-in needs both to approve the same versions"
+  expect step_breaks(each("made", "ayu"), finished, collected(finished)) == rule
+  expect closing_breaks(finished, finished.handed_in(Moment.epoch())) == rule
+  expect closing_breaks(collected(finished), collected(collected(finished))) == rule
+  unready = finished.with_approval(each(Side.polos, :sangsih), none)
+  expect closing_breaks(unready, collected(unready)) == rule
+  expect closing_breaks(finished, collected(finished), user_id: each("ayu", "ketut"))
+    == "only its composer sets an exercise"
+}
+
+test "a hand-in never gains or loses its mark" {
+  (marked, unmarked) = (collected(finished), finished.handed_in(Moment.epoch()))
+  expect step_breaks("made", marked, unmarked) == "a hand-in is never changed or lost"
+  expect step_breaks("made", unmarked, marked) == "a hand-in is never changed or lost"
+}
+
 test "a composer who has been made a student can no longer pair, send back or comment" {
   var before = sample_state()
   before.exercises.put("norot", exercise_by("dewi"))

@@ -11,7 +11,13 @@ pub data Versions { polos: Int, sangsih: Int }
 // `approved` is what this part's player last approved. It lapses as soon as either part changes.
 pub data Part { notes: Line, version: Int = 0, approved: Versions? = none }
 
-pub data HandIn { polos: Line, sangsih: Line, versions: Versions, at: Moment }
+pub data HandIn {
+  polos: Line,
+  sangsih: Line,
+  versions: Versions,
+  at: Moment,
+  is_collected: Bool = false,  // made by closing the exercise, and not by a student
+}
 
 pub data Work {
   polos: Part,
@@ -79,8 +85,15 @@ pub fn Work.with_approval(self, side: Side, approved: Versions?) -> Work {
   @with_part(side, Part { ..@part(side), approved })
 }
 
-pub fn Work.handed_in(self, at: Moment) -> Work {
-  hand_in = HandIn { polos: @polos.notes, sangsih: @sangsih.notes, versions: @versions(), at }
+pub fn Work.handed_in(self, at: Moment, is_collected: Bool = false) -> Work {
+  hand_in = HandIn {
+    polos: @polos.notes,
+    sangsih: @sangsih.notes,
+    versions: @versions(),
+    at,
+    is_collected,
+  }
+
   Work { ..self, hand_ins: @hand_ins + [hand_in], is_locked: true }
 }
 

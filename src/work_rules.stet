@@ -1,10 +1,13 @@
 // How a pair's work may change. `State.rules` holds every mutation to these, and no mutation calls
 // them, so that one slip can't change both the code and its rule.
+import ../share/puzzle { Puzzle }
 import ../share/score { Side }
 import ./work { Part, Seat, Versions, Work }
 
 // One change to a pair's work. `seat` is that of whoever made it, or none for a stranger.
-pub data Step { was: Work, now: Work, seat: Seat? }
+// `is_closing` says that the same change closes the pair's exercise, which only its composer can
+// do.
+pub data Step { was: Work, now: Work, seat: Seat?, is_closing: Bool = false }
 
 fn Step.is_by(self, side: Side) -> Bool { @seat == Seat.player(side) }
 
@@ -48,13 +51,23 @@ pub fn hands_in_only_approved(step: Step) -> Bool {
   if not is_locking { return now.hand_ins.size <= was.hand_ins.size }
 
   latest = now.hand_ins.last() else return false
-  (step.is_by(:polos) or step.is_by(:sangsih))
+  (step.is_by(:polos) or step.is_by(:sangsih) or step.is_closing)
+    and latest.is_collected == step.is_closing
     and now.hand_ins.size == was.hand_ins.size + 1
     and was.polos.approved == latest.versions
     and was.sangsih.approved == latest.versions
     and latest.versions == current_versions(was)
     and latest.polos == was.polos.notes
     and latest.sangsih == was.sangsih.notes
+}
+
+// What closing an exercise does to each of its pairs.
+pub fn collects_if_finished(was: Work, now: Work, puzzle: Puzzle) -> Bool {
+  is_finished = not was.is_locked
+    and was.polos.approved == current_versions(was)
+    and was.sangsih.approved == current_versions(was)
+    and puzzle.with_parts(was.polos.notes, was.sangsih.notes).passes()
+  if is_finished { now.is_locked } else { now == was }
 }
 
 pub fn respects_lock(step: Step) -> Bool {

@@ -52,7 +52,7 @@ view ExerciseScreen(id: Text) at "/exercises/{id}" in Shell {
 }
 
 view ClosingButton(exercise: ExercisePage) {
-  <button on.click={await Server.exercises.set_closed(exercise.id, not exercise.is_closed)}>
+  <button on.click={_ = await Server.exercises.set_closed(exercise.id, not exercise.is_closed)}>
     if exercise.is_closed { "Reopen exercise" } else { "Close exercise" }
   </button>
 }

@@ -12,7 +12,7 @@ with scenarios, test_tabs
 test "closing an exercise stops its pairs, and reopening lets them go on" {
   play(() => {
     lesson = start_lesson("3565")
-    lesson.agree_on("3.6.", ".5.5")
+    lesson.agree_on("3...", ".5.5")  // With a gap, so it isn't collected.
     (made, ayu) = (lesson.made.open_tab("/exercises/{lesson.exercise_id}"), lesson.open(lesson.ayu))
     made.click("Close exercise")
     expect becomes_true(2s, () => ayu.has_text(css(".sign-off"), "was closed"))
@@ -32,9 +32,9 @@ test "the server refuses what a closed exercise's screens no longer offer" {
     lesson = start_lesson("3565")
     Lesson { made, ayu, ayu_id, budi_id, exercise_id, pair_id, .. } = lesson
     finished = lesson.with_polos("citra")
-    for pair in [copy lesson, copy finished] { pair.agree_on("3.6.", ".5.5") }
+    for pair in [copy lesson, copy finished] { pair.agree_on("3...", ".5.5") }
     finished.hand_in()
-    made.send(Server.exercises.set_closed(exercise_id, true))
+    expect lesson.close() == 0
 
     // Renaming it doesn't reopen it.
     details = made.send(Server.exercises.setting(exercise_id)).details

@@ -94,7 +94,7 @@ fn interrupt(lesson: Lesson, tab: BrowserTab, interruption: Interruption) {
     :strike => if not page.is_locked { write_part(lesson.ayu, lesson.pair_id, "7...") }
     :other_comment => lesson.made.send(Server.comments.add(lesson.pair_id, 0, "Also.", none))
     :close_and_reopen => for is_closed in [true, false] {
-      lesson.made.send(Server.exercises.set_closed(lesson.exercise_id, is_closed))
+      _ = lesson.made.send(Server.exercises.set_closed(lesson.exercise_id, is_closed))
       wait(1s)
     }
   }
