@@ -1,5 +1,6 @@
 // A composer's view of one exercise, with how each pair is getting on.
 import icons { Icon }
+import widgets/toasts
 import ../../src/exercises
 import ../../src/overview { ExercisePage }
 import ../../src/pairing
@@ -52,7 +53,17 @@ view ExerciseScreen(id: Text) at "/exercises/{id}" in Shell {
 }
 
 view ClosingButton(exercise: ExercisePage) {
-  <button on.click={_ = await Server.exercises.set_closed(exercise.id, not exercise.is_closed)}>
+  fn set_closed(is_closed: Bool) {
+    collected = await Server.exercises.set_closed(exercise.id, is_closed)
+    if not is_closed { return }
+    if collected == 0 {
+      toasts.show("Nothing was collected.")
+    } else {
+      toasts.show("Collected {collected.with_noun("hand-in", "hand-ins")}.", kind: :success)
+    }
+  }
+
+  <button on.click={await set_closed(not exercise.is_closed)}>
     if exercise.is_closed { "Reopen exercise" } else { "Close exercise" }
   </button>
 }

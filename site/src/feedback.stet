@@ -37,6 +37,7 @@ view HandInHeading(pair: PairPage, position: Int) {
   <div class="row">
     <h3>"Hand-in {position + 1}"</h3>
     <span class="badge {verdict.tone}">{verdict.label}</span>
+    if pair.hand_ins[position].is_collected { <small class="muted">"Collected at closing"</small> }
     <small class="muted end">{locale.date_time(pair.hand_ins[position].at)}</small>
   </div>
 }

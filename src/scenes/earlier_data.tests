@@ -24,13 +24,17 @@ fn returning(name: Str) -> TestClient {
   signed_in(name)
 }
 
-test "data from before there were keys keeps its work, approvals and verdicts" {
+fn play_on_sample(scene: fn()) {
   files: [(Str, [u8])] = [
     ("data/state.0", snapshot),
     ("data/state.1", journal),
     ("data/state.end", journal_end),
   ]
-  play(files: files, () => {
+  play(files: files, scene)
+}
+
+test "data from before there were keys keeps its work, approvals and verdicts" {
+  play_on_sample(() => {
     made = returning("made")
     [odd, norot] = made.send(Server.overview.home()).exercises else panic("there are two")
     for id in [copy odd.id, copy norot.id] {
@@ -44,5 +48,16 @@ test "data from before there were keys keeps its work, approvals and verdicts" {
     citra.click("Hand in")
     listed.reload()
     expect listed.texts(css(".stage")) == ["Passed", "Passed"]
+  })
+}
+
+test "approvals from an earlier release are collected, and its hand-ins aren't marked" {
+  play_on_sample(() => {
+    made = returning("made")
+    id = copy made.send(Server.overview.home()).exercises[1].id
+    expect made.send(Server.exercises.set_closed(id, true)) == 1
+    pairs = made.send(Server.overview.exercise(id)).pairs
+    expect pairs.map(pair => made.open_tab("/pairs/{pair.id}").is_visible("Collected at closing"))
+      == [false, true]
   })
 }

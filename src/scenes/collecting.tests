@@ -1,0 +1,163 @@
+import test_tabs { BrowserTab, css }
+import server/scenarios { kill, start, wait }
+import ../../share/keys { telu }
+import ../collecting { agree_on_strict_turns, finished_lesson }
+import ../lessons { Lesson, start_lesson, write_part }
+import ../main { play }
+import ./writing { lane }
+
+with scenarios, test_tabs
+
+const mark = "Collected at closing"
+
+fn open_exercise(lesson: Lesson) -> BrowserTab {
+  lesson.made.open_tab("/exercises/{lesson.exercise_id}")
+}
+
+// What the composer has just been told, without each toast's button.
+fn notices(tab: BrowserTab) -> List<Text> {
+  tab.texts(css("[data-kind]")).map(it => it.replace(" ×", ""))
+}
+
+// Each hand-in's heading, verdict and any mark, newest first.
+fn headings(tab: BrowserTab) -> List<Text> { tab.texts(css(".hand-in > .row > :not(.end)")) }
+
+test "closing collects a finished pair, which all three see, even after a restart" {
+  set_time_limit(2m)
+  play(() => {
+    lesson = finished_lesson()
+    made = open_exercise(lesson)
+    made.click("Close exercise")
+    expect notices(made) == ["Collected 1 hand-in."] and made.texts(css(".stage")) == ["Passed"]
+    made.click("Open ayu and budi")
+    made.type("Your comment", "Well played.")
+    made.click("Comment")
+    if each(false, true) {
+      kill()
+      start([])
+    }
+
+    expect open_exercise(lesson).texts(css(".stage")) == ["Passed"]
+    for student in [copy lesson.ayu, copy lesson.budi] {
+      expect student.open_tab("/").texts(css("[aria-label='Handed in'] .stage")) == ["Passed"]
+    }
+
+    for person in [copy lesson.made, copy lesson.ayu, copy lesson.budi] {
+      tab = lesson.open(person)
+      expect headings(tab) == ["Hand-in 1", "Passed", mark]
+      expect lane(tab, "polos") == "3·6·5·5·" and lane(tab, "sangsih") == "·5·3·6·3"
+      expect tab.texts(css(".comment p")) == ["Well played."]
+    }
+  })
+}
+
+test "of five pairs, closing collects the two that have finished and not handed in" {
+  set_time_limit(2m)
+  play(() => {
+    lesson = finished_lesson()
+    agree_on_strict_turns(lesson.with_polos("citra"))
+    _ = lesson.with_polos("dewi")
+    half = lesson.with_polos("eka")
+    write_part(half.ayu, half.pair_id, "3.6. ....")
+    prompt = lesson.with_polos("gede")
+    agree_on_strict_turns(prompt)
+    prompt.hand_in()
+
+    made = open_exercise(lesson)
+    made.click("Close exercise")
+    expect notices(made) == ["Collected 2 hand-ins."]
+    expect made.texts(css(".stats dd")) == ["2", "3", "0", "3"]
+    expect made.texts(css(".stage")) == ["Passed", "Passed", "Unfinished", "Unfinished", "Passed"]
+    expect headings(prompt.open(prompt.ayu)) == ["Hand-in 1", "Passed"]
+  })
+}
+
+test "approved parts that are off their keys aren't collected, and are ready again on reopening" {
+  play(() => {
+    lesson = start_lesson("3563 5653", keys: telu(:either))
+    agree_on_strict_turns(lesson)
+    before = lesson.page()
+    made = open_exercise(lesson)
+    made.click("Close exercise")
+    expect notices(made) == ["Nothing was collected."]
+    expect made.texts(css(".stage")) == ["Unfinished"]
+    made.click("Reopen exercise")
+    expect made.texts(css(".stage")) == ["Ready to hand in"] and lesson.page() == before
+  })
+}
+
+test "a second try that's collected takes the next number, and the first stays unmarked" {
+  play(() => {
+    lesson = start_lesson("3563 5653")
+    lesson.agree_on("3.6. 5.5.", ".5.3 .6..")
+    lesson.hand_in()
+    lesson.send_back()
+    agree_on_strict_turns(lesson)
+    expect lesson.close() == 1
+    tab = lesson.open(lesson.ayu)
+    expect headings(tab) == ["Hand-in 2", "Passed", mark, "Hand-in 1", "Doesn't pass"]
+    expect tab.count(css(".sent-back")) == 0
+    tab.resize(360, 740)
+    expect not tab.overflows_horizontally(css("html"))
+  })
+}
+
+// The tab hears of nothing that happens meanwhile, and then its "Close exercise" is pressed.
+fn close_from_stale_tab(lesson: Lesson, meanwhile: fn()) -> BrowserTab {
+  tab = open_exercise(lesson)
+  tab.set_network(:offline)
+  meanwhile()
+  tab.click("Close exercise")
+  tab.set_network(:ok)
+  wait(3s)
+  tab
+}
+
+test "closing again collects nothing, and the mark outlasts a send-back" {
+  set_time_limit(2m)
+  play(() => {
+    lesson = finished_lesson()
+    made = close_from_stale_tab(lesson, () => { expect lesson.close() == 1 })
+    expect notices(made) == ["Nothing was collected."]
+    wait(1m)
+    made.click("Reopen exercise")
+    expect notices(made) == [] and made.texts(css(".stage")) == ["Passed"]
+    made.click("Close exercise")
+    expect notices(made) == ["Nothing was collected."] and made.texts(css(".stage")) == ["Passed"]
+    expect lesson.page().hand_ins.size == 1
+
+    made.click("Reopen exercise")
+    made.click("Open ayu and budi")
+    made.click("Send back for another try")
+    for student in [copy lesson.ayu, copy lesson.budi] { lesson.approve(student) }
+    lesson.hand_in()
+    wait(2s)
+    expect headings(made) == ["Hand-in 2", "Passed", "Hand-in 1", "Passed", mark]
+  })
+}
+
+test "closing goes by what's saved, and not by what the composer's screen showed" {
+  play(() => {
+    finishing = start_lesson("3563 5653")
+    spoiling = finishing.with_polos("citra")
+    agree_on_strict_turns(spoiling)
+    made = close_from_stale_tab(finishing, () => {
+      agree_on_strict_turns(finishing)
+      spoiling.agree_on("3.6. 5.5.", ".5.3 .6..")
+    })
+
+    expect notices(made) == ["Collected 1 hand-in."]
+    expect made.texts(css(".stage")) == ["Passed", "Unfinished"]
+  })
+}
+
+test "if the reply is lost, the composer is still told what that press collected" {
+  play(() => {
+    lesson = finished_lesson()
+    made = open_exercise(lesson)
+    made.set_network(:lost_reply(1))
+    made.click("Close exercise")
+    wait(3s)
+    expect notices(made) == ["Collected 1 hand-in."] and lesson.page().hand_ins.size == 1
+  })
+}
