@@ -57,6 +57,21 @@ pub fn pairs_in(db: State, who: Viewer, exercise_id: Str) -> List<(Text, Pair)> 
     every (id, pair) in result { db.pairs.row(id) == pair and pair.exercise_id == exercise_id }
   }
 
+  // None is left out, and none is listed twice.
+  claim if succeeds {
+    every id: Text {
+      if db.pairs.row(id)?.exercise_id == exercise_id {
+        any i in 0..result.size { result[i].0 == id }
+      }
+    }
+  }
+
+  claim if succeeds {
+    every i in 0..result.size {
+      every j in 0..i { result[i].0 != result[j].0 }
+    }
+  }
+
   _ = own_exercise(db, who, exercise_id)
   db.pairs.all_with_key(it => it.exercise, exercise_id).to_list()
 }

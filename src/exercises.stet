@@ -7,7 +7,10 @@ import ../share/notation { MelodyText, RunLimit }
 import ../share/puzzle { Puzzle }
 import ./access
 import ./collecting
+import ./roles { Role }
+import ./soundness
 import ./state { Advice, Exercise, State, Title }
+import ./verdicts
 
 // What a composer fills in.
 pub data Details {
@@ -76,6 +79,38 @@ export mutation set_closed(
   id: Text,
   is_closed: Bool,
 ) -> Int {
+  spec is_closing = is_closed and (old db).exercises.row(id)?.is_closed == false
+  claim if soundness.is_sound(old db) {
+    succeeds
+      == (tx.role > Role.student.rank() and (old db).exercises.row(id)?.composer_id == tx.user_id)
+  }
+
+  claim if succeeds { db.exercises.row(id)?.is_closed == is_closed }
+  claim if succeeds { result == collecting.new_hand_ins(old db, db) }
+  claim if succeeds {
+    every pair_id: Text {
+      if is_closing and collecting.is_due(old db, id, pair_id) {
+        collecting.was_collected(old db, db, pair_id, tx.now)
+      } else {
+        collecting.was_left(old db, db, pair_id)
+      }
+    }
+  }
+
+  // Nobody finds a note changed, or a failing hand-in that they didn't choose to make.
+  claim if succeeds {
+    every pair_id: Text {
+      if (old db).saved_work(pair_id) is some(was) and db.saved_work(pair_id) is some(now) {
+        now.polos == was.polos
+          and now.sangsih == was.sangsih
+          and (now.hand_ins == was.hand_ins
+            or (now.hand_ins.last() is some(latest)
+              and verdicts.exercise_of(db, pair_id) is some(exercise)
+              and exercise.puzzle().with_parts(latest.polos, latest.sangsih).passes()))
+      }
+    }
+  }
+
   saved = access.own_exercise(db, access.writer(tx), id)
   collected = if is_closed and not saved.is_closed {
     collecting.collect(edit db, tx, id)

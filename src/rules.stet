@@ -85,7 +85,7 @@ pub fn collects_at_closing(before: State, after: State) -> Bool {
     exercise = was else return true
     not closes(was, now) or before.pairs.all_with_key(it => it.exercise, id).keys().all(pair_id => {
       (some(old_row), some(new_row)) =
-        (before.work.get(pair_id), after.work.get(pair_id)) else return false
+        (before.work.get(pair_id), after.work.get(pair_id)) else return true
       work_rules.collects_if_finished(inside(old_row), inside(new_row), exercise.puzzle())
     })
   })
