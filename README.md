@@ -1,6 +1,6 @@
 # Two Parts, One Melody
 
-A web app for learning Balinese kotekan. A composer sets a short melody in numbered notes, gives each part its keys, limits how many beats in a row one player may strike, and puts students in pairs. One student writes the polos part and the other the sangsih, and each sees the other's strikes as they're made. The app lays both over the melody, marks the gaps, wrong notes and tiring runs, and plays the result. Once both approve the same versions they hand in, and the composer comments, or sends it back for another try.
+A web app for learning Balinese kotekan. A composer sets a short melody in numbered notes, gives each part its keys, limits how many beats in a row one player may strike, and puts students in pairs. One student writes the polos part and the other the sangsih, and each sees the other's strikes as they're made. The app lays both over the melody, marks the gaps, wrong notes and tiring runs, and plays the result. Once both approve the same versions they hand in, and the composer comments, or sends it back for another try. Closing the exercise collects any parts that pass and that both have approved, but nobody handed in.
 
     ADMIN_EMAIL=you@example.com ADMIN_PASSWORD=… stet run --watch    # http://127.0.0.1:8081
     stet test     # checks the code and runs its tests
@@ -16,7 +16,8 @@ The proofs trust Stet's store, and that sign-in found the right person. They sto
 **For every change that the server can save,** including by a mutation that's added later:
 - Students edit only their own part, and each edit makes a new version of the same length.
 - A student approves only for themselves, and only the versions that their page sent, which have to be the ones that are there at that moment. The server can't call `Seen.of` to make up what a page sent, but nothing stops code that sets out to decode one.
-- A hand-in holds exactly the parts that both students approved.
+- A hand-in holds exactly the parts that both students approved. One of them makes it, or else the change that closes the exercise does, and just those hand-ins are marked as collected.
+- A change that closes an exercise hands in each of its pairs whose unlocked parts pass and have both approvals, and leaves its other pairs' work as it was. So there's no closing without collecting, and no collecting without closing.
 - Handed-in parts stay locked until the composer sends them back, which clears both approvals. A hand-in is never changed or lost.
 - Only its composer changes an exercise, makes or removes its pairs, or comments, and a comment is always on a hand-in.
 - A melody, its limit, each part's keys and the choice about shared keys never change under a pair, and nothing is written, approved, handed in or sent back while the exercise is closed. A pair that has never handed in can still be removed then, with its work.
@@ -25,6 +26,11 @@ The proofs trust Stet's store, and that sign-in found the right person. They sto
 **Approving and handing in:**
 - While the parts are unlocked and the exercise is open, `approve` accepts a student exactly when they're in the pair and send the current versions. `hand_in` does too, once both have approved those.
 - The notes and the version numbers that a pair's screen is sent come from the same saved work. Those are the notes that the page picks to show for the working copy, once no strike is waiting to be saved. That the button is only offered then, and sends that screen's numbers, is only tested.
+
+**Closing and reopening:**
+- `set_closed` accepts exactly the exercise's composer. It changes no note or approval, and never hands in parts that don't pass.
+- Each pair that it collects gets one new hand-in, with the time of closing, and is locked. No other pair's work changes, in any exercise. Reopening, or closing what's already closed, changes nobody's work.
+- The number that it returns is how many hand-ins it added.
 
 **For any melody, keys and parts:**
 - They pass exactly when every melody note is covered, no wrong note sounds, and neither part exceeds the run limit, counting around the repeat. So a pair never passes with a strike off its part's keys, or, under "both", with a shared note that only one part strikes. Together, passing parts sound the melody and nothing else.
@@ -57,6 +63,7 @@ Exercises and pairs aren't private rows, so the last two cover only those two qu
 - That the form and the server give those checks what the composer chose, and put their answers into the right words. So it's only tested that a passable exercise is then saved.
 - That no student's screen shows the preview. package.stet lets only the composer's form draw it, and the server never sends one. But the search is in the page's code, which anyone can read.
 - That data from before there were keys keeps its work, approvals and verdicts. src/samples/ has a store that such a build wrote.
+- That hand-ins from before there was collecting have no mark, and that a crash during a closing saves all of it or none.
 - That a strike lands on the beat that was sent, and that a pair's screen is sent the right names, approvals and comments.
 - That only current students are paired, so never the composer, and only while the exercise is open.
 - That the lists leave nobody out, their totals, and the stages before a hand-in.
@@ -67,7 +74,7 @@ The tests check which notes are sent to be played, but not how they sound. The t
 
 ## Where things are
 - share/ has the music, which the server and the page both use: notation, runs, keys, the judging of a score, and the search for parts that pass, in puzzle.stet. Its lemmas are in share/proofs/.
-- src/ is the server. Start at state.stet, for the data and the list of rules, and access.stet, for who may see what. soundness.stet says how a pair's rows agree, and verdicts.stet and privacy.stet are only for proofs. src/scenes/ tests the page against the real server.
+- src/ is the server. Start at state.stet, for the data and the list of rules, and access.stet, for who may see what. collecting.stet has what a closing hands in, soundness.stet says how a pair's rows agree, and verdicts.stet and privacy.stet are only for proofs. src/scenes/ tests the page against the real server.
 - site/ is the page, which starts in site/src/app.stet.
 
 The page uses Stet's look, data table, combobox, tabs, dialogs, toasts, avatars, relative times and icons. The roll is written by hand, since it's a drawing of notes that wraps into lines, and not a table of records. Its keys don't use widgets/list_keys or widgets/shortcuts, since they move in two directions, write as they go, and only apply inside the roll. A part's keys are seven plain checkboxes, and not a MultiSelect, so that all of them show at once.
@@ -75,7 +82,7 @@ The page uses Stet's look, data table, combobox, tabs, dialogs, toasts, avatars,
 ## Putting it online
 Stet's pages are experimental.
 
-If you're upgrading from a release without keys, take a backup first, since that release won't start on exercises that have them. Have everyone reload too. A tab that's still on the old page ignores the keys in its own findings, though the server's verdicts don't.
+Take a backup before an upgrade, since a release without keys won't start on exercises that have them, and one without collecting won't start on a collected hand-in. Have everyone reload too. A tab from before keys ignores them in its own findings, though the server's verdicts don't. One from before collecting still collects when it closes an exercise, but doesn't say so or show the mark.
 
 For a hosting service, run `stet release --verify --target x86_64-linux-gnu` and then `stet deploy docker`, which adds a Dockerfile and out/backup. Ship everything in out/, and give it these settings. `stet doc DEPLOY BACKUPS` has the rest.
 - HOST=0.0.0.0 serves other machines, and PORT is 8080 by default. HOSTS lists the names that people call it by, separated by commas, such as notes.example.com or a router's nas.lan or nas.fritz.box. The server refuses any other, apart from an address or a local name such as localhost.
