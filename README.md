@@ -11,46 +11,50 @@ These need Node 22.15 or later, and the tests need Chromium. The server also sta
 [NOTES.md](NOTES.md) has the rules.
 
 ## What's proved
-The proofs trust Stet's store, and that sign-in found the right person. They stop at a query's result or a function's answer, so what's then drawn is only tested.
+The proofs trust Stet's store, and that sign-in found the right person. They stop short of the screen, so what's drawn, and what each button sends, is only tested.
 
-**For every change that the server can save,** including by a mutation that's added later:
-- Students edit only their own part, and each edit makes a new version of the same length.
-- A student approves only for themselves, and only the versions that their page sent, which have to be the ones that are there at that moment. The server can't call `Seen.of` to make up what a page sent, but nothing stops code that sets out to decode one.
-- A hand-in holds exactly the parts that both students approved. One of them makes it, or else the change that closes the exercise does, and just those hand-ins are marked as collected.
-- A change that closes an exercise hands in each of its pairs whose unlocked parts pass and have both approvals, and leaves its other pairs' work as it was. So there's no closing without collecting, and no collecting without closing.
+**For every change that the server can save,** even by code that's added later:
+- Students edit only their own part. Each edit makes a new version, of the same length.
+- A student approves only for themselves, and only the current versions of both parts. Those have to be the versions that their page sent, unless later code sets out to forge them.
+- A hand-in holds exactly the parts that both students approved. It's made by one of them, or by closing the exercise, and only the second kind is marked as collected.
+- Closing and collecting happen together. A pair that's in the exercise as it closes is handed in if its parts are unlocked, pass and have both approvals. Otherwise its work stays as it was. This rule wouldn't stop later code from removing a pair as it closes, but today's closing is proved not to.
 - Handed-in parts stay locked until the composer sends them back, which clears both approvals. A hand-in is never changed or lost.
-- Only its composer changes an exercise, makes or removes its pairs, or comments, and a comment is always on a hand-in.
-- A melody, its limit, each part's keys and the choice about shared keys never change under a pair, and nothing is written, approved, handed in or sent back while the exercise is closed. A pair that has never handed in can still be removed then, with its work.
+- Only its composer changes an exercise, makes or removes its pairs, or comments. A comment is always on a hand-in.
+- While an exercise has pairs, its melody, its limit, each part's keys and the choice about shared keys never change.
+- While an exercise is closed, nothing is written, approved, handed in or sent back. A pair that has never handed in can still be removed, with its work.
 - Every pair has an exercise, and its parts and hand-ins are as long as that melody. Locked parts are the latest hand-in.
 
-**Approving and handing in:**
-- While the parts are unlocked and the exercise is open, `approve` accepts a student exactly when they're in the pair and send the current versions. `hand_in` does too, once both have approved those.
-- The notes and the version numbers that a pair's screen is sent come from the same saved work. Those are the notes that the page picks to show for the working copy, once no strike is waiting to be saved. That the button is only offered then, and sends that screen's numbers, is only tested.
-
-**Closing and reopening:**
-- `set_closed` accepts exactly the exercise's composer. It changes no note or approval, and never hands in parts that don't pass.
-- Each pair that it collects gets one new hand-in, with the time of closing, and is locked. No other pair's work changes, in any exercise. Reopening, or closing what's already closed, changes nobody's work.
-- The number that it returns is how many hand-ins it added.
-
-**For any melody, keys and parts:**
-- They pass exactly when every melody note is covered, no wrong note sounds, and neither part exceeds the run limit, counting around the repeat. So a pair never passes with a strike off its part's keys, or, under "both", with a shared note that only one part strikes. Together, passing parts sound the melody and nothing else.
-- The gaps, wrong notes and tiring runs that are found are exactly the right ones, and so are their counts and the beats that the roll is told to mark. All three counts are 0 exactly when the parts pass.
-- The check for an impossible exercise accepts a melody, a limit and keys exactly when some two parts would pass. So every saved exercise has an answer, and the parts that are found for the preview pass.
-- When it refuses, it finds the first beat whose note is on neither part's keys. If there's none, it finds the smallest limit that would work, or that none up to 8 would.
-- The check behind the warning about playing alone says yes exactly when a pair could pass with one part silent.
-- Every melody and limit that was accepted before there were keys is still accepted, with all seven keys for both and "either".
-
-**Verdicts:**
-- A pair is listed as "Passed" or "Doesn't pass" exactly while its parts are handed in. That's the verdict on those saved parts, over its own exercise's melody, limit and keys.
-- The score that the page puts together for a chosen or a locked hand-in is that hand-in's parts, over the same melody, limit and keys. One proved function gives both verdicts.
+**Approving, handing in and commenting:**
+- While the parts are unlocked and the exercise is open, an approval is accepted exactly when it's from one of the pair's students, and is for the current versions. So is a hand-in, once both have approved those versions.
+- A pair's screen is sent the notes together with their version numbers. Once no strike is waiting to be saved, its working copy is those notes. So approving those numbers approves those notes.
 - A comment that's accepted is saved as it was sent, on that hand-in and that beat.
 
-**Who sees what:**
-- A pair's saved parts and comments can be opened only for its two students and its composer. That covers the one function that opens them for a reply.
-- A pair's screen is sent to exactly those three. Whichever pair a student asks for, the reply or the refusal doesn't depend on an exercise that they have no pair in, or on who is in a pair that they aren't in.
-- A student's first screen lists only pairs that they're in, each with its own exercise's title, melody, limit and keys, and has no list of exercises.
+**Closing and reopening:**
+- The exercise's composer can always close or reopen it, and nobody else can.
+- Closing changes no note or approval, and never hands in parts that don't pass.
+- Each pair that's collected gets one new hand-in, with the time of closing, and is locked. No other pair's work changes or is removed, in any exercise.
+- Reopening, or closing what's already closed, changes nobody's work.
+- The count that the composer is sent is how many hand-ins that closing added.
 
-Exercises and pairs aren't private rows, so the last two cover only those two queries. A new query would be covered only by the tests below.
+**For any melody, keys and parts:**
+- The parts pass exactly when every melody note is covered, no wrong note sounds, and neither part exceeds the run limit, counting around the repeat. Together, passing parts sound the melody and nothing else.
+- A pair never passes with a strike off its part's keys. If both must strike a shared key, it never passes with a shared note that only one strikes.
+- The gaps, wrong notes and tiring runs that are found are exactly the right ones, and so are their counts and the beats that the roll is told to mark. All three counts are 0 exactly when the parts pass.
+- An exercise is found to be impossible exactly when no two parts would pass it. So every saved exercise has an answer, and the parts that are found for the preview pass.
+- The reason that's found is the first beat whose note is on neither part's keys. If there's none, it's the smallest limit that would work, or that none up to 8 would.
+- The check behind the warning about playing alone says yes exactly when a pair could pass with one part silent.
+- Every melody and limit that was accepted before there were keys can still be passed, when both parts have all seven keys and either may strike them.
+
+**Verdicts:**
+- A pair is listed as "Passed" or "Doesn't pass" exactly while its parts are handed in. That's the verdict on those parts, over its own exercise's melody, limit and keys.
+- A pair's screen judges each hand-in in the same way, by that hand-in's own parts.
+
+**Who sees what:**
+- The server can fetch a pair's saved parts and comments only for one of its two students, or for its composer.
+- A pair's screen is sent to exactly those three. Whichever pair a student asks for, the reply or the refusal says nothing about an exercise that they have no pair in, or about who is in a pair that they aren't in.
+- A student's first screen lists only pairs that they're in, each with its own exercise's title, melody, limit and keys. It has no list of exercises.
+
+Only those two screens have such proofs. That no other reply gives away an exercise or who is paired, including a reply that's added later, is only tested.
 
 ## What's checked as it runs
 - Only a composer sets someone else's name.
@@ -64,7 +68,8 @@ Exercises and pairs aren't private rows, so the last two cover only those two qu
 - That no student's screen shows the preview. package.stet lets only the composer's form draw it, and the server never sends one. But the search is in the page's code, which anyone can read.
 - That data from before there were keys keeps its work, approvals and verdicts. src/samples/ has a store that such a build wrote.
 - That hand-ins from before there was collecting have no mark, and that a crash during a closing saves all of it or none.
-- That a strike lands on the beat that was sent, and that a pair's screen is sent the right names, approvals and comments.
+- That a strike lands on the beat that was sent, and that a pair's screen and the lists are sent the right names, approvals and comments.
+- That a student can't press Approve while a strike is unsaved, and that the button sends the versions that are on their screen.
 - That only current students are paired, so never the composer, and only while the exercise is open.
 - That the lists leave nobody out, their totals, and the stages before a hand-in.
 - That each rule about changes refuses what it should, since one that allowed too much would still be proved.
