@@ -35,3 +35,28 @@ README.md or NOTES.md names each of these gaps, and each could hurt someone.
 - **The largest screen.** 32 beats with 12 hand-ins, at 360 and 1,280 pixels. One blemish: the tabs over the roll didn't fit, and the chosen one started out of sight. A phone has room for three.
 
 I didn't try the steps for putting it online, or listen to the sound.
+
+## 2027-01-09, a second look, of e9f292b
+
+I found no new bug. The code is as it was in the review above, so its bug 1 is still open.
+
+### For the owner to decide
+I saw each of these in the built app. None breaks a rule in SPEC.md, README.md or NOTES.md, but each could cost someone their work.
+
+- **A melody that's tapped in on the keys is lost at a reload or Back, though a typed one comes back.** On "New exercise", tap in `3563 5653` four times over and reload: the form is blank, with no notice. If a title was typed first, the notice quotes the title, and not the melody. A reload of the edit form drops tapped beats silently too.
+- **Enter or a space after typing a whole part changes beat 1.** Over `3563 5653`, with sangsih `.5.3 .6.3`, type polos `3.6. 5.5.`, which passes, and then press Enter. The cursor has gone round to beat 1, so `1.6. 5.5.` is saved. The roll and the findings do show it.
+- **One stray strike after "Clear my part" loses the part for good.** Clear `3.6. 5.5.`, tap any note, and press "Undo". It says "Your part has changed, so it was left alone", and isn't offered again.
+- **Any composer can delete another composer's invited student, with one press and no question.** NOTES.md says that they stay in their pairs as "A former student". Inviting the same address again makes a new account, with no pairs, so the partner can never hand in what they've written there.
+
+### What I tried
+- **Accounts, with mail through a relay on this machine.** Inviting again, withdrawing, old links, a refused address among good ones, and joining with a disabled address. A composer couldn't invite again or withdraw someone of their own rank or higher. In 60 races of two admins demoting each other, one was always left. ADMIN_EMAIL didn't promote a student or restore a demoted admin. A class of 40 joined at once.
+- **Upgrades.** Data from the build before keys went through the build before collecting to this one, with tabs left open. An old tab couldn't save over an exercise's keys, and did collect when it closed one. Both old builds then refused the data and left it whole, as did a second server on the same folder.
+- **The release build,** on plain http under a name in HOSTS. Strikes typed across a `kill -9` were all saved.
+- **Writing.** 32 beats typed with no pauses, on a processor slowed 20 times, and over a network with 1.5 s of delay, all landed on the right beats. So did taps on a phone while the partner was writing. A tap made straight after a scroll, while the partner was writing, was dropped with a notice. I also cleared twice before undoing, and undid from another screen.
+- **The composer's screens changing under them.** Two tabs editing one exercise, a pair added during their conflict, and "Remove" confirmed while the table's rows moved or the pair finished. Nothing wrong was saved or removed.
+- **A shared device.** Back after signing out showed nothing private, and signing in as the partner after a session had ended gave the partner's screen.
+- **The sound, as it's given to the browser.** The notes, the gong and the timing were right at 240 and 600 beats a minute, and it stopped on leaving the screen. I didn't listen to it.
+- **The preview,** every 8 pixels from 280 to 1,000, with melodies of 9, 29 and 32 beats. Each beat of sangsih stayed under its beat of polos.
+- **A large school.** With 1,000 students, 300 exercises and 6,500 pairs, the composer's lists and a closing each took under 20 ms, and a restart under 0.1 s. Scrolling a table of 120 pairs reached every one.
+
+I couldn't try the Dockerfile or a backup, since `stet deploy docker` needs a tool that this machine lacks. `stet release --verify` passed, but skipped its verifying for the same reason.
