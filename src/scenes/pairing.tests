@@ -10,12 +10,12 @@ import ../people { invited }
 
 with scenarios, test_tabs
 
-fn pick(tab: BrowserTab, side: Str, typed: Str) {
+pub fn pick(tab: BrowserTab, side: Str, typed: Str) {
   tab.type(css("label:has([name={side}_id]) [role=combobox]"), typed)
   tab.press("enter")
 }
 
-fn column(tab: BrowserTab, number: Int) -> List<Text> {
+pub fn column(tab: BrowserTab, number: Int) -> List<Text> {
   tab.texts(css("tbody tr:has(.row-link) > :nth-child({number})"))
 }
 
