@@ -1,12 +1,15 @@
 // Who "Add a pair" picks, in a class whose names and addresses could be taken for each other's.
 import calls { Edit }
 import test_tabs { BrowserTab, css }
+import unicode
 import server/scenarios { TestClient }
 import ../account
-import ../lessons { start_lesson }
+import ../lessons { Lesson, start_lesson }
 import ../main { play }
+import ../overview
+import ../pairing
 import ../people { invited }
-import ./pairing { column, pick }
+import ./pairing as pairing_scenes { column, pick }
 
 with scenarios, test_tabs
 
@@ -53,5 +56,131 @@ test "a stranger whose name is a student's address is shown with their own" {
     tab.click(css("[role=option]", showing: "eve@example.com"))
     expect tab.value(css("[name=polos_id]")) == "eve@example.com"
     expect shows_address(tab, "eve@example.com")
+  })
+}
+
+// Each of these addresses is inside another, or is another but for an accent.
+table Address | email: Str {
+  plain       | "ayu@example.com"
+  prefixed    | "bayu@example.com"
+  shortened   | "ayu@example.co"
+  extended    | "ayu@example.com.au"
+  accented    | "\u{c1}yu@example.com"
+}
+
+type Disguise = own_name | bare(Address) | bracketed(Address) | padded(Address)
+
+fn Disguise.name_for(self) -> Text {
+  match self {
+    :own_name => "Wayan"
+    :bare(address) => address.email
+    :bracketed(address) => "a ({address.email})"
+    :padded(address) => "a ({address.email})".pad_end(100)
+  }
+}
+
+data Classmate { disguise: Disguise, is_paired: Bool }
+
+// Returns the ids of the pair that the form adds.
+fn add_pair(lesson: Lesson, tab: BrowserTab) -> List<Text> {
+  tab.click("Add pair")
+  pairs = lesson.made.send(Server.overview.exercise(lesson.exercise_id)).pairs
+  copy (pairs.max_by(pair => pair.id[..]) else panic("no pairs")).student_ids
+}
+
+// Returns their id.
+fn enroll(lesson: Lesson, name: Str, email: Str) -> Text {
+  lesson.made.send(Server.people.invite(name, email, :student))
+  students = lesson.made.send(Server.pairing.students())
+  copy (students.first_where(it => it.email == email) else panic("not listed")).id
+}
+
+test "a whole address and Enter pair its student, whoever else is in the class" (
+  class: [Classmate; 5],
+  is_shouted: Bool,
+) {
+  set_time_limit(3m)
+  play(() => {
+    lesson = start_lesson()
+    _ = lesson.ayu.send(Server.account.rename(Edit.of("ayu", class[0].disguise.name_for())))
+    var ids = List<Text>()
+    for i, address in Address.all {
+      ids.push(
+        if address is :plain {
+          lesson.ayu_id
+        } else {
+          enroll(lesson, class[i].disguise.name_for(), address.email)
+        }
+      )
+
+      if class[i].is_paired and address is not :plain {
+        _ = lesson.made.send(Server.pairing.add(lesson.exercise_id, ids[i], lesson.budi_id))
+      }
+    }
+
+    tab = lesson.made.open_tab("/exercises/{lesson.exercise_id}")
+    for i, address in Address.all {
+      typed = if is_shouted { " {unicode.upper(address.email)}\u{a0}" } else { Text(address.email) }
+      pick(tab, "polos", "budi")
+      pick(tab, "sangsih", typed)
+      expect add_pair(lesson, tab) == [lesson.budi_id, ids[i]]
+    }
+  })
+}
+
+type Way = enter | arrows | click | whole_label | enter_on_reopening | escape_from_retyping
+
+fn pick_by(way: Way, tab: BrowserTab, name: Str, email: Str) {
+  (field, option) = (css("[name=sangsih_id]"), css("[role=option]", showing: email))
+  match way {
+    :enter => pick(tab, "sangsih", email)
+    :arrows => {
+      tab.type(field, "example")
+      while not tab.has_text(css("[role=option][aria-selected=true]"), email) { tab.press("down") }
+      tab.press("enter")
+    }
+    :click => {
+      tab.click(field)
+      tab.click(option)
+    }
+    :whole_label => {
+      tab.paste(field, "{name} ({email})")
+      tab.press("tab")
+    }
+    :enter_on_reopening => {
+      pick(tab, "sangsih", email)
+      tab.click(field)
+      tab.press("enter")
+    }
+    :escape_from_retyping => {
+      pick(tab, "sangsih", email)
+      tab.type(field, "ayu@example.com")
+      for _ in 0..2 { tab.press("escape") }
+    }
+  }
+}
+
+test "however someone is picked, and whatever their name, the address shown is who gets the pair" {
+  set_time_limit(5m)
+  play(() => {
+    lesson = start_lesson()
+    tab = lesson.made.open_tab("/")
+    tab.resize(each(360, 1280), 740)
+    way = each(Way.all)
+    longest = "{"W".repeat(64)}@{"W".repeat(60)}.{"W".repeat(60)}.{"W".repeat(55)}.example.com"
+    for (name, email) in [
+      (Text(padded_name), Text("eve@example.com")),
+      ("ayu@example.com\u{202e}", "reversed@example.com"),
+      ("a{"\u{30d}".repeat(99)}", "tall@example.com"),
+      ("W".repeat(100), longest),
+    ] {
+      id = enroll(lesson, name, email)
+      tab.visit("/exercises/{lesson.exercise_id}")
+      pick_by(way, tab, name, email)
+      expect shows_address(tab, email)
+      pick(tab, "polos", "budi")
+      expect add_pair(lesson, tab) == [lesson.budi_id, id]
+      expect tab.count(css(".picked")) == 0
+    }
   })
 }
