@@ -10,6 +10,8 @@
 - Only a composer sets an exercise, and only that composer changes it or pairs students for it.
 - A pair's parts, hand-ins and comments are seen only by its two students and the exercise's composer.
 - A student sees an exercise only through a pair that they're in, and not who is in its other pairs. Only composers see email addresses.
+- In "Add a pair", typing a listed student's whole address and pressing Enter picks that student and nobody else. Case and spaces around it are ignored, but accents aren't.
+- However someone is picked, the form shows their own address in full, apart from their name, and that's who gets the pair.
 
 ### Writing and handing in
 - A pair is two different students, one on polos and one on sangsih, and its players never change.
@@ -59,6 +61,7 @@
 - After closing, the composer is told how many hand-ins that press collected, or "Nothing was collected."
 - Reopening collects nothing and undoes nothing. Closing an exercise that's already closed collects nothing either, even if an earlier release closed it with finished work in it. To collect that, reopen it and close it again.
 - Only a current student can be put in a pair. One may be in several pairs of an exercise, since a class may have an odd number.
+- The picker lists first the student whose whole address is in its field. Then come those whose name matches, before those whose address does, and in each group those with no partner first. A pick puts the address in the field. A whole address counts as picked even without Enter.
 - A composer who is making a pair sees each student's email address beside their name, since anyone can choose any name. The table of pairs shows only names, so it doesn't tell namesakes apart.
 - Reusing another exercise's pairs leaves out any pair with someone who is no longer a student.
 - A comment is on the hand-in that was showing when it was begun. Its box stays open until it's sent, whichever try is then showing.

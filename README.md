@@ -82,7 +82,7 @@ The tests check which notes are sent to be played, but not how they sound. The t
 - src/ is the server. Start at state.stet, for the data and the list of rules, and access.stet, for who may see what. collecting.stet has what a closing hands in, soundness.stet says how a pair's rows agree, and verdicts.stet and privacy.stet are only for proofs. src/scenes/ tests the page against the real server.
 - site/ is the page, which starts in site/src/app.stet.
 
-The page uses Stet's look, data table, combobox, tabs, dialogs, toasts, avatars, relative times and icons. The roll is written by hand, since it's a drawing of notes that wraps into lines, and not a table of records. Its keys don't use widgets/list_keys or widgets/shortcuts, since they move in two directions, write as they go, and only apply inside the roll. A part's keys are seven plain checkboxes, and not a MultiSelect, so that all of them show at once.
+The page uses Stet's look, data table, combobox, tabs, dialogs, toasts, avatars, relative times and icons. The roll is written by hand, since it's a drawing of notes that wraps into lines, and not a table of records. Its keys don't use widgets/list_keys or widgets/shortcuts, since they move in two directions, write as they go, and only apply inside the roll. A part's keys are seven plain checkboxes, and not a MultiSelect, so that all of them show at once. A student is picked in a plain Combobox, and not a SearchableSelect, which would fill the field with a name that could pass for an address.
 
 ## Putting it online
 Stet's pages are experimental.

@@ -1,7 +1,8 @@
 // How a composer adds pairs to an exercise.
 import locale
 import text_search
-import widgets/combobox { Option, SearchableSelect }
+import unicode
+import widgets/combobox { Combobox }
 import ../../src/overview { ExercisePage }
 import ../../src/pairing { Student }
 
@@ -24,11 +25,11 @@ pub view PairingForm(exercise: ExercisePage, students: [Student]) {
           form.reset()
         }
       >
-        <div class="pickers">
+        <div class="pickers students">
           <Picker label="Polos" name="polos_id" students={students} paired_ids={@paired_ids}/>
           <Picker label="Sangsih" name="sangsih_id" students={students} paired_ids={@paired_ids}/>
-          <button class="primary">"Add pair"</button>
         </div>
+        <footer><button class="primary">"Add pair"</button></footer>
       </form>
       <p class="muted">
         if @unpaired == 0 {
@@ -69,32 +70,74 @@ view ReuseForm(exercise: ExercisePage) {
   </form>
 }
 
+// A pick puts the student's address in the field, and not their name, which could pass for one. Who
+// is shown and who is sent both follow from that text, so they can't differ.
 view Picker(label: Str, name: HtmlName, students: [Student], paired_ids: [Text]) {
-  var search = ""
+  var last_pick = ""
+  var typed: Text? = none
+  live text = @typed else @last_pick
+  live picked =
+    students.first_where(it => has_address(it, @text) or label_of(it, paired_ids) == @text)
 
-  <div>
+  fn settle_on(address: Str) {
+    @last_pick = address
+    @typed = none
+  }
+
+  <div on.keydown.escape={@typed = none}>
     <label>
       {label}
-      <SearchableSelect
+      <Combobox
         name={name}
-        options={options(students, paired_ids, @search)}
+        text={@text}
+        options={options(students, paired_ids, @text, @typed else "")}
         mode={:auto_highlight}
         no_options="No student has that name."
         placeholder="Find a student"
         required
-        on.search={@search = value}
-      />
+        form-value={@picked?.id else ""}
+        form-problem={if @picked is none and not @text.is_empty() { "Choose one of the options." }}
+        on.input={@typed = value}
+        on.pick={
+          settle_on(value.email)
+          Window.scroll_into_view("picked-{name}")
+        }
+        on.reset={settle_on("")}
+      >
+        view row(student) { {label_of(student, paired_ids)} }
+      </Combobox>
     </label>
+    if @picked is some(student) {
+      <dl id="picked-{name}" class="picked">
+        <dt>"Address"</dt>
+        <dd class="address">{student.email}</dd>
+        <dt>"Name"</dt>
+        <dd class="name">
+          {student.name} if paired_ids.has(student.id) { " · in a pair" }
+        </dd>
+      </dl>
+    }
   </div>
 }
 
-// A match in the name comes before one that's only in the address, since Enter picks the first.
-// Then come those who still need a partner.
-fn options(students: [Student], paired_ids: [Text], search: Str) -> List<Option> {
-  var found = students.filter(it => text_search.contains(label_of(it, paired_ids), search))
-  locale.sort_by(edit found, it => label_of(it, paired_ids))
-  found.sort_by(it => (not text_search.contains(it.name, search), paired_ids.has(it.id)))
-  found.map(it => Option { value: it.id, label: label_of(it, paired_ids) })
+// Enter picks the first, so that's whoever's whole address is in the field. Of the others, a match
+// in the name comes before one that's only in the address, and then those who still need a partner.
+fn options(students: [Student], paired_ids: [Text], in_field: Str, search: Str) -> List<Student> {
+  claim if students.any(it => has_address(it, in_field)) {
+    result.first() is some(first) and has_address(first, in_field)
+  }
+
+  var others = students
+    .filter(it => not has_address(it, in_field))
+    .filter(it => text_search.contains(label_of(it, paired_ids), search))
+  locale.sort_by(edit others, it => label_of(it, paired_ids))
+  others.sort_by(it => (not text_search.contains(it.name, search), paired_ids.has(it.id)))
+  students.filter(it => has_address(it, in_field)) + others
+}
+
+// Accents count, as they do between accounts, so at most one student has it.
+fn has_address(student: Student, typed: Str) -> Bool {
+  unicode.equals_no_case(student.email, unicode.trim(typed))
 }
 
 // Anyone can join under any name, and a class may well have three called Wayan. Only the address
