@@ -1,9 +1,11 @@
 // Typing a part, with the spaces and Enters that come naturally among its beats.
 import test_tabs { BrowserTab, css }
 import server/scenarios { wait }
+import ../../share/notation { Note }
 import ../../share/score { line }
 import ../lessons { start_lesson, write_part }
 import ../main { play }
+import ./writing { lane }
 
 with scenarios, test_tabs
 
@@ -33,5 +35,136 @@ test "a space or Enter leaves a typed part as it is, until an arrow is pressed" 
 
     for key in ["up", "enter"] { tab.press(key) }
     expect lesson.page().score.polos == line("2.6. 5.5.")
+  })
+}
+
+type Beat = Int where 0 <= it < 4
+type Arrow = left | right | up | down
+
+type Step =
+  | note(Note)
+  | rest
+  | backspace
+  | delete
+  | arrow(Arrow)
+  | tap(Beat, Note)
+  | leave
+  | stray_key
+
+// What the rules say that a student has written, on four beats with a row for every note.
+data Model {
+  part: List<Note?> = [none, none, none, none],
+  beat: Int = 0,
+  note: Int = 1,
+  is_typing: Bool = false,
+}
+
+fn Model.type_in(edit self, note: Note?, then_move: Int) {
+  @part[@beat] = note
+  @beat = (@beat + then_move) % 4
+  @is_typing = true
+}
+
+fn Model.strike_or_rest(edit self) {
+  @part[@beat] = if @part[@beat] == Note.of(@note) { none } else { Note.of(@note) }
+}
+
+fn take_step(step: Step, tab: BrowserTab, edit model: Model) {
+  match step {
+    :note(note) => {
+      tab.press("{note}")
+      model.type_in(note, 1)
+    }
+    :rest => {
+      tab.press(".")
+      model.type_in(none, 1)
+    }
+    :backspace => {
+      tab.press("backspace")
+      model.beat = (model.beat + 3) % 4
+      model.type_in(none, 0)
+    }
+    :delete => {
+      tab.press("delete")
+      model.type_in(none, 0)
+    }
+    :arrow(arrow) => {
+      tab.press(arrow.name)
+      model.is_typing = false
+      match arrow {
+        :left => model.beat = (model.beat + 3) % 4
+        :right => model.beat = (model.beat + 1) % 4
+        :up => model.note = min(model.note + 1, 7)
+        :down => model.note = max(model.note - 1, 1)
+      }
+    }
+    :tap(beat, note) => {
+      tab.click("Beat {beat + 1}, note {note}")
+      model = Model { ..model, beat, note, is_typing: false }
+      model.strike_or_rest()
+    }
+    :leave => {
+      for key in ["shift+tab", "tab"] { tab.press(key) }
+      model.is_typing = false
+    }
+    :stray_key => tab.press("x")
+  }
+}
+
+type Confirmation = space | enter
+
+test "a space or Enter does nothing while a student is typing, and strikes or rests otherwise" (
+  steps: [(Step, Confirmation?); 12],
+) {
+  set_time_limit(3m)
+  play(() => {
+    lesson = start_lesson("1467")
+    tab = lesson.open(lesson.ayu)
+    tab.focus("Beat 1, note 1")
+    var model = Model {}
+    for (step, confirmation) in steps {
+      take_step(step, tab, edit model)
+      if confirmation is some(key) {
+        tab.press(key.name)
+        if not model.is_typing { model.strike_or_rest() }
+      }
+
+      expect lesson.page().score.polos == model.part
+      expect tab.is_focused("Beat {model.beat + 1}, note {model.note}")
+    }
+  })
+}
+
+test "a space doesn't scroll or write, even with another key held or the cursor's row gone" {
+  play(() => {
+    lesson = start_lesson("3565")
+    write_part(lesson.ayu, lesson.pair_id, "7...")
+    tab = lesson.open(lesson.ayu)
+    tab.resize(360, 500)
+
+    // Rubbing out the only 7 takes its row away.
+    tab.focus(each("Beat 1, note 1", "Beat 1, note 7"))
+    tab.press("delete")
+    top = tab.bounding_box(css(".roll")).y
+    for key in ["space", "enter", "shift+space", "shift+enter", "ctrl+space"] {
+      tab.press(key)
+      wait(1s)
+      expect lane(tab, "polos") == "····" and tab.bounding_box(css(".roll")).y == top
+    }
+
+    type_keys(tab, "3 5 ")
+    expect lesson.page().score.polos == line("35..")
+  })
+}
+
+test "a press elsewhere on the page ends typing" {
+  play(() => {
+    lesson = start_lesson("3565")
+    tab = lesson.open(lesson.ayu)
+    tab.focus("Beat 1, note 1")
+    type_keys(tab, "3")
+    tab.click(each(css("h1"), Text("Hear polos")))
+    tab.press_in("Beat 2, note 1", "space")
+    expect lesson.page().score.polos == line("31..")
   })
 }
