@@ -17,6 +17,7 @@
 - A pair is two different students, one on polos and one on sangsih, and its players never change.
 - Nobody changes a part but the student who plays it: not their partner, and not the composer.
 - A part has exactly as many beats as the melody.
+- A part that's typed is saved as typed, whatever spaces or Enters come among or after its beats.
 - Every change to a part makes a new version of it, even one that puts it back as it was.
 - Nobody approves for someone else, and an approval is of both parts' versions as they were on that student's screen.
 - Nothing is handed in unless both students have approved the very versions that are handed in.
@@ -50,6 +51,7 @@
 - While the form holds an exercise that can be passed, locked or not, the composer can see and play one pair of parts that passes it. However that preview wraps, each beat of sangsih is directly under the same beat of polos.
 - If a pair is added while the exercise's form is open, an unsaved melody, limit, keys or choice about shared keys goes back to the saved one.
 - A student can write any note, on their keys or off them. Both players may strike the same note.
+- Once a student has typed a note or a rest, or used Backspace or Delete, a space or Enter writes nothing, moves nothing and doesn't scroll. That lasts until they press an arrow, tap a note or leave the roll, and a look at another window isn't leaving it. At other times, both keys strike or rest the note under the cursor.
 - The findings say when a strike is off its part's keys, and which part is missing from a shared note that both must strike.
 - Unless both parts have all seven keys, the pair's screen and the composer's screen for the exercise state each part's keys, and the roll marks each row with P, S or both. Under "both", those screens say that both must strike a shared key.
 - The roll has rows for 4 and 7 only once one is in the melody or a part, or is a key in an exercise that doesn't give both parts all seven.

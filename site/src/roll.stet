@@ -1,4 +1,5 @@
 // The two parts, laid over the melody. Time runs across, and higher notes are higher up.
+import browser
 import icons { Icon }
 import ../../share/keys { Keys }
 import ../../share/notation { Note }
@@ -16,11 +17,18 @@ pub view Roll(score: Score, mine: Side?, pins: [Int], playing: Int?, on.write: W
   live rows = columns.rows(score)
   live cursor = @last_cursor.within(@rows)
 
+  // People put spaces among the beats that they type, and Enter after them. Either would press the
+  // button under the cursor.
+  var is_typing = false
+
   fn press(key: KeyEvent) {
-    if mine is none or key.ctrl or key.meta or key.alt { return }
+    if mine is none { return }
+    if @is_typing and key.key is " " | "Enter" { return key.prevent_default() }
+    if key.ctrl or key.meta or key.alt { return }
     effect = roll_keys.effect_of(key.key, @cursor, score.melody.size, @rows) else return
     key.prevent_default()
     if effect.writing is some(writing) { on.write(writing) }
+    @is_typing = effect.writing is not none
     @last_cursor = effect.cursor
     Window.focus("cell-{effect.cursor.beat}-{effect.cursor.note}")
   }
@@ -33,6 +41,7 @@ pub view Roll(score: Score, mine: Side?, pins: [Int], playing: Int?, on.write: W
       role="group"
       aria-label="Score"
       on.keydown={press(event)}
+      on.focusout={if @is_typing and is_leaving(event) { @is_typing = false }}
     >
       for column in columns.of(score) {
         if column.beat % 8 == 0 {
@@ -59,10 +68,10 @@ pub view Roll(score: Score, mine: Side?, pins: [Int], playing: Int?, on.write: W
                 aria-pressed={is_struck}
                 tabindex={if here == @cursor { 0 } else { -1 }}
                 on.focus={@last_cursor = here}
-                on.click={on.write(Writing {
-                  beat: column.beat,
-                  note: if is_struck { none } else { note },
-                })}
+                on.click={
+                  @is_typing = false
+                  on.write(Writing { beat: column.beat, note: if is_struck { none } else { note } })
+                }
               >
                 <Disc column={column} note={note}/>
               </button>
@@ -76,6 +85,13 @@ pub view Roll(score: Score, mine: Side?, pins: [Int], playing: Int?, on.write: W
       }
     </div>
   </div>
+}
+
+// Whether the focus is going out of the roll. A look at another window leaves it where it was.
+fn is_leaving(event: BasicEvent) -> Bool {
+  target = browser.event_of(event.handle)?.as<FocusEvent>()?.related_target?.as<Element>()
+  next = if target is none { document.active_element } else { target }
+  next?.closest(".roll") is none
 }
 
 // A narrow roll starts a new line every 8 beats, and a wide one every 16.
