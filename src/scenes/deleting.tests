@@ -2,8 +2,11 @@
 import test_tabs { css }
 import server/scenarios { TestClient, anonymous, checkpoint }
 import ../account { mailed_code, signed_in }
+import ../comments
+import ../exercises { set_exercise }
 import ../lessons { Lesson, start_lesson }
 import ../main { play }
+import ../overview
 import ../pairing
 import ../pairs
 import ../people { id_of, invited }
@@ -62,5 +65,58 @@ test "an invited student who is disabled and enabled is still in their pair, wit
     made.send(invitation)
     anonymous().send(Server.reset.set_password(mailed_code("dewi", since), "a-password"))
     expect signed_in("dewi").send(Server.pairs.get(pair_id)).seat == :player(:sangsih)
+  })
+}
+
+// The id of everything that a composer can delete.
+fn everything(lesson: Lesson) -> List<Text> {
+  made = lesson.made
+  ids = made.send(Server.people.list()).map(it => it.id)
+    + made.send(Server.overview.home()).exercises.map(it => it.id)
+    + made.send(Server.overview.exercise(lesson.exercise_id)).pairs.map(it => it.id)
+    + lesson.page().comments.map(it => it.id)
+  ids.sorted()
+}
+
+test "no button on a composer's screens deletes anything until they've said yes" {
+  set_time_limit(3m)
+  play(() => {
+    lesson = start_lesson("3565")
+    lesson.agree_on("3.6.", ".5.5")
+    lesson.hand_in()
+    lesson.made.send(Server.comments.add(lesson.pair_id, 0, "Thank you.", none))
+    lesson.made.send(Server.people.invite("dewi", "dewi@example.com", :student))
+    _ = lesson.with_polos("citra")
+    unused_id = set_exercise(lesson.made, "1212")
+    before = everything(lesson)
+
+    address = each(
+      Text("/people"),
+      "/exercises/{lesson.exercise_id}",
+      "/exercises/{unused_id}/edit",
+      "/pairs/{lesson.pair_id}",
+    )
+
+    // Tab finds the buttons, so one that's added later is pressed too.
+    tab = lesson.made.open_tab(address)
+    var stops = 0, questions = 0
+    loop {
+      tab.focus("Sign out")
+      for _ in 0..=stops { tab.press("tab") }
+      if tab.count(css("main :focus")) == 0 { break }
+      stops += 1
+      if tab.count(css("button:focus")) == 0 { continue }
+
+      tab.press("enter")
+      if tab.count(css("dialog")) > 0 {
+        questions += 1
+        tab.press("escape")
+      }
+
+      expect everything(lesson) == before
+      tab.visit(address)
+    }
+
+    expect questions == 1
   })
 }
