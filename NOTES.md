@@ -73,4 +73,6 @@
 - A stranger who joins sees nothing until they're paired, but is listed for every composer, and may save 100,000 times a day like anyone else.
 - A composer who is made a student loses sight of their exercises, until they're a composer again.
 - Once both have approved, either student hands in. A pair counts as passed in the lists only while its passing parts are handed in.
-- Anyone can change their own name. A student whose invitation is withdrawn stays in their pairs, as "A former student".
+- Anyone can change their own name.
+- Any composer can delete an invited student, after a question that names the address and reads the same whether or not they're in a pair. They stay in their pairs as "A former student", and those can never hand in, even if the address is invited again.
+- Disabling an invited student ends their link, but keeps their pairs. Once they're enabled, inviting them again sends a new one.

@@ -1,6 +1,7 @@
 // The composers' list of accounts. For anyone else the query is refused, and they get the error
 // page.
 import avatar { Avatar }
+import widgets/dialog
 import ../../src/account
 import ../../src/people { Person }
 import ../../src/roles { Role }
@@ -45,6 +46,18 @@ view PeopleScreen() at "/people" in Shell {
 }
 
 view PersonRow(person: Person, is_admin: Bool) {
+  // The question never says whether they're in a pair, which may be another composer's secret.
+  fn ask_and_delete() {
+    if await dialog.confirm(
+      "Delete {person.email}?",
+      detail: "Any pair that they're in, for any composer, can then never hand in, even if they're invited again. \"Disable\" can be undone.",
+      accept: "Delete",
+      is_destructive: true,
+    ) {
+      await Server.people.withdraw(person.id)
+    }
+  }
+
   <li tabindex="-1">
     <Avatar name={person.name}/>
     <div>
@@ -78,7 +91,7 @@ view PersonRow(person: Person, is_admin: Bool) {
         <button
           class="ghost small"
           aria-label="Delete {person.email}"
-          on.click={await Server.people.withdraw(person.id)}
+          on.click={await ask_and_delete()}
         >
           "Delete"
         </button>
