@@ -13,6 +13,9 @@
 - In "Add a pair", typing a listed student's whole address and pressing Enter picks that student and nobody else. Case and spaces around it are ignored, but accents aren't.
 - However someone is picked, the form shows their own address in full, apart from their name, and that's who gets the pair.
 
+### Setting an exercise
+- On both forms, a melody that's tapped, or partly tapped, is kept whenever the same melody, typed, would be, with the rest of the form. That includes "Rest" and removing the last beat.
+
 ### Writing and handing in
 - A pair is two different students, one on polos and one on sangsih, and its players never change.
 - Nobody changes a part but the student who plays it: not their partner, and not the composer.

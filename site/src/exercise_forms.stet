@@ -21,6 +21,7 @@ view NewExercise() at "/new-exercise" in Shell {
     <BackLink href="/" label="Your exercises"/>
     <h1>"New exercise"</h1>
     <form
+      id={melody_fields.form_id}
       class="card"
       edits={edit @draft}
       key={1}
@@ -53,6 +54,7 @@ view EditExercise(id: Text) at "/exercises/{id}/edit" in Shell {
   <main class="flow narrow">
     <h1>"Edit exercise"</h1>
     <form
+      id={melody_fields.form_id}
       class="card"
       edits={edit @draft}
       key={id}

@@ -1,5 +1,6 @@
 // The part of the composer's form that sets the melody, the keys and the run limit.
 import editing { Draft }
+import form_state
 import icons { Icon }
 import ../../share/difficulty
 import ../../share/notation { all_notes, Note }
@@ -11,17 +12,32 @@ import ./numbers { syllable }
 import ./playback { PlayButton }
 import ./preview { Preview }
 
+// The id of the form that these fields are in.
+pub const form_id = "exercise"
+
+type Tap = add(Note?) | take_back
+
 pub view MelodyFields(edit draft: Draft<Details>, is_fixed: Bool) {
   live line = notation.read_line(@draft.melody.text())
 
-  fn write(beats: [Note?]) {
-    editing.enter(edit @draft.melody, notation.write_line(beats))
+  // The page only keeps what's entered in a field, so a tap goes in that way, and not to the draft.
+  action write(tap: Tap) {
+    queue if running
+
+    var beats = copy @line else return
+    match tap {
+      :add(beat) => beats.push(beat)
+      :take_back => _ = beats.pop() else return
+    }
+
+    await form_state.enter(form_id, "melody", notation.write_line(beats))
   }
 
   <div class="stack melody">
     <label>
       "Melody"
       <input
+        name="melody"
         value={edit @draft.melody}
         disabled={is_fixed}
         required
@@ -31,13 +47,7 @@ pub view MelodyFields(edit draft: Draft<Details>, is_fixed: Bool) {
       />
     </label>
     if not is_fixed {
-      <Keys
-        is_disabled={@line is none}
-        on.add={write((@line else []) + [value])}
-        on.take_back={
-          if @line is some(beats) and not beats.is_empty() { write(beats[..beats.size - 1]) }
-        }
-      />
+      <Keys is_disabled={@line is none} on.tap={write(value)}/>
       <div class="hint">
         <p class="muted">
           "Type the notes or tap the keys. A dot is a rest. "
@@ -74,7 +84,18 @@ pub view MelodyFields(edit draft: Draft<Details>, is_fixed: Bool) {
   }
 }
 
-view Keys(is_disabled: Bool, on.add: Note?, on.take_back) {
+view Keys(is_disabled: Bool, on.tap: Tap) {
+  var struck: Note? = none
+
+  // The first sound sets a var in gamelan.stet. If a click did that, and not a task, a reload would
+  // only quote what the form held (stet doc WEB.typing).
+  task sound {
+    run while @struck is some(note)
+
+    gamelan.strike(note)
+    @struck = none
+  }
+
   <fieldset class="keys" aria-label="Keys" disabled={is_disabled}>
     for note in all_notes {
       <button
@@ -83,8 +104,8 @@ view Keys(is_disabled: Bool, on.add: Note?, on.take_back) {
         style.height="{5.6 - F64(note) * 0.22}rem"
         aria-label="Add {note}"
         on.click={
-          gamelan.strike(note)
-          on.add(note)
+          @struck = note
+          on.tap(:add(note))
         }
       >
         <b>{note}</b>
@@ -92,14 +113,14 @@ view Keys(is_disabled: Bool, on.add: Note?, on.take_back) {
       </button>
     }
     <div class="others">
-      <button type="button" class="small" aria-label="Add a rest" on.click={on.add(none)}>
+      <button type="button" class="small" aria-label="Add a rest" on.click={on.tap(:add(none))}>
         "Rest"
       </button>
       <button
         type="button"
         class="small"
         aria-label="Remove the last beat"
-        on.click={on.take_back()}
+        on.click={on.tap(:take_back)}
       >
         <Icon name={icons.delete}/>
       </button>
