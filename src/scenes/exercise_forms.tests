@@ -36,6 +36,25 @@ test "a melody that can't be read is explained, and what was typed stays" {
   })
 }
 
+test "a melody can be pasted from a document, unless it has an em dash" {
+  play(() => {
+    tab = invited("made", :composer).0.open_tab("/new-exercise")
+    space = each("\u{a0}", "\u{202f}")
+    tab.type("Title", "Norot")
+    tab.paste("Melody", "35\u{2014}3{space}5653")
+    tab.click("Set the exercise")
+    expect tab.texts(css(".field-error"))
+      == ["Write 4 to 32 beats, each a note from 1 to 7 or a dot for a rest."]
+
+    tab.type("Melody", "")
+    tab.paste("Melody", "35\u{2013}3{space}5653")
+    expect tab.is_visible("8 of up to 32 beats.")
+    tab.click("Set the exercise")
+    tab.visit("/")
+    expect tab.texts(css(".numbers")) == ["35·3 5653"]
+  })
+}
+
 test "the composer is warned of a limit that's too tight or too loose" {
   play(() => {
     tab = invited("made", :composer).0.open_tab("/new-exercise")
