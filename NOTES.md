@@ -45,7 +45,7 @@
 - No student's screen shows the composer's preview of passing parts.
 
 ## Other rules that a user would notice
-- A melody has 4 to 32 beats. Each is a note from 1 to 7 or a rest, which is written as a dot, a 0 or a dash. So 3-5-6-5 has seven beats. Spaces, commas and bar lines are ignored.
+- A melody has 4 to 32 beats. Each is a note from 1 to 7 or a rest, which is written as a dot, a 0, a hyphen or an en dash. So 3-5-6-5 has seven beats. Commas, bar lines and every kind of white space are ignored, even a space with no width.
 - The run limit is from 1 to 8 beats.
 - A new exercise starts with all seven keys for both parts, and "Either may strike a shared key". So does every exercise that was saved before there were keys.
 - An exercise in which a part has no keys is refused, even if the other part could play it alone.

@@ -8,6 +8,8 @@ A web app for learning Balinese kotekan. A composer sets a short melody in numbe
 
 These need Node 22.15 or later, and the tests need Chromium. The server also starts with no settings, but then nobody can set an exercise. Sign in as the admin, who is a composer too, and change your name under your account. Anyone can join as a student, with a mailed code that `stet run` prints. On the People screen, composers invite and disable students, and admins give roles. Any admin can demote or disable another.
 
+A melody can be typed, tapped on the keys or pasted from a document. An en dash (–) in it is one rest, and every kind of white space is ignored. An em dash (—) could stand for one rest or two, so it's refused.
+
 [NOTES.md](NOTES.md) has the rules.
 
 ## What's proved

@@ -27,8 +27,12 @@ pub fn read_line(text: Str) -> List<Note?>? {
   var line = List<Note?>()
   for sign in text.chars {
     match sign {
-      ' ' | '\t' | '\n' | ',' | '|' => continue
-      '.' | '·' | '-' | '0' => line.push(none)
+      _ if sign.is_space() => continue
+      '\u{200b}' | '\u{feff}' => continue  // Spaces with no width, which `is_space` leaves out.
+      ',' | '|' => continue
+      // That's an en dash after the hyphen. An em dash is refused, since it could be one rest or
+      // two.
+      '.' | '·' | '-' | '–' | '0' => line.push(none)
       '…' => line.extend([none, none, none])  // Phones turn three dots into this.
       else => line.push(try Note.of(try sign.to_digit(10)))
     }
