@@ -1,7 +1,7 @@
 # Notes
 
 ## Open questions about the spec
-- The ticket on collecting at closing doesn't say when a pair "has finished". It's taken to mean that both students have approved the parts as they now are, since nothing may be handed in without that. So passing parts that lack an approval aren't collected, and stay "Unfinished". Should they be? That would need an exception to the rule on approvals.
+None.
 
 ## Rules that must always hold
 
@@ -62,6 +62,7 @@
 - A student approves what's on their screen as they press, even if their partner changed it a moment earlier.
 - After a send-back, both students are told so beside the approvals, until their parts are handed in again. The notice links to the comments only while the hand-in that was sent back has one. A comment on an earlier hand-in doesn't count.
 - There are no due dates. A composer closes an exercise when it's over, can still comment on it, and can reopen it.
+- Passing parts that lack an approval aren't collected, and stay "Unfinished".
 - A collected hand-in is like any other, and has the time of closing. Its heading says "Collected at closing" for good, to both students and the composer.
 - After closing, the composer is told how many hand-ins that press collected, or "Nothing was collected."
 - Reopening collects nothing and undoes nothing. Closing an exercise that's already closed collects nothing either, even if an earlier release closed it with finished work in it. To collect that, reopen it and close it again.
