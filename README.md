@@ -51,6 +51,9 @@ The proofs trust Stet's store, and that sign-in found the right person. They sto
 - A pair is listed as "Passed" or "Doesn't pass" exactly while its parts are handed in. That's the verdict on those parts, over its own exercise's melody, limit and keys.
 - A pair's screen judges each hand-in in the same way, by that hand-in's own parts.
 
+**Picking a student:**
+- If the picker's field holds a listed student's whole address, a student with that address comes first in the list, whatever anyone is named and whoever is in a pair. How two addresses are compared, and that Enter picks the first, are only tested.
+
 **Who sees what:**
 - The server can fetch a pair's saved parts and comments only for one of its two students, or for its composer.
 - A pair's screen is sent to exactly those three. Whichever pair a student asks for, the reply or the refusal says nothing about an exercise that they have no pair in, or about who is in a pair that they aren't in.
@@ -75,7 +78,10 @@ Only those two screens have such proofs. That no other reply gives away an exerc
 - That only current students are paired, so never the composer, and only while the exercise is open.
 - That the lists leave nobody out, their totals, and the stages before a hand-in.
 - That each rule about changes refuses what it should, since one that allowed too much would still be proved.
-- Reading a typed melody, everything that a screen shows, and accounts.
+- That the student whose address the form shows is the one who is paired, and that no name hides that address.
+- That a space or Enter leaves a typed part alone. Drawn keys and taps are compared with a plain model.
+- That a tapped melody comes back whenever a typed one would, and that a composer is asked before an account, an exercise, a pair or a comment is deleted. Only the page asks, so a tab from an earlier release still deletes an invited student at one press.
+- Reading a typed or pasted melody, everything that a screen shows, and accounts.
 
 The tests check which notes are sent to be played, but not how they sound. The tuning is a typical pelog, and won't match your own gamelan.
 
