@@ -2,7 +2,7 @@
 import calls { Edit }
 import test_tabs { BrowserTab, css }
 import unicode
-import server/scenarios { TestClient }
+import server/scenarios { TestClient, wait }
 import ../account
 import ../lessons { Lesson, start_lesson }
 import ../main { play }
@@ -46,6 +46,20 @@ test "a whole address picks its student, and not one whose address or name has i
   })
 }
 
+test "finishing an address picks its student, even with the pointer resting on another" {
+  play(() => {
+    lesson = start_lesson()
+    _ = [invited_as("bayu", "Agus"), invited_as("eve", "ayu@example.com")]
+    tab = lesson.made.open_tab("/exercises/{lesson.exercise_id}")
+    tab.type(css("[name=polos_id]"), "ayu@example.co")
+    tab.hover(css("[role=option]", showing: "bayu@"))
+    tab.press("m")
+    wait(1s)
+    tab.press("enter")
+    expect tab.texts(css(".picked .address")) == ["ayu@example.com"]
+  })
+}
+
 test "a stranger whose name is a student's address is shown with their own" {
   play(() => {
     lesson = start_lesson()
@@ -56,6 +70,19 @@ test "a stranger whose name is a student's address is shown with their own" {
     tab.click(css("[role=option]", showing: "eve@example.com"))
     expect tab.value(css("[name=polos_id]")) == "eve@example.com"
     expect shows_address(tab, "eve@example.com")
+  })
+}
+
+test "words that are nobody's whole address pair nobody, even after an earlier pick" {
+  play(() => {
+    lesson = start_lesson()
+    tab = lesson.made.open_tab("/exercises/{lesson.exercise_id}")
+    pick(tab, "polos", "budi")
+    pick(tab, "sangsih", "ayu")
+    for key in ["backspace", "tab"] { tab.press(key) }
+    tab.click("Add pair")
+    expect tab.texts(css(".field-error")) == ["Choose one of the options."]
+    expect tab.texts(css(".picked .address")) == ["budi@example.com"] and column(tab, 1) == ["ayu"]
   })
 }
 
