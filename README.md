@@ -85,6 +85,14 @@ Only those two screens have such proofs. That no other reply gives away an exerc
 
 The tests check which notes are sent to be played, but not how they sound. The tuning is a typical pelog, and won't match your own gamelan.
 
+## Known limits
+- The table of pairs shows only names, so it doesn't tell apart two students who have the same one.
+- Undo after "Clear my part" is refused once anything has been struck in that part.
+- The question before removing a pair doesn't say that its parts pass.
+- When a composer leaves, their students' hand-ins stay locked. Nobody else can comment on them or send them back, not even an admin.
+- Any composer can disable any student, and the table of pairs doesn't show it.
+- With many hand-ins, the chosen tab can start out of sight on a phone.
+
 ## Where things are
 - share/ has the music, which the server and the page both use: notation, runs, keys, the judging of a score, and the search for parts that pass, in puzzle.stet. Its lemmas are in share/proofs/.
 - src/ is the server. Start at state.stet, for the data and the list of rules, and access.stet, for who may see what. collecting.stet has what a closing hands in, soundness.stet says how a pair's rows agree, and verdicts.stet and privacy.stet are only for proofs. src/scenes/ tests the page against the real server.
