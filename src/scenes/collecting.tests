@@ -4,7 +4,7 @@ import ../../share/keys { telu }
 import ../collecting { agree_on_strict_turns, finished_lesson }
 import ../lessons { Lesson, start_lesson, write_part }
 import ../main { play }
-import ./writing { lane }
+import ./controls { lane }
 
 with scenarios, test_tabs
 
@@ -45,7 +45,7 @@ test "closing collects a finished pair, which all three see, even after a restar
     for person in [copy lesson.made, copy lesson.ayu, copy lesson.budi] {
       tab = lesson.open(person)
       expect headings(tab) == ["Hand-in 1", "Passed", mark]
-      expect lane(tab, "polos") == "3·6·5·5·" and lane(tab, "sangsih") == "·5·3·6·3"
+      expect lane(tab, :polos) == "3·6·5·5·" and lane(tab, :sangsih) == "·5·3·6·3"
       expect tab.texts(css(".comment p")) == ["Well played."]
     }
   })

@@ -7,6 +7,7 @@ import ../lessons { Lesson, start_lesson }
 import ../main { play }
 import ../pairing
 import ../people { invited }
+import ./controls { limit_field }
 
 with scenarios, test_tabs
 
@@ -60,7 +61,7 @@ test "the composer is warned of a limit that's too tight or too loose" {
     tab = invited("made", :composer).0.open_tab("/new-exercise")
     tab.type("Melody", "35653")
     expect tab.count(css(".alert")) == 0
-    tab.type("Most beats in a row for one player", "1")
+    tab.type(limit_field, "1")
     expect tab.has_text(css(".alert"), "No pair could pass this")
     tab.type("Melody", "3.6.")
     expect tab.has_text(css(".alert"), "play the whole melody alone")
@@ -99,7 +100,6 @@ test "whatever was typed in it, a locked form shows what's saved, and saves the 
     Lesson { made, ayu_id, budi_id, .. } = start_lesson()
     id = set_exercise(made, "1212", run_limit: 2)
     tab = made.open_tab("/exercises/{id}/edit")
-    limit_field = "Most beats in a row for one player"
     tab.type("Advice for the pairs (optional)", "Slowly.")
     tab.type("Melody", each("1212", "5656", "59", ""))
     tab.type(limit_field, each("2", "3", "9", ""))

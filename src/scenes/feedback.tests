@@ -5,7 +5,7 @@ import ../exercises { set_exercise }
 import ../lessons { Lesson, start_lesson, write_part }
 import ../main { play }
 import ../pairing
-import ./writing { beats_with, lane }
+import ./controls { beats_with, lane }
 
 with scenarios, test_tabs
 
@@ -50,9 +50,9 @@ test "each hand-in keeps its own parts, result and comments" {
     expect tab.texts(css(".hand-in .badge")) == ["Passed", "Doesn't pass"]
     expect tab.texts(css(".hand-in h3, .comment p"))
       == ["Hand-in 2", "Hand-in 1", "Beat 3: Nearly."]
-    expect lane(tab, "polos") == "3·6·" and beats_with(tab, ".pinned") == ""
+    expect lane(tab, :polos) == "3·6·" and beats_with(tab, ".pinned") == ""
     tab.click(css("[role=tab]", text: "Hand-in 1"))
-    expect lane(tab, "polos") == "3···" and beats_with(tab, ".pinned") == "3"
+    expect lane(tab, :polos) == "3···" and beats_with(tab, ".pinned") == "3"
     expect tab.is_visible("Not there yet") and not tab.is_visible("Send back for another try")
 
     tab.type("Your comment", "This was the gap.")
@@ -133,12 +133,12 @@ test "an earlier hand-in can be looked at, but not written on or approved" {
     lesson.send_back()
     write_part(lesson.ayu, lesson.pair_id, "..6.")
     tab = lesson.open(lesson.ayu)
-    expect lane(tab, "polos") == "··6·" and tab.is_visible("Approve both parts")
+    expect lane(tab, :polos) == "··6·" and tab.is_visible("Approve both parts")
     tab.click(css("[role=tab]", text: "Hand-in 1"))
-    expect lane(tab, "polos") == "3···" and tab.count(css(".roll button")) == 0
+    expect lane(tab, :polos) == "3···" and tab.count(css(".roll button")) == 0
     expect not tab.is_visible("Approve both parts")
     tab.click("Back to the latest")
-    expect lane(tab, "polos") == "··6·"
+    expect lane(tab, :polos) == "··6·"
   })
 }
 

@@ -5,6 +5,7 @@ import ../../share/notation { Note }
 import ../exercises { set_exercise }
 import ../main { play }
 import ../people { invited }
+import ./controls { limit_field }
 
 with scenarios, test_tabs
 
@@ -73,17 +74,17 @@ fn enter(tab: BrowserTab, change: Change, is_typed: Bool) {
 }
 
 fn all_that_shows(tab: BrowserTab) -> List<Text> {
-  fields = [
-    "Title",
-    "Melody",
-    "Most beats in a row for one player",
-    "Advice for the pairs (optional)",
-  ]
+  fields = ["Title", "Melody", limit_field, "Advice for the pairs (optional)"]
   fields.map(it => tab.value(it)) + ["{tab.is_checked("Polos key 4")}"] + tab.texts(css("#notices"))
 }
 
 // Has a new composer fill in a form, and returns what it shows on their return from each sitting.
-fn fill_in(name: Str, is_new: Bool, sittings: [List<Entry>], absence: Absence) -> List<List<Text>> {
+fn shown_on_return(
+  name: Str,
+  is_new: Bool,
+  sittings: [List<Entry>],
+  absence: Absence,
+) -> List<List<Text>> {
   (composer, _) = invited(name, :composer)
   address: Text = if is_new {
     "/new-exercise"
@@ -94,7 +95,7 @@ fn fill_in(name: Str, is_new: Bool, sittings: [List<Entry>], absence: Absence) -
   var tab = composer.open_tab(address), shown = List<List<Text>>()
   tab.type("Title", "Telu")
   tab.click("Polos key 4")
-  tab.type("Most beats in a row for one player", "3")
+  tab.type(limit_field, "3")
   tab.type("Advice for the pairs (optional)", "Slowly.")
   for entries in sittings {
     for entry in entries { enter(tab, entry.change, entry.is_typed) }
@@ -131,7 +132,7 @@ test "a form comes back the same, whichever of its beats were tapped and not typ
     }
 
     all_typed = sittings.map(entries => entries.map(it => Entry { ..it, is_typed: true }))
-    expect fill_in("made", is_new, sittings, absence)
-      == fill_in("ketut", is_new, all_typed, absence)
+    expect shown_on_return("made", is_new, sittings, absence)
+      == shown_on_return("ketut", is_new, all_typed, absence)
   })
 }

@@ -1,5 +1,6 @@
 import test_tabs { BrowserTab, css }
 import server/scenarios { becomes_true }
+import ../../share/score { Side }
 import ../account { signed_in }
 import ../comments
 import ../exercises { set_exercise }
@@ -7,17 +8,9 @@ import ../lessons { start_lesson, write_part }
 import ../main { play }
 import ../pairing
 import ../people { invited }
+import ./controls { column, pick, picker }
 
 with scenarios, test_tabs
-
-pub fn pick(tab: BrowserTab, side: Str, typed: Str) {
-  tab.type(css("label:has([name={side}_id]) [role=combobox]"), typed)
-  tab.press("enter")
-}
-
-pub fn column(tab: BrowserTab, number: Int) -> List<Text> {
-  tab.texts(css("tbody tr:has(.row-link) > :nth-child({number})"))
-}
 
 test "a composer pairs two students, who then find the exercise" {
   play(() => {
@@ -25,8 +18,8 @@ test "a composer pairs two students, who then find the exercise" {
     ((citra, _), _) = (invited("citra"), invited("dewi"))
     tab = lesson.made.open_tab("/exercises/{lesson.exercise_id}")
     expect tab.has_text(css("main"), "2 students have no partner")
-    pick(tab, "polos", "dew")
-    pick(tab, "sangsih", "cit")
+    pick(tab, :polos, "dew")
+    pick(tab, :sangsih, "cit")
     tab.click("Add pair")
     expect tab.has_text(css("main"), "Everyone has a partner here.")
     expect not tab.has_text(css("main"), "no partner")
@@ -34,7 +27,7 @@ test "a composer pairs two students, who then find the exercise" {
     expect citra.open_tab("/").is_visible("You play sangsih, with dewi.")
 
     // The next pair is picked from everyone, and not from the last search.
-    tab.press_in(css("label:has([name=polos_id]) [role=combobox]"), "down")
+    tab.press_in(picker(:polos), "down")
     expect tab.count(css("[role=option]")) == 4
   })
 }
@@ -48,7 +41,7 @@ test "the picker lists the unpaired first, and tells namesakes apart" {
     }
 
     tab = lesson.made.open_tab("/exercises/{lesson.exercise_id}")
-    tab.type(css("label:has([name=polos_id]) [role=combobox]"), "y")
+    tab.type(picker(:polos), "y")
     expect tab.texts(css("[role=option]"))
       == ["Wayan (w1@example.com)", "Wayan (w2@example.com)", "ayu (ayu@example.com) · in a pair"]
   })
@@ -59,8 +52,8 @@ test "Enter picks a student whose name matches, before one whose address does" {
     lesson = start_lesson()
     lesson.made.send(Server.people.invite("Agus", "not.budi@example.com", :student))
     tab = lesson.made.open_tab("/exercises/{lesson.exercise_id}")
-    pick(tab, "polos", "budi")
-    pick(tab, "sangsih", "not.b")
+    pick(tab, :polos, "budi")
+    pick(tab, :sangsih, "not.b")
     tab.click("Add pair")
     expect column(tab, 1) == ["ayu", "budi"] and column(tab, 2) == ["budi", "Agus"]
   })
@@ -73,7 +66,7 @@ test "namesakes are told apart even if a phone has put a space after one's name"
     lesson.made.send(Server.people.invite("Wayan ", "w2@example.com", :student))
 
     tab = lesson.made.open_tab("/exercises/{lesson.exercise_id}")
-    tab.type(css("label:has([name=polos_id]) [role=combobox]"), "way")
+    tab.type(picker(:polos), "way")
     expect tab.texts(css("[role=option]")).sorted()
       == ["Wayan (w1@example.com)", "Wayan (w2@example.com)"]
   })
@@ -108,7 +101,7 @@ test "no two students read alike in the picker, whatever they call themselves" (
     }
 
     tab = admin.open_tab("/exercises/{set_exercise(admin, "3565")}")
-    tab.press_in(css("label:has([name=polos_id]) [role=combobox]"), "down")
+    tab.press_in(picker(:polos), "down")
     expect Set.of(tab.texts(css("[role=option]")).map(as_read)).size == class.size
   })
 }
@@ -117,7 +110,7 @@ test "pairing someone with themselves is explained" {
   play(() => {
     lesson = start_lesson()
     tab = lesson.made.open_tab("/exercises/{lesson.exercise_id}")
-    for side in ["polos", "sangsih"] { pick(tab, side, "ayu") }
+    for side in Side.all { pick(tab, side, "ayu") }
     tab.click("Add pair")
     expect tab.is_visible("A pair needs two different students.")
   })

@@ -9,7 +9,7 @@ import ../main { play }
 import ../overview
 import ../pairing
 import ../people { invited }
-import ./pairing as pairing_scenes { column, pick }
+import ./controls { column, pick, picker }
 
 with scenarios, test_tabs
 
@@ -38,8 +38,8 @@ test "a whole address picks its student, and not one whose address or name has i
     lesson = start_lesson()
     others = [invited_as("bayu", "Agus"), invited_as("eve", padded_name)]
     tab = lesson.made.open_tab("/exercises/{lesson.exercise_id}")
-    pick(tab, "sangsih", each("ayu@example.com", " AYU@Example.com "))
-    pick(tab, "polos", "budi")
+    pick(tab, :sangsih, each("ayu@example.com", " AYU@Example.com "))
+    pick(tab, :polos, "budi")
     tab.click("Add pair")
     expect column(tab, 1) == ["ayu", "budi"] and column(tab, 2) == ["budi", "ayu"]
     for other in others { expect other.open_tab("/").count(css(".cards li")) == 0 }
@@ -51,7 +51,7 @@ test "finishing an address picks its student, even with the pointer resting on a
     lesson = start_lesson()
     _ = [invited_as("bayu", "Agus"), invited_as("eve", "ayu@example.com")]
     tab = lesson.made.open_tab("/exercises/{lesson.exercise_id}")
-    tab.type(css("[name=polos_id]"), "ayu@example.co")
+    tab.type(picker(:polos), "ayu@example.co")
     tab.hover(css("[role=option]", showing: "bayu@"))
     tab.press("m")
     wait(1s)
@@ -66,9 +66,9 @@ test "a stranger whose name is a student's address is shown with their own" {
     _ = [invited_as("bayu", "Agus"), invited_as("eve", padded_name)]
     tab = lesson.made.open_tab("/exercises/{lesson.exercise_id}")
     tab.resize(each(360, 1280), 740)
-    tab.type(css("[name=polos_id]"), "ayu")
+    tab.type(picker(:polos), "ayu")
     tab.click(css("[role=option]", showing: "eve@example.com"))
-    expect tab.value(css("[name=polos_id]")) == "eve@example.com"
+    expect tab.value(picker(:polos)) == "eve@example.com"
     expect shows_address(tab, "eve@example.com")
   })
 }
@@ -77,8 +77,8 @@ test "words that are nobody's whole address pair nobody, even after an earlier p
   play(() => {
     lesson = start_lesson()
     tab = lesson.made.open_tab("/exercises/{lesson.exercise_id}")
-    pick(tab, "polos", "budi")
-    pick(tab, "sangsih", "ayu")
+    pick(tab, :polos, "budi")
+    pick(tab, :sangsih, "ayu")
     for key in ["backspace", "tab"] { tab.press(key) }
     tab.click("Add pair")
     expect tab.texts(css(".field-error")) == ["Choose one of the options."]
@@ -148,8 +148,8 @@ test "a whole address and Enter pair its student, whoever else is in the class" 
     tab = lesson.made.open_tab("/exercises/{lesson.exercise_id}")
     for i, address in Address.all {
       typed = if is_shouted { " {unicode.upper(address.email)}\u{a0}" } else { Text(address.email) }
-      pick(tab, "polos", "budi")
-      pick(tab, "sangsih", typed)
+      pick(tab, :polos, "budi")
+      pick(tab, :sangsih, typed)
       expect add_pair(lesson, tab) == [lesson.budi_id, ids[i]]
     }
   })
@@ -158,9 +158,9 @@ test "a whole address and Enter pair its student, whoever else is in the class" 
 type Way = enter | arrows | click | whole_label | enter_on_reopening | escape_from_retyping
 
 fn pick_by(way: Way, tab: BrowserTab, name: Str, email: Str) {
-  (field, option) = (css("[name=sangsih_id]"), css("[role=option]", showing: email))
+  (field, option) = (picker(:sangsih), css("[role=option]", showing: email))
   match way {
-    :enter => pick(tab, "sangsih", email)
+    :enter => pick(tab, :sangsih, email)
     :arrows => {
       tab.type(field, "example")
       while not tab.has_text(css("[role=option][aria-selected=true]"), email) { tab.press("down") }
@@ -175,12 +175,12 @@ fn pick_by(way: Way, tab: BrowserTab, name: Str, email: Str) {
       tab.press("tab")
     }
     :enter_on_reopening => {
-      pick(tab, "sangsih", email)
+      pick(tab, :sangsih, email)
       tab.click(field)
       tab.press("enter")
     }
     :escape_from_retyping => {
-      pick(tab, "sangsih", email)
+      pick(tab, :sangsih, email)
       tab.type(field, "ayu@example.com")
       for _ in 0..2 { tab.press("escape") }
     }
@@ -205,7 +205,7 @@ test "however someone is picked, and whatever their name, the address shown is w
       tab.visit("/exercises/{lesson.exercise_id}")
       pick_by(way, tab, name, email)
       expect shows_address(tab, email)
-      pick(tab, "polos", "budi")
+      pick(tab, :polos, "budi")
       expect add_pair(lesson, tab) == [lesson.budi_id, id]
       expect tab.count(css(".picked")) == 0
     }

@@ -2,7 +2,7 @@ import test_tabs { css }
 import server/scenarios { wait }
 import ../lessons { start_lesson }
 import ../main { play }
-import ./writing { beats_with }
+import ./controls { beats_with }
 
 with scenarios, test_tabs
 

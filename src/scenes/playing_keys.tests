@@ -3,7 +3,7 @@ import server/scenarios { wait }
 import ../../share/keys { Keys, keys_of, telu, unrestricted }
 import ../lessons { Lesson, start_lesson, write_part }
 import ../main { play }
-import ./writing { beats_with }
+import ./controls { beats_with }
 
 with scenarios, test_tabs
 

@@ -4,7 +4,7 @@ import ../../share/keys { telu }
 import ../lessons { start_lesson }
 import ../main { play }
 import ../people { invited }
-import ./setting_keys { fill_in, limit_field }
+import ./controls { fill_in, limit_field }
 
 with scenarios, test_tabs
 

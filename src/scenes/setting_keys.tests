@@ -10,36 +10,9 @@ import ../main { play }
 import ../overview
 import ../pairing
 import ../people { invited }
+import ./controls { choose_keys, chosen_keys, fill_in }
 
 with scenarios, test_tabs
-
-pub const limit_field = "Most beats in a row for one player"
-
-pub fn choose_keys(tab: BrowserTab, keys: Keys) {
-  for side in Side.all {
-    for note in all_notes {
-      box: Text = "{side.label} key {note}"
-      if tab.is_checked(box) != keys.has(side, note) { tab.click(box) }
-    }
-  }
-
-  tab.click(keys.sharing.label)
-}
-
-fn chosen_keys(tab: BrowserTab) -> Keys {
-  [sharing] = Sharing.all.filter(it => tab.is_checked(it.label)) else panic("one is chosen")
-  Keys {
-    polos: all_notes.filter(note => tab.is_checked("Polos key {note}")),
-    sangsih: all_notes.filter(note => tab.is_checked("Sangsih key {note}")),
-    sharing,
-  }
-}
-
-pub fn fill_in(tab: BrowserTab, melody: Str, limit: Int, keys: Keys) {
-  tab.type("Melody", melody)
-  tab.type(limit_field, "{limit}")
-  choose_keys(tab, keys)
-}
 
 test "a new exercise starts with every key, and saves the ones that are chosen" {
   play(() => {

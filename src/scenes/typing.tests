@@ -5,7 +5,7 @@ import ../../share/notation { Note }
 import ../../share/score { line }
 import ../lessons { start_lesson, write_part }
 import ../main { play }
-import ./writing { lane }
+import ./controls { lane }
 
 with scenarios, test_tabs
 
@@ -149,7 +149,7 @@ test "a space doesn't scroll or write, even with another key held or the cursor'
     for key in ["space", "enter", "shift+space", "shift+enter", "ctrl+space"] {
       tab.press(key)
       wait(1s)
-      expect lane(tab, "polos") == "····" and tab.bounding_box(css(".roll")).y == top
+      expect lane(tab, :polos) == "····" and tab.bounding_box(css(".roll")).y == top
     }
 
     type_keys(tab, "3 5 ")
