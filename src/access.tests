@@ -4,8 +4,8 @@ import server/scenarios { anonymous }
 import server/two_worlds
 import ../share/keys { keys_of }
 import ./account { joined, signed_in }
-import ./exercises { Details, set_exercise }
-import ./lessons { Lesson, start_lesson }
+import ./exercises { Details }
+import ./lessons { Lesson, saved_details, set_exercise, start_lesson }
 import ./main { play }
 import ./people { invited }
 import ./pairing
@@ -171,7 +171,7 @@ fn set_up_users(name: Str) -> Customer {
 
   // An exercise with no pairs can have its keys changed.
   spare_id = set_exercise(clerk, "3565", title: "Telu of {name}")
-  spare = clerk.send(Server.exercises.setting(spare_id)).details
+  spare = saved_details(clerk, spare_id)
   with_keys = calls.Edit.of(spare, Details { ..spare, keys: keys_of("35", "56") })
   _ = clerk.send(Server.exercises.update(spare_id, with_keys))
 

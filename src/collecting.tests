@@ -3,9 +3,9 @@ import tasks
 import server/scenarios { checkpoint, wait }
 import ../share/score { line }
 import ../share/stage { Stage }
-import ./exercises { set_exercise }
+import ./exercises
 import ./handing_in
-import ./lessons { Lesson, start_lesson, write_part }
+import ./lessons { agreed_lesson, Lesson, set_exercise, write_part }
 import ./main { play }
 import ./overview
 import ./pairing
@@ -15,15 +15,6 @@ import ./people { invited }
 
 with scenarios
 
-pub fn agree_on_strict_turns(lesson: Lesson) { lesson.agree_on("3.6. 5.5.", ".5.3 .6.3") }
-
-// Ayu and Budi have approved parts that pass, and neither has pressed "Hand in".
-pub fn finished_lesson() -> Lesson {
-  lesson = start_lesson("3563 5653")
-  agree_on_strict_turns(lesson)
-  lesson
-}
-
 fn stages(lesson: Lesson) -> List<Stage> {
   lesson.made.send(Server.overview.exercise(lesson.exercise_id)).pairs.map(it => it.progress.stage)
 }
@@ -32,7 +23,7 @@ fn marks(lesson: Lesson) -> List<Bool> { lesson.page().hand_ins.map(it => it.is_
 
 test "a collected hand-in has the approved parts and the time of closing, and locks them" {
   play(() => {
-    lesson = finished_lesson()
+    lesson = agreed_lesson()
     before = lesson.page()
     wait(1h)
     pressed = checkpoint().at
@@ -53,7 +44,7 @@ type Setback = withdrawn | lapsed | half_lapsed | sent_back
 
 test "parts that pass are left alone unless both have approved them as they are" {
   play(() => {
-    lesson = finished_lesson()
+    lesson = agreed_lesson()
     student = each(copy lesson.ayu, copy lesson.budi)
     setback = each(Setback.all)
     match setback {
@@ -77,11 +68,11 @@ test "parts that pass are left alone unless both have approved them as they are"
 
 test "closing collects from that exercise alone, and only its composer can close it" {
   play(() => {
-    first = finished_lesson()
+    first = agreed_lesson()
     exercise_id = set_exercise(first.made, "3563 5653")
     pair_id = first.made.send(Server.pairing.add(exercise_id, first.ayu_id, first.budi_id))
     second = Lesson { ..first, exercise_id, pair_id }
-    agree_on_strict_turns(second)
+    second.agree_on_strict_turns()
     expect first.close() == 1 and stages(first) == [:passed] and stages(second) == [:agreed]
 
     closing = Server.exercises.set_closed(exercise_id, true)
@@ -94,7 +85,7 @@ test "closing collects from that exercise alone, and only its composer can close
 
 test "of two closings and a student's own hand-in at once, just one hands in" {
   play(() => {
-    lesson = finished_lesson()
+    lesson = agreed_lesson()
     handing_in = Server.handing_in.hand_in(lesson.pair_id, lesson.seen())
     simulate(only: [], () => {
       counts = tasks.map_index(3, i => {
@@ -110,7 +101,7 @@ test "of two closings and a student's own hand-in at once, just one hands in" {
 
 test "a wrong note or a withdrawal that races the closing is either refused, or stops collection" {
   play(() => {
-    lesson = finished_lesson()
+    lesson = agreed_lesson()
     Lesson { budi, pair_id, .. } = lesson
     is_strike = each(true, false)
     simulate(only: [], () => {
@@ -129,9 +120,9 @@ test "a wrong note or a withdrawal that races the closing is either refused, or 
 test "if the server crashes or its disk fails, it closes and collects everything, or nothing" {
   set_time_limit(2m)
   play(() => {
-    lesson = finished_lesson()
+    lesson = agreed_lesson()
     other = lesson.with_polos("citra")
-    agree_on_strict_turns(other)
+    other.agree_on_strict_turns()
     _ = simulate(() => lesson.made.post_call(Server.exercises.set_closed(lesson.exercise_id, true)))
 
     is_closed = lesson.page().is_closed

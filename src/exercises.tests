@@ -2,21 +2,11 @@ import test_tabs { css }
 import server/scenarios { TestClient }
 import ../share/keys { keys_of, telu }
 import ./account { joined }
-import ./lessons { Lesson, start_lesson }
+import ./lessons { Lesson, saved_details, set_exercise, start_lesson }
 import ./main { play }
 import ./overview
 import ./pairing
 import ./people { invited }
-
-pub fn set_exercise(
-  composer: TestClient,
-  melody: MelodyText,
-  run_limit: RunLimit = 2,
-  title: Title = "Norot",
-  keys: Keys = unrestricted,
-) -> Text {
-  composer.send(Server.exercises.add(Details { title, melody, run_limit, keys }))
-}
 
 test "a composer sees their own exercises, newest first" with scenarios, test_tabs {
   play(() => {
@@ -40,10 +30,6 @@ test "an exercise that no pair could pass is refused" with scenarios {
     expect set_exercise(made, "35653", run_limit: 1) fails e and e.message.contains("No pair could")
     _ = set_exercise(made, "35.53", run_limit: 1)
   })
-}
-
-fn saved_details(composer: TestClient, id: Str) -> Details {
-  composer.send(Server.exercises.setting(id)).details
 }
 
 fn change_to(composer: TestClient, id: Str, details: Details) {

@@ -1,17 +1,32 @@
-// The composer, exercise and pair that most scenes start from.
+// How scenes set up a lesson and move it along, by calling the server as the page would.
 import calls { Seen }
 import test_tabs { BrowserTab }
 import server/scenarios { TestClient }
 import ../share/keys { Keys, unrestricted }
 import ../share/notation { MelodyText, RunLimit }
 import ../share/score { line }
-import ./exercises { set_exercise }
+import ./exercises { Details }
 import ./handing_in
 import ./pairing
 import ./pairs { PairPage }
 import ./parts
 import ./people { invited }
+import ./state { Title }
 import ./work { Versions }
+
+pub fn set_exercise(
+  composer: TestClient,
+  melody: MelodyText,
+  run_limit: RunLimit = 2,
+  title: Title = "Norot",
+  keys: Keys = unrestricted,
+) -> Text {
+  composer.send(Server.exercises.add(Details { title, melody, run_limit, keys }))
+}
+
+pub fn saved_details(composer: TestClient, id: Str) -> Details {
+  composer.send(Server.exercises.setting(id)).details
+}
 
 // Made is the composer. Ayu plays polos, and Budi plays sangsih.
 pub data Lesson {
@@ -36,6 +51,14 @@ pub fn start_lesson(
   Lesson { made, ayu, budi, ayu_id, budi_id, exercise_id, pair_id }
 }
 
+// Both students have approved strict turns, and neither has pressed "Hand in". With every key,
+// those parts pass.
+pub fn agreed_lesson(keys: Keys = unrestricted) -> Lesson {
+  lesson = start_lesson("3563 5653", keys: keys)
+  lesson.agree_on_strict_turns()
+  lesson
+}
+
 // Replaces the student's whole part.
 pub fn write_part(student: TestClient, pair_id: Str, notes: Str) {
   page = student.send(Server.pairs.get(pair_id))
@@ -58,6 +81,9 @@ pub fn Lesson.agree_on(self, polos: Str, sangsih: Str) {
   @approve(@budi)
 }
 
+// These are for the melody 3563 5653.
+pub fn Lesson.agree_on_strict_turns(self) { @agree_on("3.6. 5.5.", ".5.3 .6.3") }
+
 pub fn Lesson.hand_in(self) { @ayu.send(Server.handing_in.hand_in(@pair_id, @seen())) }
 
 pub fn Lesson.send_back(self) {
@@ -71,7 +97,11 @@ pub fn Lesson.reopen(self) {
   expect @made.send(Server.exercises.set_closed(@exercise_id, false)) == 0
 }
 
-pub fn Lesson.open(self, person: TestClient) -> BrowserTab { person.open_tab("/pairs/{@pair_id}") }
+pub fn Lesson.open_pair(self, person: TestClient) -> BrowserTab {
+  person.open_tab("/pairs/{@pair_id}")
+}
+
+pub fn Lesson.open_exercise(self) -> BrowserTab { @made.open_tab("/exercises/{@exercise_id}") }
 
 // Adds a pair to the exercise, in which a new student takes Ayu's place.
 pub fn Lesson.with_polos(self, name: Str) -> Lesson {

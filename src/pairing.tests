@@ -2,8 +2,8 @@ import calls { Edit, Seen }
 import tasks
 import server/scenarios
 import ../share/keys { telu }
-import ./exercises { Details, set_exercise }
-import ./lessons { Lesson, start_lesson }
+import ./exercises { Details }
+import ./lessons { Lesson, saved_details, set_exercise, start_lesson }
 import ./main { play }
 import ./people { invited }
 import ./overview
@@ -54,7 +54,7 @@ test "another composer can't see or change an exercise, or its pairs" with scena
 test "while an exercise has a pair, only its words can change" with scenarios {
   play(() => {
     Lesson { made, exercise_id, pair_id, .. } = start_lesson()
-    first = made.send(Server.exercises.setting(exercise_id)).details
+    first = saved_details(made, exercise_id)
     renamed = Details { ..first, title: "Telu" }
     _ = made.send(Server.exercises.update(exercise_id, Edit.of(first, renamed)))
 
@@ -76,7 +76,7 @@ test "if a pair is added while the keys are changed, it's only ever judged by on
   play(() => {
     Lesson { made, ayu, ayu_id, budi_id, .. } = start_lesson()
     id = set_exercise(made, "3565")
-    first = made.send(Server.exercises.setting(id)).details
+    first = saved_details(made, id)
     changing = Server.exercises.update(id, Edit.of(first, Details { ..first, keys: telu(:either) }))
     simulate(only: [], () => {
       seen = tasks.map_index(2, i => {
@@ -89,7 +89,7 @@ test "if a pair is added while the keys are changed, it's only ever judged by on
         some(ayu.send(Server.pairs.get(pair_id)).score.keys)
       })
 
-      expect seen[1] == made.send(Server.exercises.setting(id)).details.keys
+      expect seen[1] == saved_details(made, id).keys
     })
   })
 }
@@ -99,7 +99,7 @@ test "if a pair is added while the melody is changed, its parts fit the melody t
   play(() => {
     Lesson { made, ayu_id, budi_id, .. } = start_lesson()
     id = set_exercise(made, "3565")
-    first = made.send(Server.exercises.setting(id)).details
+    first = saved_details(made, id)
     changing = Server.exercises.update(id, Edit.of(first, Details { ..first, melody: "3565 32" }))
     simulate(only: [], () => {
       statuses = tasks.map_index(2, i => match i {

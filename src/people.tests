@@ -9,14 +9,20 @@ import ./roles { Role }
 // Returns someone whom the admin has invited, and their account's id.
 pub fn invited(name: Str, role: Role = :student) -> (TestClient, Text) {
   (admin, since) = (signed_in("admin"), checkpoint())
-  admin.send(Server.people.invite(name, "{name}@example.com", role))
+  id = enroll(admin, name, "{name}@example.com", role)
   anonymous().send(Server.reset.set_password(mailed_code(name, since), "a-password"))
-  (signed_in(name), id_of(admin, name))
+  (signed_in(name), id)
 }
 
-pub fn id_of(staff: TestClient, name: Str) -> Text {
+// Returns the id of someone who has yet to use their link.
+pub fn enroll(staff: TestClient, name: Str, email: Str, role: Role = :student) -> Text {
+  staff.send(Server.people.invite(name, email, role))
+  id_of(staff, email)
+}
+
+pub fn id_of(staff: TestClient, email: Str) -> Text {
   everyone = staff.send(Server.people.list())
-  copy (everyone.first_where(it => it.email == "{name}@example.com") else panic("not listed")).id
+  copy (everyone.first_where(it => it.email == email) else panic("not listed")).id
 }
 
 test "an admin invites someone as a composer, demotes them, and disables them"
@@ -53,7 +59,7 @@ test "a composer can't give a role, or change their equals or an admin" with sce
 test "an admin can disable another, even the first, but not themselves" with scenarios {
   play(() => {
     ((ann, ann_id), first) = (invited("ann", :admin), signed_in("admin"))
-    ann.send(Server.people.set_disabled(id_of(ann, "admin"), true))
+    ann.send(Server.people.set_disabled(id_of(ann, "admin@example.com"), true))
     expect first.send(Server.people.list()) fails e and e.kind is :signed_out
     expect ann.send(Server.people.set_disabled(ann_id, true)) fails e and e.kind is :forbidden
   })

@@ -3,7 +3,7 @@ import test_tabs { css }
 import server/scenarios { becomes_true }
 import ../comments
 import ../exercises { Details }
-import ../lessons { Lesson, start_lesson, write_part }
+import ../lessons { Lesson, saved_details, start_lesson, write_part }
 import ../main { play }
 import ../pairing
 
@@ -13,7 +13,7 @@ test "closing an exercise stops its pairs, and reopening lets them go on" {
   play(() => {
     lesson = start_lesson("3565")
     lesson.agree_on("3...", ".5.5")  // With a gap, so it isn't collected.
-    (made, ayu) = (lesson.made.open_tab("/exercises/{lesson.exercise_id}"), lesson.open(lesson.ayu))
+    (made, ayu) = (lesson.open_exercise(), lesson.open_pair(lesson.ayu))
     made.click("Close exercise")
     expect becomes_true(2s, () => ayu.has_text(css(".sign-off"), "was closed"))
     expect ayu.count(css(".roll button, .sign-off button")) == 0
@@ -37,7 +37,7 @@ test "the server refuses what a closed exercise's screens no longer offer" {
     expect lesson.close() == 0
 
     // Renaming it doesn't reopen it.
-    details = made.send(Server.exercises.setting(exercise_id)).details
+    details = saved_details(made, exercise_id)
     renaming = Edit.of(details, Details { ..details, title: "Last term" })
     _ = made.send(Server.exercises.update(exercise_id, renaming))
 

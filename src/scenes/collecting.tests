@@ -1,18 +1,13 @@
 import test_tabs { BrowserTab, css }
 import server/scenarios { kill, start, wait }
 import ../../share/keys { telu }
-import ../collecting { agree_on_strict_turns, finished_lesson }
-import ../lessons { Lesson, start_lesson, write_part }
+import ../lessons { agreed_lesson, Lesson, start_lesson, write_part }
 import ../main { play }
 import ./controls { lane }
 
 with scenarios, test_tabs
 
 const mark = "Collected at closing"
-
-fn open_exercise(lesson: Lesson) -> BrowserTab {
-  lesson.made.open_tab("/exercises/{lesson.exercise_id}")
-}
 
 // What the composer has just been told, without each toast's button.
 fn notices(tab: BrowserTab) -> List<Text> {
@@ -25,8 +20,8 @@ fn headings(tab: BrowserTab) -> List<Text> { tab.texts(css(".hand-in > .row > :n
 test "closing collects a finished pair, which all three see, even after a restart" {
   set_time_limit(2m)
   play(() => {
-    lesson = finished_lesson()
-    made = open_exercise(lesson)
+    lesson = agreed_lesson()
+    made = lesson.open_exercise()
     made.click("Close exercise")
     expect notices(made) == ["Collected 1 hand-in."] and made.texts(css(".stage")) == ["Passed"]
     made.click("Open ayu and budi")
@@ -37,13 +32,13 @@ test "closing collects a finished pair, which all three see, even after a restar
       start([])
     }
 
-    expect open_exercise(lesson).texts(css(".stage")) == ["Passed"]
+    expect lesson.open_exercise().texts(css(".stage")) == ["Passed"]
     for student in [copy lesson.ayu, copy lesson.budi] {
       expect student.open_tab("/").texts(css("[aria-label='Handed in'] .stage")) == ["Passed"]
     }
 
     for person in [copy lesson.made, copy lesson.ayu, copy lesson.budi] {
-      tab = lesson.open(person)
+      tab = lesson.open_pair(person)
       expect headings(tab) == ["Hand-in 1", "Passed", mark]
       expect lane(tab, :polos) == "3·6·5·5·" and lane(tab, :sangsih) == "·5·3·6·3"
       expect tab.texts(css(".comment p")) == ["Well played."]
@@ -54,30 +49,29 @@ test "closing collects a finished pair, which all three see, even after a restar
 test "of five pairs, closing collects the two that have finished and not handed in" {
   set_time_limit(2m)
   play(() => {
-    lesson = finished_lesson()
-    agree_on_strict_turns(lesson.with_polos("citra"))
+    lesson = agreed_lesson()
+    lesson.with_polos("citra").agree_on_strict_turns()
     _ = lesson.with_polos("dewi")
     half = lesson.with_polos("eka")
     write_part(half.ayu, half.pair_id, "3.6. ....")
     prompt = lesson.with_polos("gede")
-    agree_on_strict_turns(prompt)
+    prompt.agree_on_strict_turns()
     prompt.hand_in()
 
-    made = open_exercise(lesson)
+    made = lesson.open_exercise()
     made.click("Close exercise")
     expect notices(made) == ["Collected 2 hand-ins."]
     expect made.texts(css(".stats dd")) == ["2", "3", "0", "3"]
     expect made.texts(css(".stage")) == ["Passed", "Passed", "Unfinished", "Unfinished", "Passed"]
-    expect headings(prompt.open(prompt.ayu)) == ["Hand-in 1", "Passed"]
+    expect headings(prompt.open_pair(prompt.ayu)) == ["Hand-in 1", "Passed"]
   })
 }
 
 test "approved parts that are off their keys aren't collected, and are ready again on reopening" {
   play(() => {
-    lesson = start_lesson("3563 5653", keys: telu(:either))
-    agree_on_strict_turns(lesson)
+    lesson = agreed_lesson(telu(:either))
     before = lesson.page()
-    made = open_exercise(lesson)
+    made = lesson.open_exercise()
     made.click("Close exercise")
     expect notices(made) == ["Nothing was collected."]
     expect made.texts(css(".stage")) == ["Unfinished"]
@@ -92,9 +86,9 @@ test "a second try that's collected takes the next number, and the first stays u
     lesson.agree_on("3.6. 5.5.", ".5.3 .6..")
     lesson.hand_in()
     lesson.send_back()
-    agree_on_strict_turns(lesson)
+    lesson.agree_on_strict_turns()
     expect lesson.close() == 1
-    tab = lesson.open(lesson.ayu)
+    tab = lesson.open_pair(lesson.ayu)
     expect headings(tab) == ["Hand-in 2", "Passed", mark, "Hand-in 1", "Doesn't pass"]
     expect tab.count(css(".sent-back")) == 0
     tab.resize(360, 740)
@@ -104,7 +98,7 @@ test "a second try that's collected takes the next number, and the first stays u
 
 // The tab hears of nothing that happens meanwhile, and then its "Close exercise" is pressed.
 fn close_from_stale_tab(lesson: Lesson, meanwhile: fn()) -> BrowserTab {
-  tab = open_exercise(lesson)
+  tab = lesson.open_exercise()
   tab.set_network(:offline)
   meanwhile()
   tab.click("Close exercise")
@@ -116,7 +110,7 @@ fn close_from_stale_tab(lesson: Lesson, meanwhile: fn()) -> BrowserTab {
 test "closing again collects nothing, and the mark outlasts a send-back" {
   set_time_limit(2m)
   play(() => {
-    lesson = finished_lesson()
+    lesson = agreed_lesson()
     made = close_from_stale_tab(lesson, () => { expect lesson.close() == 1 })
     expect notices(made) == ["Nothing was collected."]
     wait(1m)
@@ -140,9 +134,9 @@ test "closing goes by what's saved, and not by what the composer's screen showed
   play(() => {
     finishing = start_lesson("3563 5653")
     spoiling = finishing.with_polos("citra")
-    agree_on_strict_turns(spoiling)
+    spoiling.agree_on_strict_turns()
     made = close_from_stale_tab(finishing, () => {
-      agree_on_strict_turns(finishing)
+      finishing.agree_on_strict_turns()
       spoiling.agree_on("3.6. 5.5.", ".5.3 .6..")
     })
 
@@ -153,8 +147,8 @@ test "closing goes by what's saved, and not by what the composer's screen showed
 
 test "if the reply is lost, the composer is still told what that press collected" {
   play(() => {
-    lesson = finished_lesson()
-    made = open_exercise(lesson)
+    lesson = agreed_lesson()
+    made = lesson.open_exercise()
     made.set_network(:lost_reply(1))
     made.click("Close exercise")
     wait(3s)

@@ -3,8 +3,7 @@ import test_tabs { css }
 import server/scenarios { TestClient, anonymous, checkpoint }
 import ../account { mailed_code, signed_in }
 import ../comments
-import ../exercises { set_exercise }
-import ../lessons { Lesson, start_lesson }
+import ../lessons { Lesson, set_exercise, start_lesson }
 import ../main { play }
 import ../overview
 import ../pairing
@@ -28,7 +27,8 @@ test "deleting an invited student asks first, in the same words whether or not t
     }
 
     link = mailed_code("dewi", since)
-    pair_id = made.send(Server.pairing.add(lesson.exercise_id, ayu_id, id_of(made, "dewi")))
+    pair_id =
+      made.send(Server.pairing.add(lesson.exercise_id, ayu_id, id_of(made, "dewi@example.com")))
 
     tab = invited("ketut", :composer).0.open_tab("/people")
     for name in ["dewi", "citra"] {
@@ -57,7 +57,7 @@ test "an invited student who is disabled and enabled is still in their pair, wit
     Lesson { made, ayu_id, exercise_id, .. } = start_lesson()
     invitation = Server.people.invite("dewi", "dewi@example.com", :student)
     made.send(invitation)
-    pair_id = made.send(Server.pairing.add(exercise_id, ayu_id, id_of(made, "dewi")))
+    pair_id = made.send(Server.pairing.add(exercise_id, ayu_id, id_of(made, "dewi@example.com")))
     tab = made.open_tab("/people")
     for verb in ["Disable", "Enable"] { tab.click("{verb} dewi@example.com") }
 

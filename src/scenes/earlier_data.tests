@@ -3,6 +3,7 @@ import server/scenarios { TestClient, anonymous, checkpoint }
 import ../../share/keys { unrestricted }
 import ../account { mailed_code, signed_in }
 import ../exercises
+import ../lessons { saved_details }
 import ../main { play }
 import ../overview
 import ../reset
@@ -37,9 +38,7 @@ test "data from before there were keys keeps its work, approvals and verdicts" {
   play_on_sample(() => {
     made = returning("made")
     [odd, norot] = made.send(Server.overview.home()).exercises else panic("there are two")
-    for id in [copy odd.id, copy norot.id] {
-      expect made.send(Server.exercises.setting(id)).details.keys == unrestricted
-    }
+    for id in [copy odd.id, copy norot.id] { expect saved_details(made, id).keys == unrestricted }
 
     listed = made.open_tab("/exercises/{norot.id}")
     expect listed.texts(css(".stage")) == ["Passed", "Ready to hand in"]

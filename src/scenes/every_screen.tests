@@ -5,7 +5,7 @@ import ../../share/stage { Stage }
 import ../account
 import ../comments
 import ../exercises { Details }
-import ../lessons { Lesson, start_lesson }
+import ../lessons { Lesson, saved_details, start_lesson }
 import ../main { play }
 
 with scenarios, test_tabs
@@ -61,7 +61,7 @@ fn fill_every_text(lesson: Lesson) {
     _ = person.send(Server.account.rename(Edit.of(name, "W".repeat(100))))
   }
 
-  details = made.send(Server.exercises.setting(exercise_id)).details
+  details = saved_details(made, exercise_id)
   longest = Details { ..details, title: "W".repeat(80), advice: "W".repeat(1_000) }
   _ = made.send(Server.exercises.update(exercise_id, Edit.of(details, longest)))
   made.send(Server.comments.add(pair_id, 0, "W".repeat(2_000), none))
@@ -106,6 +106,6 @@ test "nothing that a student or the composer presses on a pair's screen breaks i
   set_time_limit(2m)
   play(() => {
     lesson = busy_lesson()
-    lesson.open(each(copy lesson.ayu, copy lesson.made)).run_random_steps(60)
+    lesson.open_pair(each(copy lesson.ayu, copy lesson.made)).run_random_steps(60)
   })
 }

@@ -2,8 +2,8 @@ import calls { Edit }
 import test_tabs { css }
 import server/scenarios { wait }
 import ../account { joined }
-import ../exercises { Details, set_exercise }
-import ../lessons { Lesson, start_lesson }
+import ../exercises { Details }
+import ../lessons { Lesson, saved_details, set_exercise, start_lesson }
 import ../main { play }
 import ../pairing
 import ../people { invited }
@@ -90,7 +90,7 @@ test "a form that's locked by a new pair shows the melody that they have, and ca
     wait(2s)
     expect tab.is_disabled("Melody") and tab.value("Melody") == "1212"
     tab.click("Save")
-    expect made.send(Server.exercises.setting(id)).details.title == "Telu"
+    expect saved_details(made, id).title == "Telu"
   })
 }
 
@@ -105,7 +105,7 @@ test "whatever was typed in it, a locked form shows what's saved, and saves the 
     tab.type(limit_field, each("2", "3", "9", ""))
 
     // The other tab may have changed them too, before it added the pair.
-    first = made.send(Server.exercises.setting(id)).details
+    first = saved_details(made, id)
     saved = each(copy first, Details { ..first, melody: "3232", run_limit: 1 })
     _ = made.send(Server.exercises.update(id, Edit.of(first, saved)))
     wait(each(0s, 2s))
@@ -116,7 +116,7 @@ test "whatever was typed in it, a locked form shows what's saved, and saves the 
     // A change from elsewhere stops the first press, to point it out.
     if saved != first { tab.click("Save") }
     tab.click("Save")
-    expect made.send(Server.exercises.setting(id)).details == Details { ..saved, advice: "Slowly." }
+    expect saved_details(made, id) == Details { ..saved, advice: "Slowly." }
   })
 }
 

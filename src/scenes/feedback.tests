@@ -1,8 +1,8 @@
 import test_tabs { BrowserTab, css }
 import server/scenarios { becomes_true, wait }
 import ../comments
-import ../exercises { set_exercise }
-import ../lessons { Lesson, start_lesson, write_part }
+import ../exercises
+import ../lessons { Lesson, set_exercise, start_lesson, write_part }
 import ../main { play }
 import ../pairing
 import ./controls { beats_with, lane }
@@ -20,7 +20,7 @@ fn after_first_try() -> Lesson {
 test "a comment on a beat reaches the students, and is pinned on their roll" {
   play(() => {
     lesson = after_first_try()
-    (made, ayu) = (lesson.open(lesson.made), lesson.open(lesson.ayu))
+    (made, ayu) = (lesson.open_pair(lesson.made), lesson.open_pair(lesson.ayu))
     expect ayu.is_visible("No comments yet.") and ayu.count(css(".feedback form")) == 0
     made.type("Your comment", "Who takes the 6?")
     made.type("What it's about", "On beat 3")
@@ -46,7 +46,7 @@ test "each hand-in keeps its own parts, result and comments" {
     lesson.agree_on("3.6.", ".5.5")
     lesson.hand_in()
 
-    tab = lesson.open(lesson.made)
+    tab = lesson.open_pair(lesson.made)
     expect tab.texts(css(".hand-in .badge")) == ["Passed", "Doesn't pass"]
     expect tab.texts(css(".hand-in h3, .comment p"))
       == ["Hand-in 2", "Hand-in 1", "Beat 3: Nearly."]
@@ -68,7 +68,7 @@ test "a half-written comment is still there after a look at an earlier hand-in" 
     lesson.agree_on("3.6.", ".5.5")
     lesson.hand_in()
 
-    tab = lesson.open(lesson.made)
+    tab = lesson.open_pair(lesson.made)
     tab.type("Your comment", "Better than last time, when")
     for label in ["Hand-in 1", "Hand-in 2"] { tab.click(css("[role=tab]", text: label)) }
     expect tab.value("Your comment") == "Better than last time, when"
@@ -110,7 +110,7 @@ test "whatever happens meanwhile, a comment is sent as it was begun, on the same
   play(() => {
     lesson = after_first_try()
     lesson.send_back()
-    tab = lesson.open(lesson.made)
+    tab = lesson.open_pair(lesson.made)
     interrupt(lesson, tab, :next_stage)
     position = if is_on_first { 0 } else { 1 }
     interrupt(lesson, tab, :open_try(u8(position)))
@@ -132,7 +132,7 @@ test "an earlier hand-in can be looked at, but not written on or approved" {
     lesson = after_first_try()
     lesson.send_back()
     write_part(lesson.ayu, lesson.pair_id, "..6.")
-    tab = lesson.open(lesson.ayu)
+    tab = lesson.open_pair(lesson.ayu)
     expect lane(tab, :polos) == "··6·" and tab.is_visible("Approve both parts")
     tab.click(css("[role=tab]", text: "Hand-in 1"))
     expect lane(tab, :polos) == "3···" and tab.count(css(".roll button")) == 0
@@ -158,7 +158,7 @@ test "the same parts are judged by each exercise's own melody and limit, whereve
     // It keeps its verdict when the working copy has moved on.
     lesson.send_back()
     write_part(ayu, pair_id, "1111")
-    expect lesson.open(ayu).texts(css(".hand-in .badge")) == [verdict]
+    expect lesson.open_pair(ayu).texts(css(".hand-in .badge")) == [verdict]
   })
 }
 
@@ -174,7 +174,7 @@ fn after_long_try() -> Lesson {
 test "both students are told of a send-back beside the approvals, until they hand in again" {
   play(() => {
     lesson = after_long_try()
-    tab = lesson.open(each(copy lesson.ayu, copy lesson.budi))
+    tab = lesson.open_pair(each(copy lesson.ayu, copy lesson.budi))
     notice = css(".sign-off .sent-back")
     expect tab.count(notice) == 0
     lesson.send_back()
@@ -198,7 +198,7 @@ test "a send-back links to the comments only while that hand-in has one" {
     lesson = after_first_try()
     Lesson { made, pair_id, .. } = lesson
     lesson.send_back()
-    tab = lesson.open(each(copy lesson.ayu, copy lesson.budi))
+    tab = lesson.open_pair(each(copy lesson.ayu, copy lesson.budi))
     notice = css(".sign-off .sent-back")
     expect tab.texts(notice) == ["made sent this back."]
     made.send(Server.comments.add(pair_id, 0, "Who takes the 6?", none))
@@ -223,7 +223,7 @@ test "a send-back links to the comments only while that hand-in has one" {
 test "a pair that has never handed in isn't told of a send-back" {
   play(() => {
     lesson = start_lesson()
-    expect lesson.open(lesson.ayu).count(css(".sent-back")) == 0
+    expect lesson.open_pair(lesson.ayu).count(css(".sent-back")) == 0
   })
 }
 
@@ -232,7 +232,7 @@ test "the link beside the approvals brings the comments into view, each time" {
   play(() => {
     lesson = after_long_try()
     lesson.send_back()
-    tab = lesson.open(lesson.budi)
+    tab = lesson.open_pair(lesson.budi)
     (width, height) = each((360, 640), (1200, 700))
     tab.resize(width, height)
     for _ in 0..2 {

@@ -11,7 +11,7 @@ fn showing(melody: MelodyText, polos: Str, sangsih: Str) -> BrowserTab {
   lesson = start_lesson(melody)
   write_part(lesson.ayu, lesson.pair_id, polos)
   write_part(lesson.budi, lesson.pair_id, sangsih)
-  lesson.open(lesson.ayu)
+  lesson.open_pair(lesson.ayu)
 }
 
 test "each fault is put into words" {

@@ -2,11 +2,10 @@ import test_tabs { BrowserTab, css }
 import server/scenarios { becomes_true }
 import ../account { joined, signed_in }
 import ../comments
-import ../exercises { set_exercise }
-import ../lessons { Lesson, start_lesson, write_part }
+import ../lessons { Lesson, set_exercise, start_lesson, write_part }
 import ../main { play }
 import ../pairing
-import ../people { invited }
+import ../people { id_of, invited }
 
 with scenarios, test_tabs
 
@@ -88,8 +87,7 @@ test "a composer who is made a student no longer sees their pairs' work" {
   play(() => {
     lesson = start_lesson()
     admin = signed_in("admin")
-    made = admin.send(Server.people.list()).first_where(it => it.name == "made") else never
-    admin.send(Server.people.set_role(made.id, :student))
+    admin.send(Server.people.set_role(id_of(admin, "made@example.com"), :student))
     expect lesson.made.open_tab("/").count(css(".cards li")) == 0
     expect lesson.page() fails e and e.kind is :not_found
   })

@@ -2,7 +2,7 @@
 import test_tabs { BrowserTab, css }
 import server/scenarios { wait }
 import ../../share/notation { Note }
-import ../exercises { set_exercise }
+import ../lessons { saved_details, set_exercise }
 import ../main { play }
 import ../people { invited }
 import ./controls { limit_field }
@@ -37,11 +37,11 @@ test "beats that are tapped into the edit form come back, and are only saved by 
     for key in ["Add 3", "Add a rest", "Add 5", "Add 6", "Remove the last beat"] { tab.click(key) }
     tab.reload()
     expect tab.value("Melody") == "1212 3.5"
-    expect made.send(Server.exercises.setting(id)).details.melody == "1212"
+    expect saved_details(made, id).melody == "1212"
 
     (button, saved) = each(("Save", "1212 3.5"), ("Cancel", "1212"))
     tab.click(button)
-    expect made.send(Server.exercises.setting(id)).details.melody == saved
+    expect saved_details(made, id).melody == saved
     tab.click("Edit")
     expect tab.value("Melody") == saved
   })

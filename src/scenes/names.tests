@@ -3,7 +3,7 @@ import server/scenarios
 import ../lessons { Lesson, start_lesson }
 import ../main { play }
 import ../pairing
-import ../people
+import ../people { enroll }
 
 with scenarios, test_tabs
 
@@ -14,17 +14,16 @@ test "a composer changes the name that their students see" {
     tab.click("Your account")
     tab.type("Your name", "Pak Made")
     tab.click("Change name")
-    expect lesson.open(lesson.ayu).has_text(css("hgroup"), "Set by Pak Made.")
+    expect lesson.open_pair(lesson.ayu).has_text(css("hgroup"), "Set by Pak Made.")
   })
 }
 
 test "a pair still makes sense after one student's invitation is withdrawn" {
   play(() => {
     Lesson { made, ayu, ayu_id, exercise_id, .. } = start_lesson()
-    made.send(Server.people.invite("Citra", "citra@example.com", :student))
-    citra = made.send(Server.pairing.students()).first_where(it => it.name == "Citra") else never
-    _ = made.send(Server.pairing.add(exercise_id, ayu_id, citra.id))
-    made.send(Server.people.withdraw(citra.id))
+    citra_id = enroll(made, "Citra", "citra@example.com")
+    _ = made.send(Server.pairing.add(exercise_id, ayu_id, citra_id))
+    made.send(Server.people.withdraw(citra_id))
     expect ayu.open_tab("/").is_visible("You play polos, with A former student.")
   })
 }

@@ -3,8 +3,7 @@ import server/scenarios { becomes_true }
 import ../../share/score { Side }
 import ../account { signed_in }
 import ../comments
-import ../exercises { set_exercise }
-import ../lessons { start_lesson, write_part }
+import ../lessons { set_exercise, start_lesson, write_part }
 import ../main { play }
 import ../pairing
 import ../people { invited }
@@ -16,7 +15,7 @@ test "a composer pairs two students, who then find the exercise" {
   play(() => {
     lesson = start_lesson()
     ((citra, _), _) = (invited("citra"), invited("dewi"))
-    tab = lesson.made.open_tab("/exercises/{lesson.exercise_id}")
+    tab = lesson.open_exercise()
     expect tab.has_text(css("main"), "2 students have no partner")
     pick(tab, :polos, "dew")
     pick(tab, :sangsih, "cit")
@@ -40,7 +39,7 @@ test "the picker lists the unpaired first, and tells namesakes apart" {
       admin.send(Server.people.invite("Wayan", email, :student))
     }
 
-    tab = lesson.made.open_tab("/exercises/{lesson.exercise_id}")
+    tab = lesson.open_exercise()
     tab.type(picker(:polos), "y")
     expect tab.texts(css("[role=option]"))
       == ["Wayan (w1@example.com)", "Wayan (w2@example.com)", "ayu (ayu@example.com) · in a pair"]
@@ -51,7 +50,7 @@ test "Enter picks a student whose name matches, before one whose address does" {
   play(() => {
     lesson = start_lesson()
     lesson.made.send(Server.people.invite("Agus", "not.budi@example.com", :student))
-    tab = lesson.made.open_tab("/exercises/{lesson.exercise_id}")
+    tab = lesson.open_exercise()
     pick(tab, :polos, "budi")
     pick(tab, :sangsih, "not.b")
     tab.click("Add pair")
@@ -65,7 +64,7 @@ test "namesakes are told apart even if a phone has put a space after one's name"
     lesson.made.send(Server.people.invite("Wayan", "w1@example.com", :student))
     lesson.made.send(Server.people.invite("Wayan ", "w2@example.com", :student))
 
-    tab = lesson.made.open_tab("/exercises/{lesson.exercise_id}")
+    tab = lesson.open_exercise()
     tab.type(picker(:polos), "way")
     expect tab.texts(css("[role=option]")).sorted()
       == ["Wayan (w1@example.com)", "Wayan (w2@example.com)"]
@@ -109,7 +108,7 @@ test "no two students read alike in the picker, whatever they call themselves" (
 test "pairing someone with themselves is explained" {
   play(() => {
     lesson = start_lesson()
-    tab = lesson.made.open_tab("/exercises/{lesson.exercise_id}")
+    tab = lesson.open_exercise()
     for side in Side.all { pick(tab, side, "ayu") }
     tab.click("Add pair")
     expect tab.is_visible("A pair needs two different students.")
@@ -129,7 +128,7 @@ test "the table and its totals show how each pair is getting on" {
     }
 
     for name in ["gede", "hana", "indra"] { _ = lesson.with_polos(name) }
-    tab = lesson.made.open_tab("/exercises/{lesson.exercise_id}")
+    tab = lesson.open_exercise()
     expect tab.texts(css(".stats dd")) == ["4", "3", "1", "2"]
     expect column(tab, 3)[..6]
       == ["Writing", "Passed", "Doesn't pass", "Passed", "Passed", "Not started"]
@@ -144,7 +143,7 @@ test "the table and its totals show how each pair is getting on" {
 test "a pair who start while the composer is deciding isn't removed unawares" {
   play(() => {
     lesson = start_lesson("3565")
-    (tab, ayu) = (lesson.made.open_tab("/exercises/{lesson.exercise_id}"), lesson.open(lesson.ayu))
+    (tab, ayu) = (lesson.open_exercise(), lesson.open_pair(lesson.ayu))
     tab.click("Remove ayu and budi")
     expect tab.is_visible("They haven't started.")
     ayu.click("Beat 1, note 3")

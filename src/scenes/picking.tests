@@ -8,7 +8,7 @@ import ../lessons { Lesson, start_lesson }
 import ../main { play }
 import ../overview
 import ../pairing
-import ../people { invited }
+import ../people { enroll, invited }
 import ./controls { column, pick, picker }
 
 with scenarios, test_tabs
@@ -37,7 +37,7 @@ test "a whole address picks its student, and not one whose address or name has i
   play(() => {
     lesson = start_lesson()
     others = [invited_as("bayu", "Agus"), invited_as("eve", padded_name)]
-    tab = lesson.made.open_tab("/exercises/{lesson.exercise_id}")
+    tab = lesson.open_exercise()
     pick(tab, :sangsih, each("ayu@example.com", " AYU@Example.com "))
     pick(tab, :polos, "budi")
     tab.click("Add pair")
@@ -50,7 +50,7 @@ test "finishing an address picks its student, even with the pointer resting on a
   play(() => {
     lesson = start_lesson()
     _ = [invited_as("bayu", "Agus"), invited_as("eve", "ayu@example.com")]
-    tab = lesson.made.open_tab("/exercises/{lesson.exercise_id}")
+    tab = lesson.open_exercise()
     tab.type(picker(:polos), "ayu@example.co")
     tab.hover(css("[role=option]", showing: "bayu@"))
     tab.press("m")
@@ -64,7 +64,7 @@ test "a stranger whose name is a student's address is shown with their own" {
   play(() => {
     lesson = start_lesson()
     _ = [invited_as("bayu", "Agus"), invited_as("eve", padded_name)]
-    tab = lesson.made.open_tab("/exercises/{lesson.exercise_id}")
+    tab = lesson.open_exercise()
     tab.resize(each(360, 1280), 740)
     tab.type(picker(:polos), "ayu")
     tab.click(css("[role=option]", showing: "eve@example.com"))
@@ -76,7 +76,7 @@ test "a stranger whose name is a student's address is shown with their own" {
 test "words that are nobody's whole address pair nobody, even after an earlier pick" {
   play(() => {
     lesson = start_lesson()
-    tab = lesson.made.open_tab("/exercises/{lesson.exercise_id}")
+    tab = lesson.open_exercise()
     pick(tab, :polos, "budi")
     pick(tab, :sangsih, "ayu")
     for key in ["backspace", "tab"] { tab.press(key) }
@@ -115,13 +115,6 @@ fn add_pair(lesson: Lesson, tab: BrowserTab) -> List<Text> {
   copy (pairs.max_by(pair => pair.id[..]) else panic("no pairs")).student_ids
 }
 
-// Returns their id.
-fn enroll(lesson: Lesson, name: Str, email: Str) -> Text {
-  lesson.made.send(Server.people.invite(name, email, :student))
-  students = lesson.made.send(Server.pairing.students())
-  copy (students.first_where(it => it.email == email) else panic("not listed")).id
-}
-
 test "a whole address and Enter pair its student, whoever else is in the class" (
   class: [Classmate; 5],
   is_shouted: Bool,
@@ -136,7 +129,7 @@ test "a whole address and Enter pair its student, whoever else is in the class" 
         if address is :plain {
           lesson.ayu_id
         } else {
-          enroll(lesson, class[i].disguise.name_for(), address.email)
+          enroll(lesson.made, class[i].disguise.name_for(), address.email)
         }
       )
 
@@ -145,7 +138,7 @@ test "a whole address and Enter pair its student, whoever else is in the class" 
       }
     }
 
-    tab = lesson.made.open_tab("/exercises/{lesson.exercise_id}")
+    tab = lesson.open_exercise()
     for i, address in Address.all {
       typed = if is_shouted { " {unicode.upper(address.email)}\u{a0}" } else { Text(address.email) }
       pick(tab, :polos, "budi")
@@ -201,7 +194,7 @@ test "however someone is picked, and whatever their name, the address shown is w
       ("a{"\u{30d}".repeat(99)}", "tall@example.com"),
       ("W".repeat(100), longest),
     ] {
-      id = enroll(lesson, name, email)
+      id = enroll(lesson.made, name, email)
       tab.visit("/exercises/{lesson.exercise_id}")
       pick_by(way, tab, name, email)
       expect shows_address(tab, email)

@@ -1,7 +1,7 @@
 import test_tabs { BrowserTab, css }
 import server/scenarios { wait }
 import ../../share/keys { Keys, keys_of, telu, unrestricted }
-import ../lessons { Lesson, start_lesson, write_part }
+import ../lessons { agreed_lesson, Lesson, start_lesson, write_part }
 import ../main { play }
 import ./controls { beats_with }
 
@@ -11,12 +11,6 @@ with scenarios, test_tabs
 fn nearly_telu(keys: Keys) -> Lesson {
   lesson = start_lesson("3563 5635 6536 5365", run_limit: 3, keys: keys)
   lesson.agree_on("35.3 5.35 .53. 53.5", "..6. 56.5 65.6 5.65")
-  lesson
-}
-
-fn strict_turns(keys: Keys) -> Lesson {
-  lesson = start_lesson("3563 5653", keys: keys)
-  lesson.agree_on("3.6. 5.5.", ".5.3 .6.3")
   lesson
 }
 
@@ -31,16 +25,15 @@ test "the students and the composer read the same about the keys" {
     )
 
     lesson = start_lesson("35.6 5...", keys: keys)
-    expect lesson.open(lesson.budi).texts(css(".key-rules")) == expected
-    expect lesson.made.open_tab("/exercises/{lesson.exercise_id}").texts(css(".key-rules"))
-      == expected
+    expect lesson.open_pair(lesson.budi).texts(css(".key-rules")) == expected
+    expect lesson.open_exercise().texts(css(".key-rules")) == expected
   })
 }
 
 test "the findings say which part is missing from a shared note" {
   play(() => {
     lesson = nearly_telu(telu(:both))
-    tab = lesson.open(lesson.budi)
+    tab = lesson.open_pair(lesson.budi)
     expect tab.texts(css(".verdict p")) == ["1 gap"]
     expect tab.texts(css(".checks p")) == ["Sangsih is missing on beat 2, where both must strike."]
     tab.click("Beat 2, note 5")
@@ -59,8 +52,8 @@ test "the findings say which part is missing from a shared note" {
 
 test "the findings and the warning before a hand-in count strikes that are off the keys" {
   play(() => {
-    lesson = strict_turns(telu(:either))
-    tab = lesson.open(lesson.ayu)
+    lesson = agreed_lesson(telu(:either))
+    tab = lesson.open_pair(lesson.ayu)
     expect tab.texts(css(".checks p")) == [
       "Nobody has the note on beats 3–4, 8.",
       "Polos strikes 6 on beat 3, which is off that part's keys.",
@@ -77,19 +70,19 @@ test "each list and each hand-in's verdict goes by the exercise's keys" {
   set_time_limit(2m)
   play(() => {
     (lesson, verdict) = match each(0..4) {
-      0 => (strict_turns(telu(:either)), "Doesn't pass")
-      1 => (strict_turns(unrestricted), "Passed")
+      0 => (agreed_lesson(telu(:either)), "Doesn't pass")
+      1 => (agreed_lesson(unrestricted), "Passed")
       2 => (nearly_telu(telu(:both)), "Doesn't pass")
       else => (nearly_telu(telu(:either)), "Passed")
     }
 
     lesson.hand_in()
-    for tab in [lesson.ayu.open_tab("/"), lesson.made.open_tab("/exercises/{lesson.exercise_id}")] {
+    for tab in [lesson.ayu.open_tab("/"), lesson.open_exercise()] {
       expect tab.texts(css(".stage")) == [verdict]
     }
 
     lesson.send_back()
-    expect lesson.open(lesson.budi).texts(css(".hand-in .badge")) == [verdict]
+    expect lesson.open_pair(lesson.budi).texts(css(".hand-in .badge")) == [verdict]
   })
 }
 
@@ -104,7 +97,7 @@ test "the roll puts a letter on each part's rows, on every line, and on a phone 
   set_time_limit(2m)
   play(() => {
     lesson = nearly_telu(telu(:both))
-    tab = lesson.open(lesson.ayu)
+    tab = lesson.open_pair(lesson.ayu)
     (width, lines) = each((360, 2), (1200, 1))
     tab.resize(width, 740)
     expect row_labels(tab) == ["S6", "PS5", "P3", "2", "1"]
@@ -117,15 +110,15 @@ test "with all seven keys no row is marked, and a picked 4 or 7 has a row before
   play(() => {
     (keys, rows, marks) = each((copy unrestricted, 5, 0), (keys_of("345", "56"), 7, 5))
     lesson = start_lesson("3565", keys: keys)
-    tab = lesson.open(lesson.ayu)
+    tab = lesson.open_pair(lesson.ayu)
     expect row_labels(tab).size == rows and tab.count(css(".roll .owner")) == marks
   })
 }
 
 test "a student can strike off their keys, and the roll marks that as wrong and as a gap" {
   play(() => {
-    lesson = strict_turns(telu(:either))
-    tab = lesson.open(lesson.ayu)
+    lesson = agreed_lesson(telu(:either))
+    tab = lesson.open_pair(lesson.ayu)
     expect beats_with(tab, ".mark.wrong") == "3 4 8" and beats_with(tab, ".stray.missed") == "3 4 8"
     expect beats_with(tab, ".lane.side-polos.wrong") == "3"
 
@@ -139,7 +132,7 @@ test "a student can strike off their keys, and the roll marks that as wrong and 
 test "the roll marks a shared note that only one part strikes as a gap" {
   play(() => {
     lesson = nearly_telu(telu(:both))
-    tab = lesson.open(lesson.budi)
+    tab = lesson.open_pair(lesson.budi)
     expect beats_with(tab, ".mark.gap") == "2" and beats_with(tab, ".missed.by-polos") == "2"
     expect tab.count(css(".roll .stray")) == 0
   })

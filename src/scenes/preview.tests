@@ -68,7 +68,7 @@ test "no address shows a student the preview" {
   play(() => {
     lesson = start_lesson("3563 5635 6536 5365", run_limit: 3, keys: telu(:both))
     exercise: Text = "/exercises/{lesson.exercise_id}"
-    tab = lesson.open(lesson.ayu)
+    tab = lesson.open_pair(lesson.ayu)
     for address in [tab.address(), "/", "/new-exercise", "{exercise}/edit", exercise] {
       tab.visit(address)
       expect tab.count(css(".preview")) == 0 and not tab.screen().contains("35·3")

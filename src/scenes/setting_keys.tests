@@ -4,8 +4,8 @@ import server/scenarios { wait }
 import ../../share/keys { Keys, keys_of, Sharing, telu, unrestricted }
 import ../../share/notation { all_notes }
 import ../../share/score { Side }
-import ../exercises { Details, set_exercise }
-import ../lessons { Lesson, start_lesson }
+import ../exercises { Details }
+import ../lessons { Lesson, saved_details, set_exercise, start_lesson }
 import ../main { play }
 import ../overview
 import ../pairing
@@ -23,7 +23,7 @@ test "a new exercise starts with every key, and saves the ones that are chosen" 
     fill_in(tab, "3563 5635 6536 5365", 3, telu(:both))
     tab.click("Set the exercise")
     id = copy made.send(Server.overview.home()).exercises[0].id
-    expect made.send(Server.exercises.setting(id)).details.keys == telu(:both)
+    expect saved_details(made, id).keys == telu(:both)
     tab.click("Edit")
     expect chosen_keys(tab) == telu(:both)
     tab.visit("/new-exercise")
@@ -117,7 +117,7 @@ test "a new pair puts the saved keys back and locks them, until it's removed" {
     }
 
     tab.click("Save")
-    saved = made.send(Server.exercises.setting(id)).details
+    saved = saved_details(made, id)
     expect saved.title == "Telu" and saved.keys == telu(:both)
 
     tab.click("Edit")
@@ -125,7 +125,7 @@ test "a new pair puts the saved keys back and locks them, until it's removed" {
     wait(2s)
     choose_keys(tab, keys_of("135", "56"))
     tab.click("Save")
-    expect made.send(Server.exercises.setting(id)).details.keys == keys_of("135", "56")
+    expect saved_details(made, id).keys == keys_of("135", "56")
   })
 }
 
@@ -138,7 +138,7 @@ test "a locked form shows the keys that another tab saved before it added the pa
     tab.type("Title", "Telu")
     choose_keys(tab, keys_of("135", "67", :both))
 
-    first = made.send(Server.exercises.setting(id)).details
+    first = saved_details(made, id)
     saved = Details { ..first, keys: telu(:either) }
     _ = made.send(Server.exercises.update(id, Edit.of(first, saved)))
     wait(each(0s, 2s))
@@ -148,6 +148,6 @@ test "a locked form shows the keys that another tab saved before it added the pa
 
     // A change from elsewhere stops the first press, to point it out.
     for _ in 0..2 { tab.click("Save") }
-    expect made.send(Server.exercises.setting(id)).details == Details { ..saved, title: "Telu" }
+    expect saved_details(made, id) == Details { ..saved, title: "Telu" }
   })
 }

@@ -13,7 +13,7 @@ test "both approve, one hands in, and the other's roll locks" {
     lesson = start_lesson("3565")
     write_part(lesson.ayu, lesson.pair_id, "3.6.")
     write_part(lesson.budi, lesson.pair_id, ".5.5")
-    (ayu, budi) = (lesson.open(lesson.ayu), lesson.open(lesson.budi))
+    (ayu, budi) = (lesson.open_pair(lesson.ayu), lesson.open_pair(lesson.budi))
     budi.click("Approve both parts")
     expect budi.is_disabled("Hand in") and budi.is_visible("Waiting for ayu to approve.")
     wait(2s)
@@ -33,7 +33,7 @@ test "a strike after approving shows that both have to approve again" {
   play(() => {
     lesson = start_lesson("3565")
     lesson.agree_on("3.6.", ".5.5")
-    tab = lesson.open(lesson.ayu)
+    tab = lesson.open_pair(lesson.ayu)
     tab.set_network(:late_request(2s))
     tab.click("Beat 2, note 5")
     expect tab.is_disabled("Hand in")
@@ -46,7 +46,7 @@ test "a strike after approving shows that both have to approve again" {
 test "a student can't approve while their roll shows a strike that isn't saved yet" {
   play(() => {
     lesson = start_lesson("3565")
-    tab = lesson.open(lesson.ayu)
+    tab = lesson.open_pair(lesson.ayu)
     tab.set_network(:late_request(2s))
     tab.click("Beat 1, note 3")
     expect tab.is_disabled("Approve both parts")
@@ -60,7 +60,7 @@ test "a student can't approve while their roll shows a strike that isn't saved y
 test "an approval that's overtaken by the partner's strike is refused, and says why" {
   play(() => {
     lesson = start_lesson("3565")
-    tab = lesson.open(lesson.ayu)
+    tab = lesson.open_pair(lesson.ayu)
     tab.set_network(:late_request(2s))
     tab.click("Approve both parts")
     write_part(lesson.budi, lesson.pair_id, "1111")
@@ -73,7 +73,7 @@ test "handing in parts that don't pass takes a second press, and happens once" {
   play(() => {
     lesson = start_lesson("3565")
     lesson.agree_on("3...", ".5.5")
-    tab = lesson.open(lesson.budi)
+    tab = lesson.open_pair(lesson.budi)
     tab.click("Hand in")
     expect tab.has_text(css("dialog"), "Still to fix: 1 gap.") and not lesson.page().is_locked
     tab.set_network(each(:ok, :lost_reply(1)))
@@ -87,11 +87,11 @@ test "a student withdraws an approval, and the composer sends a hand-in back" {
   play(() => {
     lesson = start_lesson("3565")
     lesson.agree_on("3.6.", ".5.5")
-    (budi, made) = (lesson.open(lesson.budi), lesson.open(lesson.made))
+    (budi, made) = (lesson.open_pair(lesson.budi), lesson.open_pair(lesson.made))
     expect made.count(css(".sign-off button")) == 0
     budi.click("Withdraw approval")
     expect approvals(budi) == ["Approved", "Not approved"]
-    ayu = lesson.open(lesson.ayu)
+    ayu = lesson.open_pair(lesson.ayu)
     expect ayu.is_disabled("Hand in") and ayu.is_visible("Waiting for budi to approve.")
 
     lesson.approve(lesson.budi)
@@ -106,7 +106,7 @@ test "a student withdraws an approval, and the composer sends a hand-in back" {
 test "each hand-in was just now for a minute, and then a minute ago" {
   play(() => {
     lesson = start_lesson("3565")
-    tab = lesson.open(lesson.budi)
+    tab = lesson.open_pair(lesson.budi)
     for _ in 0..2 {
       lesson.agree_on("3.6.", ".5.5")
       lesson.hand_in()
