@@ -45,7 +45,7 @@ test "another pair or composer can't tell what a pair wrote, or what was said of
   set_time_limit(5m)
   two_worlds.run(play, worlds => {
     lesson = start_lesson("3565")
-    Lesson { made, ayu, budi_id, exercise_id, .. } = lesson
+    Lesson { composer: made, polos: ayu, sangsih_id: budi_id, exercise_id, .. } = lesson
     ((citra, citra_id), (ketut, _)) = (invited("citra"), invited("ketut", :composer))
     _ = made.send(Server.pairing.add(exercise_id, citra_id, budi_id))
     _ = worlds.secretly_either(
@@ -64,7 +64,7 @@ test "a student can't tell what an exercise says, unless they're in one of its p
   set_time_limit(5m)
   two_worlds.run(play, worlds => {
     // Ayu shares a composer and a partner with the secret exercise.
-    Lesson { made, ayu, budi_id, .. } = start_lesson("3565")
+    Lesson { composer: made, polos: ayu, sangsih_id: budi_id, .. } = start_lesson("3565")
     ((_, citra_id), (ketut, _)) = (invited("citra"), invited("ketut", :composer))
     first = Details { title: "Telu", advice: "Slowly.", melody: "1212", run_limit: 1 }
     second = Details {
@@ -93,7 +93,8 @@ test "a student can't tell what an exercise says, unless they're in one of its p
 test "a student can't tell who else is paired, even in their own exercise" with scenarios {
   set_time_limit(5m)
   two_worlds.run(play, worlds => {
-    Lesson { made, ayu, budi_id, exercise_id, .. } = start_lesson("3565")
+    Lesson { composer: made, polos: ayu, sangsih_id: budi_id, exercise_id, .. } =
+      start_lesson("3565")
     ((citra, citra_id), (_, dewi_id)) = (invited("citra"), invited("dewi"))
     ((eka, _), (ketut, _)) = (invited("eka"), invited("ketut", :composer))
     other_id = set_exercise(made, "1212", title: "Telu")
@@ -113,17 +114,17 @@ test "a student can't tell who else is paired, even in their own exercise" with 
 test "a student whose pair was removed can't tell what has become of its exercise" with scenarios {
   set_time_limit(5m)
   two_worlds.run(play, worlds => {
-    Lesson { made, ayu, exercise_id, pair_id, .. } = start_lesson("3565")
-    made.send(Server.pairing.remove(pair_id, calls.Seen.of(:not_started)))
-    seen = calls.Seen.of(made.send(Server.exercises.setting(exercise_id)))
+    Lesson { composer, polos, exercise_id, pair_id, .. } = start_lesson("3565")
+    composer.send(Server.pairing.remove(pair_id, calls.Seen.of(:not_started)))
+    seen = calls.Seen.of(composer.send(Server.exercises.setting(exercise_id)))
     _ = worlds.secretly_either(
-      owner: made,
-      outsiders: [ayu, anonymous()],
-      () => made.post_call(Server.exercises.set_closed(exercise_id, true)),
-      () => made.post_call(Server.exercises.delete(seen)),
+      owner: composer,
+      outsiders: [polos, anonymous()],
+      () => composer.post_call(Server.exercises.set_closed(exercise_id, true)),
+      () => composer.post_call(Server.exercises.delete(seen)),
     )
 
-    try_composing([ayu, anonymous()], made, exercise_id)
+    try_composing([polos, anonymous()], composer, exercise_id)
   })
 }
 
@@ -151,7 +152,7 @@ fn try_marking(outsiders: [scenarios.TestClient], pair_id: Str) {
 fn finish(lesson: Lesson, polos: Str, comment: state.CommentText) -> scenarios.Reply {
   lesson.agree_on(polos, ".5.5")
   lesson.hand_in()
-  lesson.made.post_call(Server.comments.add(lesson.pair_id, 0, comment, none))
+  lesson.composer.post_call(Server.comments.add(lesson.pair_id, 0, comment, none))
 }
 
 // List what a lower role may use after `except`, so that a route that's added later is refused too.
@@ -175,25 +176,24 @@ fn set_up_users(name: Str) -> Customer {
   with_keys = calls.Edit.of(spare, Details { ..spare, keys: keys_of("35", "56") })
   _ = clerk.send(Server.exercises.update(spare_id, with_keys))
 
-  // One pair has handed in, and the other is ready to.
-  for (first, second) in [(copy polos_id, copy sangsih_id), (sangsih_id, polos_id)] {
-    pair_id = clerk.send(Server.pairing.add(exercise_id, first, second))
-    lesson = Lesson {
-      made: clerk,
-      ayu: polos,
-      budi: sangsih,
-      ayu_id: polos_id,
-      budi_id: sangsih_id,
-      exercise_id,
-      pair_id,
-    }
+  // One pair has handed in.
+  pair_id = clerk.send(Server.pairing.add(exercise_id, polos_id, sangsih_id))
+  lesson = Lesson { composer: clerk, polos, sangsih, polos_id, sangsih_id, exercise_id, pair_id }
+  lesson.agree_on("3.6.", ".5.5")
+  lesson.hand_in()
+  clerk.send(Server.comments.add(pair_id, 0, "Well done, {name}.", none))
 
-    lesson.agree_on("3.6.", ".5.5")
-    if first == polos_id {
-      lesson.hand_in()
-      clerk.send(Server.comments.add(pair_id, 0, "Well done, {name}.", none))
-    }
+  // The same two are ready to hand in, with their parts swapped.
+  swapped = Lesson {
+    ..lesson,
+    polos: sangsih,
+    sangsih: polos,
+    polos_id: sangsih_id,
+    sangsih_id: polos_id,
+    pair_id: clerk.send(Server.pairing.add(exercise_id, sangsih_id, polos_id)),
   }
+
+  swapped.agree_on(".5.5", "3.6.")
 
   // The leaver has a pair to lose, and then a composer's rights as well.
   _ = clerk.send(Server.pairing.add(exercise_id, polos_id, leaver_id))

@@ -75,24 +75,24 @@ test "a part with no keys is refused, even if the other could play alone" with s
 
 test "the keys are fixed while there's a pair, and the title isn't" with scenarios {
   play(() => {
-    Lesson { made, exercise_id, pair_id, .. } =
+    Lesson { composer, exercise_id, pair_id, .. } =
       start_lesson("3563 5635 6536 5365", run_limit: 3, keys: telu(:both))
-    first = saved_details(made, exercise_id)
+    first = saved_details(composer, exercise_id)
     keys = each(keys_of("135", "56", :both), keys_of("35", "567", :both), telu(:either))
-    expect change_to(made, exercise_id, Details { ..first, keys }) fails e
+    expect change_to(composer, exercise_id, Details { ..first, keys }) fails e
       and e.message.contains("can't change now")
 
     // The same keys, ticked in another order, aren't a change.
-    change_to(made, exercise_id, Details {
+    change_to(composer, exercise_id, Details {
       ..first,
       title: "Telu",
       keys: keys_of("535", "65", :both),
     })
 
-    expect saved_details(made, exercise_id) == Details { ..first, title: "Telu" }
+    expect saved_details(composer, exercise_id) == Details { ..first, title: "Telu" }
 
-    made.send(Server.pairing.remove(pair_id, Seen.of(:not_started)))
-    change_to(made, exercise_id, Details { ..first, keys })
-    expect saved_details(made, exercise_id).keys == keys
+    composer.send(Server.pairing.remove(pair_id, Seen.of(:not_started)))
+    change_to(composer, exercise_id, Details { ..first, keys })
+    expect saved_details(composer, exercise_id).keys == keys
   })
 }

@@ -9,7 +9,7 @@ import ./pairing
 test "a hand-in needs both approvals, which last through a restart" with scenarios {
   play(() => {
     lesson = start_lesson("3565")
-    lesson.approve(lesson.ayu)
+    lesson.approve(lesson.polos)
     expect lesson.hand_in() fails e and e.message.contains("You both have to approve")
     lesson.agree_on("3.6.", ".5.5")
     kill()
@@ -24,9 +24,9 @@ test "a change ends both approvals, even if it's changed back" with scenarios {
   play(() => {
     lesson = start_lesson("3565")
     lesson.agree_on("3.6.", ".5.5")
-    for notes in [".5..", ".5.5"] { write_part(lesson.budi, lesson.pair_id, notes) }
+    for notes in [".5..", ".5.5"] { write_part(lesson.sangsih, lesson.pair_id, notes) }
     expect lesson.page().polos.approval is :lapsed and lesson.page().sangsih.approval is :lapsed
-    lesson.approve(lesson.budi)
+    lesson.approve(lesson.sangsih)
     expect lesson.hand_in() fails e and e.message.contains("You both have to approve")
   })
 }
@@ -35,8 +35,8 @@ test "nobody approves a version that they haven't been shown" with scenarios {
   play(() => {
     lesson = start_lesson("3565")
     approving = Server.handing_in.approve(lesson.pair_id, lesson.seen())
-    write_part(lesson.budi, lesson.pair_id, ".5.5")
-    expect lesson.ayu.send(approving) fails e and e.message == parts_changed
+    write_part(lesson.sangsih, lesson.pair_id, ".5.5")
+    expect lesson.polos.send(approving) fails e and e.message == parts_changed
   })
 }
 
@@ -44,8 +44,8 @@ test "nor one that their own other tab has changed, even if it was changed back"
   play(() => {
     lesson = start_lesson("3565")
     approving = Server.handing_in.approve(lesson.pair_id, lesson.seen())
-    for notes in ["3...", "...."] { write_part(lesson.ayu, lesson.pair_id, notes) }
-    expect lesson.ayu.send(approving) fails e and e.message == parts_changed
+    for notes in ["3...", "...."] { write_part(lesson.polos, lesson.pair_id, notes) }
+    expect lesson.polos.send(approving) fails e and e.message == parts_changed
   })
 }
 
@@ -55,9 +55,9 @@ test "approvals that race a strike never count for the struck part" with scenari
     approving = Server.handing_in.approve(lesson.pair_id, lesson.seen())
     simulate(only: [], () => {
       statuses = tasks.map_index(3, i => match i {
-        0 => lesson.ayu.post_call(approving).status()
-        1 => lesson.budi.post_call(approving).status()
-        else => lesson.budi.post_call(Server.parts.set_beat(lesson.pair_id, 1, 7)).status()
+        0 => lesson.polos.post_call(approving).status()
+        1 => lesson.sangsih.post_call(approving).status()
+        else => lesson.sangsih.post_call(Server.parts.set_beat(lesson.pair_id, 1, 7)).status()
       })
 
       page = lesson.page()
@@ -73,7 +73,7 @@ test "an approval that's withdrawn no longer counts" with scenarios {
   play(() => {
     lesson = start_lesson("3565")
     lesson.agree_on("3.6.", ".5.5")
-    lesson.budi.send(Server.handing_in.withdraw_approval(lesson.pair_id))
+    lesson.sangsih.send(Server.handing_in.withdraw_approval(lesson.pair_id))
     expect lesson.page().polos.approval is :given and lesson.hand_in() fails _
   })
 }
@@ -81,22 +81,22 @@ test "an approval that's withdrawn no longer counts" with scenarios {
 test "a hand-in is locked until it's sent back, and then needs both again" with scenarios {
   play(() => {
     lesson = start_lesson("3565")
-    Lesson { made, ayu, pair_id, .. } = lesson
+    Lesson { composer, polos, pair_id, .. } = lesson
     lesson.agree_on("3...", ".5.5")
     lesson.hand_in()
-    expect ayu.send(Server.parts.set_beat(pair_id, 2, 6)) fails e and e.message.contains("locked")
-    expect write_part(ayu, pair_id, "....") fails e and e.message.contains("locked")
-    expect ayu.send(Server.handing_in.withdraw_approval(pair_id)) fails e and e.kind is :invalid
+    expect polos.send(Server.parts.set_beat(pair_id, 2, 6)) fails e and e.message.contains("locked")
+    expect write_part(polos, pair_id, "....") fails e and e.message.contains("locked")
+    expect polos.send(Server.handing_in.withdraw_approval(pair_id)) fails e and e.kind is :invalid
     sending_back = Server.handing_in.send_back(pair_id, Seen.of(1))
-    expect ayu.send(sending_back) fails e and e.kind is :forbidden
+    expect polos.send(sending_back) fails e and e.kind is :forbidden
 
-    made.send(sending_back)
+    composer.send(sending_back)
     expect lesson.hand_in() fails e and e.message.contains("You both have to approve")
-    expect made.send(Server.pairing.remove(pair_id, Seen.of(:sent_back))) fails e
+    expect composer.send(Server.pairing.remove(pair_id, Seen.of(:sent_back))) fails e
       and e.message.contains("handed")
     lesson.agree_on("3.6.", ".5.5")
     lesson.hand_in()
-    expect made.send(sending_back) fails e and e.message.contains("handed in again")
+    expect composer.send(sending_back) fails e and e.message.contains("handed in again")
     expect lesson.page().hand_ins.map(it => it.polos) == [line("3..."), line("3.6.")]
   })
 }
@@ -105,8 +105,8 @@ test "the composer can't approve or hand in for a pair" with scenarios {
   play(() => {
     lesson = start_lesson("3565")
     lesson.agree_on("3.6.", ".5.5")
-    expect lesson.approve(lesson.made) fails e and e.kind is :forbidden
-    expect lesson.made.send(Server.handing_in.hand_in(lesson.pair_id, lesson.seen())) fails e
+    expect lesson.approve(lesson.composer) fails e and e.kind is :forbidden
+    expect lesson.composer.send(Server.handing_in.hand_in(lesson.pair_id, lesson.seen())) fails e
       and e.kind is :forbidden
   })
 }
@@ -118,9 +118,9 @@ test "if both hand in while one edits, either the edit or one hand-in wins" with
     handing_in = Server.handing_in.hand_in(lesson.pair_id, lesson.seen())
     simulate(only: [], () => {
       statuses = tasks.map_index(3, i => match i {
-        0 => lesson.budi.post_call(Server.parts.set_beat(lesson.pair_id, 1, 7)).status()
-        1 => lesson.ayu.post_call(handing_in).status()
-        else => lesson.budi.post_call(handing_in).status()
+        0 => lesson.sangsih.post_call(Server.parts.set_beat(lesson.pair_id, 1, 7)).status()
+        1 => lesson.polos.post_call(handing_in).status()
+        else => lesson.sangsih.post_call(handing_in).status()
       })
 
       handed_in = lesson.page().hand_ins.map(it => it.sangsih)
@@ -138,8 +138,8 @@ test "a hand-in is saved once, even if the server crashes or its disk fails" wit
     lesson = start_lesson("3565")
     lesson.agree_on("3.6.", ".5.5")
     handing_in = Server.handing_in.hand_in(lesson.pair_id, lesson.seen())
-    _ = simulate(() => lesson.ayu.post_call(handing_in))
-    lesson.budi.send(handing_in)
+    _ = simulate(() => lesson.polos.post_call(handing_in))
+    lesson.sangsih.send(handing_in)
     expect lesson.page().hand_ins.map(it => it.polos) == [line("3.6.")]
   })
 }

@@ -28,27 +28,28 @@ pub fn saved_details(composer: TestClient, id: Str) -> Details {
   composer.send(Server.exercises.setting(id)).details
 }
 
-// Made is the composer. Ayu plays polos, and Budi plays sangsih.
+// One pair in one exercise, with a client for each of the three people who can see it.
 pub data Lesson {
-  made: TestClient,
-  ayu: TestClient,
-  budi: TestClient,
-  ayu_id: Text,
-  budi_id: Text,
+  composer: TestClient,
+  polos: TestClient,
+  sangsih: TestClient,
+  polos_id: Text,
+  sangsih_id: Text,
   exercise_id: Text,
   pair_id: Text,
 }
 
+// Made is the composer. Ayu plays polos, and Budi plays sangsih.
 pub fn start_lesson(
   melody: MelodyText = "3565 32.2",
   run_limit: RunLimit = 2,
   keys: Keys = unrestricted,
 ) -> Lesson {
-  (made, _) = invited("made", :composer)
-  ((ayu, ayu_id), (budi, budi_id)) = (invited("ayu"), invited("budi"))
-  exercise_id = set_exercise(made, melody, run_limit: run_limit, keys: keys)
-  pair_id = made.send(Server.pairing.add(exercise_id, ayu_id, budi_id))
-  Lesson { made, ayu, budi, ayu_id, budi_id, exercise_id, pair_id }
+  (composer, _) = invited("made", :composer)
+  ((polos, polos_id), (sangsih, sangsih_id)) = (invited("ayu"), invited("budi"))
+  exercise_id = set_exercise(composer, melody, run_limit: run_limit, keys: keys)
+  pair_id = composer.send(Server.pairing.add(exercise_id, polos_id, sangsih_id))
+  Lesson { composer, polos, sangsih, polos_id, sangsih_id, exercise_id, pair_id }
 }
 
 // Both students have approved strict turns, and neither has pressed "Hand in". With every key,
@@ -66,7 +67,7 @@ pub fn write_part(student: TestClient, pair_id: Str, notes: Str) {
   student.send(Server.parts.replace(pair_id, Seen.of(page.score.part(side)), line(notes)))
 }
 
-pub fn Lesson.page(self) -> PairPage { @made.send(Server.pairs.get(@pair_id)) }
+pub fn Lesson.page(self) -> PairPage { @composer.send(Server.pairs.get(@pair_id)) }
 pub fn Lesson.seen(self) -> Seen<Versions> { Seen.of(@page().versions) }
 
 pub fn Lesson.approve(self, student: TestClient) {
@@ -74,38 +75,46 @@ pub fn Lesson.approve(self, student: TestClient) {
 }
 
 // Writes both parts, and has both students approve them.
-pub fn Lesson.agree_on(self, polos: Str, sangsih: Str) {
-  write_part(@ayu, @pair_id, polos)
-  write_part(@budi, @pair_id, sangsih)
-  @approve(@ayu)
-  @approve(@budi)
+pub fn Lesson.agree_on(self, polos_part: Str, sangsih_part: Str) {
+  write_part(@polos, @pair_id, polos_part)
+  write_part(@sangsih, @pair_id, sangsih_part)
+  @approve(@polos)
+  @approve(@sangsih)
 }
 
 // These are for the melody 3563 5653.
 pub fn Lesson.agree_on_strict_turns(self) { @agree_on("3.6. 5.5.", ".5.3 .6.3") }
 
-pub fn Lesson.hand_in(self) { @ayu.send(Server.handing_in.hand_in(@pair_id, @seen())) }
+pub fn Lesson.hand_in(self) { @polos.send(Server.handing_in.hand_in(@pair_id, @seen())) }
 
 pub fn Lesson.send_back(self) {
-  @made.send(Server.handing_in.send_back(@pair_id, Seen.of(@page().hand_ins.size)))
+  @composer.send(Server.handing_in.send_back(@pair_id, Seen.of(@page().hand_ins.size)))
 }
 
 // Returns how many hand-ins were collected.
-pub fn Lesson.close(self) -> Int { @made.send(Server.exercises.set_closed(@exercise_id, true)) }
+pub fn Lesson.close(self) -> Int {
+  @composer.send(Server.exercises.set_closed(@exercise_id, true))
+}
 
 pub fn Lesson.reopen(self) {
-  expect @made.send(Server.exercises.set_closed(@exercise_id, false)) == 0
+  expect @composer.send(Server.exercises.set_closed(@exercise_id, false)) == 0
 }
 
 pub fn Lesson.open_pair(self, person: TestClient) -> BrowserTab {
   person.open_tab("/pairs/{@pair_id}")
 }
 
-pub fn Lesson.open_exercise(self) -> BrowserTab { @made.open_tab("/exercises/{@exercise_id}") }
+pub fn Lesson.open_exercise(self) -> BrowserTab { @composer.open_tab("/exercises/{@exercise_id}") }
 
-// Adds a pair to the exercise, in which a new student takes Ayu's place.
+// Adds another pair to the exercise, with a new student on polos and the same one on sangsih.
 pub fn Lesson.with_polos(self, name: Str) -> Lesson {
-  (student, id) = invited(name)
-  pair_id = @made.send(Server.pairing.add(@exercise_id, id, @budi_id))
-  Lesson { ..self, ayu: student, ayu_id: id, pair_id }
+  (polos, polos_id) = invited(name)
+  pair_id = @composer.send(Server.pairing.add(@exercise_id, polos_id, @sangsih_id))
+  Lesson { ..self, polos, polos_id, pair_id }
+}
+
+// Pairs the same two students in another of the composer's exercises.
+pub fn Lesson.in_exercise(self, exercise_id: Text) -> Lesson {
+  pair_id = @composer.send(Server.pairing.add(exercise_id, @polos_id, @sangsih_id))
+  Lesson { ..self, exercise_id, pair_id }
 }

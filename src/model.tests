@@ -112,9 +112,9 @@ fn Model.has_passed(self) -> Bool { @is_locked and @has_passing_parts() }
 
 fn client_of(lesson: Lesson, who: Person) -> read TestClient {
   match who {
-    :ayu => lesson.ayu
-    :budi => lesson.budi
-    :made => lesson.made
+    :ayu => lesson.polos
+    :budi => lesson.sangsih
+    :made => lesson.composer
   }
 }
 
@@ -139,7 +139,7 @@ fn is_accepted(lesson: Lesson, edit screens: [Versions], action: Action) -> Bool
       :comment(who) =>
         client_of(lesson, who).send(Server.comments.add(id, page.hand_ins.size - 1, "Hm.", none))
       :set_closed(is_closed) => {
-        collected = lesson.made.send(Server.exercises.set_closed(lesson.exercise_id, is_closed))
+        collected = lesson.composer.send(Server.exercises.set_closed(lesson.exercise_id, is_closed))
         expect collected == lesson.page().hand_ins.size - page.hand_ins.size
       }
       :crash => {
@@ -170,7 +170,7 @@ fn expect_agreement(lesson: Lesson, model: Model) {
   expect page.comments.map(it => it.hand_in) == model.comments
   expect page.is_locked == model.is_locked and page.is_closed == model.is_closed
 
-  [listed] = lesson.made.send(Server.overview.home()).exercises else panic("there's one")
+  [listed] = lesson.composer.send(Server.overview.home()).exercises else panic("there's one")
   expect (listed.passed == 1) == model.has_passed()
   expect (listed.awaiting_comment == 1)
     == (model.is_locked and not model.comments.has(model.hand_ins.size - 1))

@@ -33,11 +33,11 @@ test "closing collects a finished pair, which all three see, even after a restar
     }
 
     expect lesson.open_exercise().texts(css(".stage")) == ["Passed"]
-    for student in [copy lesson.ayu, copy lesson.budi] {
+    for student in [copy lesson.polos, copy lesson.sangsih] {
       expect student.open_tab("/").texts(css("[aria-label='Handed in'] .stage")) == ["Passed"]
     }
 
-    for person in [copy lesson.made, copy lesson.ayu, copy lesson.budi] {
+    for person in [copy lesson.composer, copy lesson.polos, copy lesson.sangsih] {
       tab = lesson.open_pair(person)
       expect headings(tab) == ["Hand-in 1", "Passed", mark]
       expect lane(tab, :polos) == "3·6·5·5·" and lane(tab, :sangsih) == "·5·3·6·3"
@@ -53,7 +53,7 @@ test "of five pairs, closing collects the two that have finished and not handed 
     lesson.with_polos("citra").agree_on_strict_turns()
     _ = lesson.with_polos("dewi")
     half = lesson.with_polos("eka")
-    write_part(half.ayu, half.pair_id, "3.6. ....")
+    write_part(half.polos, half.pair_id, "3.6. ....")
     prompt = lesson.with_polos("gede")
     prompt.agree_on_strict_turns()
     prompt.hand_in()
@@ -63,7 +63,7 @@ test "of five pairs, closing collects the two that have finished and not handed 
     expect notices(made) == ["Collected 2 hand-ins."]
     expect made.texts(css(".stats dd")) == ["2", "3", "0", "3"]
     expect made.texts(css(".stage")) == ["Passed", "Passed", "Unfinished", "Unfinished", "Passed"]
-    expect headings(prompt.open_pair(prompt.ayu)) == ["Hand-in 1", "Passed"]
+    expect headings(prompt.open_pair(prompt.polos)) == ["Hand-in 1", "Passed"]
   })
 }
 
@@ -88,7 +88,7 @@ test "a second try that's collected takes the next number, and the first stays u
     lesson.send_back()
     lesson.agree_on_strict_turns()
     expect lesson.close() == 1
-    tab = lesson.open_pair(lesson.ayu)
+    tab = lesson.open_pair(lesson.polos)
     expect headings(tab) == ["Hand-in 2", "Passed", mark, "Hand-in 1", "Doesn't pass"]
     expect tab.count(css(".sent-back")) == 0
     tab.resize(360, 740)
@@ -123,7 +123,7 @@ test "closing again collects nothing, and the mark outlasts a send-back" {
     made.click("Reopen exercise")
     made.click("Open ayu and budi")
     made.click("Send back for another try")
-    for student in [copy lesson.ayu, copy lesson.budi] { lesson.approve(student) }
+    for student in [copy lesson.polos, copy lesson.sangsih] { lesson.approve(student) }
     lesson.hand_in()
     wait(2s)
     expect headings(made) == ["Hand-in 2", "Passed", "Hand-in 1", "Passed", mark]

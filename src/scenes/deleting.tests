@@ -20,15 +20,15 @@ fn still_invited(composer: TestClient) -> List<Text> {
 test "deleting an invited student asks first, in the same words whether or not they're paired" {
   play(() => {
     lesson = start_lesson()
-    Lesson { made, ayu, ayu_id, .. } = lesson
+    Lesson { composer, polos, polos_id, .. } = lesson
     since = checkpoint()
     for name in ["dewi", "citra"] {
-      made.send(Server.people.invite(name, "{name}@example.com", :student))
+      composer.send(Server.people.invite(name, "{name}@example.com", :student))
     }
 
     link = mailed_code("dewi", since)
-    pair_id =
-      made.send(Server.pairing.add(lesson.exercise_id, ayu_id, id_of(made, "dewi@example.com")))
+    dewi_id = id_of(composer, "dewi@example.com")
+    pair_id = composer.send(Server.pairing.add(lesson.exercise_id, polos_id, dewi_id))
 
     tab = invited("ketut", :composer).0.open_tab("/people")
     for name in ["dewi", "citra"] {
@@ -40,12 +40,12 @@ test "deleting an invited student asks first, in the same words whether or not t
       if each(true, false) { tab.click("Cancel") } else { tab.press("escape") }
     }
 
-    expect still_invited(made) == ["citra", "dewi"]
-    expect ayu.send(Server.pairs.get(pair_id)).sangsih.name == "dewi"
+    expect still_invited(composer) == ["citra", "dewi"]
+    expect polos.send(Server.pairs.get(pair_id)).sangsih.name == "dewi"
 
     tab.click("Delete citra@example.com")
     tab.click(css("dialog button", text: "Delete"))
-    expect still_invited(made) == ["dewi"] and not tab.has_text(css("main"), "citra")
+    expect still_invited(composer) == ["dewi"] and not tab.has_text(css("main"), "citra")
 
     anonymous().send(Server.reset.set_password(link, "a-password"))
     expect signed_in("dewi").send(Server.pairs.get(pair_id)).seat == :player(:sangsih)
@@ -54,15 +54,16 @@ test "deleting an invited student asks first, in the same words whether or not t
 
 test "an invited student who is disabled and enabled is still in their pair, with a new link" {
   play(() => {
-    Lesson { made, ayu_id, exercise_id, .. } = start_lesson()
+    Lesson { composer, polos_id, exercise_id, .. } = start_lesson()
     invitation = Server.people.invite("dewi", "dewi@example.com", :student)
-    made.send(invitation)
-    pair_id = made.send(Server.pairing.add(exercise_id, ayu_id, id_of(made, "dewi@example.com")))
-    tab = made.open_tab("/people")
+    composer.send(invitation)
+    dewi_id = id_of(composer, "dewi@example.com")
+    pair_id = composer.send(Server.pairing.add(exercise_id, polos_id, dewi_id))
+    tab = composer.open_tab("/people")
     for verb in ["Disable", "Enable"] { tab.click("{verb} dewi@example.com") }
 
     since = checkpoint()
-    made.send(invitation)
+    composer.send(invitation)
     anonymous().send(Server.reset.set_password(mailed_code("dewi", since), "a-password"))
     expect signed_in("dewi").send(Server.pairs.get(pair_id)).seat == :player(:sangsih)
   })
@@ -70,10 +71,10 @@ test "an invited student who is disabled and enabled is still in their pair, wit
 
 // The id of everything that a composer can delete.
 fn everything(lesson: Lesson) -> List<Text> {
-  made = lesson.made
-  ids = made.send(Server.people.list()).map(it => it.id)
-    + made.send(Server.overview.home()).exercises.map(it => it.id)
-    + made.send(Server.overview.exercise(lesson.exercise_id)).pairs.map(it => it.id)
+  composer = lesson.composer
+  ids = composer.send(Server.people.list()).map(it => it.id)
+    + composer.send(Server.overview.home()).exercises.map(it => it.id)
+    + composer.send(Server.overview.exercise(lesson.exercise_id)).pairs.map(it => it.id)
     + lesson.page().comments.map(it => it.id)
   ids.sorted()
 }
@@ -84,10 +85,10 @@ test "no button on a composer's screens deletes anything until they've said yes"
     lesson = start_lesson("3565")
     lesson.agree_on("3.6.", ".5.5")
     lesson.hand_in()
-    lesson.made.send(Server.comments.add(lesson.pair_id, 0, "Thank you.", none))
-    lesson.made.send(Server.people.invite("dewi", "dewi@example.com", :student))
+    lesson.composer.send(Server.comments.add(lesson.pair_id, 0, "Thank you.", none))
+    lesson.composer.send(Server.people.invite("dewi", "dewi@example.com", :student))
     _ = lesson.with_polos("citra")
-    unused_id = set_exercise(lesson.made, "1212")
+    unused_id = set_exercise(lesson.composer, "1212")
     before = everything(lesson)
 
     address = each(
@@ -98,7 +99,7 @@ test "no button on a composer's screens deletes anything until they've said yes"
     )
 
     // Tab finds the buttons, so one that's added later is pressed too.
-    tab = lesson.made.open_tab(address)
+    tab = lesson.composer.open_tab(address)
     var stops = 0, questions = 0
     loop {
       tab.focus("Sign out")

@@ -15,7 +15,7 @@ fn busy_lesson() -> Lesson {
   lesson = start_lesson("1234 567.".repeat(4))
   lesson.agree_on("12.4 5.77".repeat(4), "..3. .1..".repeat(4))
   lesson.hand_in()
-  lesson.made.send(Server.comments.add(lesson.pair_id, 0, "x".repeat(200), 31))
+  lesson.composer.send(Server.comments.add(lesson.pair_id, 0, "x".repeat(200), 31))
   lesson.send_back()
   lesson
 }
@@ -25,7 +25,7 @@ test "the screens fit a phone" {
   play(() => {
     lesson = busy_lesson()
     (exercise, pair) = ("/exercises/{lesson.exercise_id}", "/pairs/{lesson.pair_id}")
-    (made, ayu) = (lesson.made.open_tab("/"), lesson.ayu.open_tab("/"))
+    (made, ayu) = (lesson.composer.open_tab("/"), lesson.polos.open_tab("/"))
     for (tab, address) in [
       (made, "/"),
       (made, "/new-exercise"),
@@ -46,8 +46,8 @@ test "the screens fit a phone" {
 test "a partner's long name stays inside its card" {
   play(() => {
     lesson = start_lesson()
-    _ = lesson.ayu.send(Server.account.rename(Edit.of("ayu", "niluhputuayusriwahyunidewi2009")))
-    tab = lesson.budi.open_tab("/")
+    _ = lesson.polos.send(Server.account.rename(Edit.of("ayu", "niluhputuayusriwahyunidewi2009")))
+    tab = lesson.sangsih.open_tab("/")
     tab.resize(360, 740)
     expect not tab.overflows_horizontally(css(".cards li"))
   })
@@ -55,16 +55,16 @@ test "a partner's long name stays inside its card" {
 
 // Makes each text that people write as long as it can be, with no space to break it at.
 fn fill_every_text(lesson: Lesson) {
-  Lesson { made, ayu, budi, exercise_id, pair_id, .. } = lesson
-  for person in [made, ayu, budi] {
+  Lesson { composer, polos, sangsih, exercise_id, pair_id, .. } = lesson
+  for person in [composer, polos, sangsih] {
     name = person.send(Server.account.my_name())
     _ = person.send(Server.account.rename(Edit.of(name, "W".repeat(100))))
   }
 
-  details = saved_details(made, exercise_id)
+  details = saved_details(composer, exercise_id)
   longest = Details { ..details, title: "W".repeat(80), advice: "W".repeat(1_000) }
-  _ = made.send(Server.exercises.update(exercise_id, Edit.of(details, longest)))
-  made.send(Server.comments.add(pair_id, 0, "W".repeat(2_000), none))
+  _ = composer.send(Server.exercises.update(exercise_id, Edit.of(details, longest)))
+  composer.send(Server.comments.add(pair_id, 0, "W".repeat(2_000), none))
 }
 
 test "nothing that people write spills off a screen" {
@@ -75,14 +75,14 @@ test "nothing that people write spills off a screen" {
 
     // Each stage puts people's names in sentences of its own.
     stage = each(Stage.sent_back, :half_approved, :not_passed)
-    if stage is not :sent_back { lesson.approve(lesson.ayu) }
+    if stage is not :sent_back { lesson.approve(lesson.polos) }
     if stage is :not_passed {
-      lesson.approve(lesson.budi)
+      lesson.approve(lesson.sangsih)
       lesson.hand_in()
     }
 
     (exercise, pair) = ("/exercises/{lesson.exercise_id}", "/pairs/{lesson.pair_id}")
-    (made, ayu) = (lesson.made.open_tab("/"), lesson.ayu.open_tab("/"))
+    (made, ayu) = (lesson.composer.open_tab("/"), lesson.polos.open_tab("/"))
     width = each(360, 1200)
     var too_wide = List<Text>()
     for (tab, address) in [
@@ -106,6 +106,6 @@ test "nothing that a student or the composer presses on a pair's screen breaks i
   set_time_limit(2m)
   play(() => {
     lesson = busy_lesson()
-    lesson.open_pair(each(copy lesson.ayu, copy lesson.made)).run_random_steps(60)
+    lesson.open_pair(each(copy lesson.polos, copy lesson.composer)).run_random_steps(60)
   })
 }

@@ -71,7 +71,7 @@ test "the composer is warned of a limit that's too tight or too loose" {
 test "an exercise that has a pair can be renamed, but not rewritten or deleted" {
   play(() => {
     lesson = start_lesson()
-    tab = lesson.made.open_tab("/exercises/{lesson.exercise_id}/edit")
+    tab = lesson.composer.open_tab("/exercises/{lesson.exercise_id}/edit")
     expect tab.is_disabled("Melody") and not tab.is_visible("Delete this exercise")
     tab.type("Title", "Telu")
     tab.click("Save")
@@ -81,42 +81,42 @@ test "an exercise that has a pair can be renamed, but not rewritten or deleted" 
 
 test "a form that's locked by a new pair shows the melody that they have, and can still be saved" {
   play(() => {
-    Lesson { made, ayu_id, budi_id, .. } = start_lesson()
-    id = set_exercise(made, "1212")
-    tab = made.open_tab("/exercises/{id}/edit")
+    Lesson { composer, polos_id, sangsih_id, .. } = start_lesson()
+    id = set_exercise(composer, "1212")
+    tab = composer.open_tab("/exercises/{id}/edit")
     tab.type("Title", "Telu")
     tab.type("Melody", "5656")
-    _ = made.send(Server.pairing.add(id, ayu_id, budi_id))
+    _ = composer.send(Server.pairing.add(id, polos_id, sangsih_id))
     wait(2s)
     expect tab.is_disabled("Melody") and tab.value("Melody") == "1212"
     tab.click("Save")
-    expect saved_details(made, id).title == "Telu"
+    expect saved_details(composer, id).title == "Telu"
   })
 }
 
 test "whatever was typed in it, a locked form shows what's saved, and saves the new words" {
   set_time_limit(5m)
   play(() => {
-    Lesson { made, ayu_id, budi_id, .. } = start_lesson()
-    id = set_exercise(made, "1212", run_limit: 2)
-    tab = made.open_tab("/exercises/{id}/edit")
+    Lesson { composer, polos_id, sangsih_id, .. } = start_lesson()
+    id = set_exercise(composer, "1212", run_limit: 2)
+    tab = composer.open_tab("/exercises/{id}/edit")
     tab.type("Advice for the pairs (optional)", "Slowly.")
     tab.type("Melody", each("1212", "5656", "59", ""))
     tab.type(limit_field, each("2", "3", "9", ""))
 
     // The other tab may have changed them too, before it added the pair.
-    first = saved_details(made, id)
+    first = saved_details(composer, id)
     saved = each(copy first, Details { ..first, melody: "3232", run_limit: 1 })
-    _ = made.send(Server.exercises.update(id, Edit.of(first, saved)))
+    _ = composer.send(Server.exercises.update(id, Edit.of(first, saved)))
     wait(each(0s, 2s))
-    _ = made.send(Server.pairing.add(id, ayu_id, budi_id))
+    _ = composer.send(Server.pairing.add(id, polos_id, sangsih_id))
     wait(2s)
     expect (tab.value("Melody"), tab.value(limit_field)) == (saved.melody, "{saved.run_limit}")
 
     // A change from elsewhere stops the first press, to point it out.
     if saved != first { tab.click("Save") }
     tab.click("Save")
-    expect saved_details(made, id) == Details { ..saved, advice: "Slowly." }
+    expect saved_details(composer, id) == Details { ..saved, advice: "Slowly." }
   })
 }
 

@@ -20,7 +20,7 @@ fn after_first_try() -> Lesson {
 test "a comment on a beat reaches the students, and is pinned on their roll" {
   play(() => {
     lesson = after_first_try()
-    (made, ayu) = (lesson.open_pair(lesson.made), lesson.open_pair(lesson.ayu))
+    (made, ayu) = (lesson.open_pair(lesson.composer), lesson.open_pair(lesson.polos))
     expect ayu.is_visible("No comments yet.") and ayu.count(css(".feedback form")) == 0
     made.type("Your comment", "Who takes the 6?")
     made.type("What it's about", "On beat 3")
@@ -41,12 +41,12 @@ test "a comment on a beat reaches the students, and is pinned on their roll" {
 test "each hand-in keeps its own parts, result and comments" {
   play(() => {
     lesson = after_first_try()
-    lesson.made.send(Server.comments.add(lesson.pair_id, 0, "Nearly.", 2))
+    lesson.composer.send(Server.comments.add(lesson.pair_id, 0, "Nearly.", 2))
     lesson.send_back()
     lesson.agree_on("3.6.", ".5.5")
     lesson.hand_in()
 
-    tab = lesson.open_pair(lesson.made)
+    tab = lesson.open_pair(lesson.composer)
     expect tab.texts(css(".hand-in .badge")) == ["Passed", "Doesn't pass"]
     expect tab.texts(css(".hand-in h3, .comment p"))
       == ["Hand-in 2", "Hand-in 1", "Beat 3: Nearly."]
@@ -68,7 +68,7 @@ test "a half-written comment is still there after a look at an earlier hand-in" 
     lesson.agree_on("3.6.", ".5.5")
     lesson.hand_in()
 
-    tab = lesson.open_pair(lesson.made)
+    tab = lesson.open_pair(lesson.composer)
     tab.type("Your comment", "Better than last time, when")
     for label in ["Hand-in 1", "Hand-in 2"] { tab.click(css("[role=tab]", text: label)) }
     expect tab.value("Your comment") == "Better than last time, when"
@@ -91,10 +91,10 @@ fn interrupt(lesson: Lesson, tab: BrowserTab, interruption: Interruption) {
       lesson.agree_on("3.6.", ".5.5")
       lesson.hand_in()
     }
-    :strike => if not page.is_locked { write_part(lesson.ayu, lesson.pair_id, "7...") }
-    :other_comment => lesson.made.send(Server.comments.add(lesson.pair_id, 0, "Also.", none))
+    :strike => if not page.is_locked { write_part(lesson.polos, lesson.pair_id, "7...") }
+    :other_comment => lesson.composer.send(Server.comments.add(lesson.pair_id, 0, "Also.", none))
     :close_and_reopen => for is_closed in [true, false] {
-      _ = lesson.made.send(Server.exercises.set_closed(lesson.exercise_id, is_closed))
+      _ = lesson.composer.send(Server.exercises.set_closed(lesson.exercise_id, is_closed))
       wait(1s)
     }
   }
@@ -110,7 +110,7 @@ test "whatever happens meanwhile, a comment is sent as it was begun, on the same
   play(() => {
     lesson = after_first_try()
     lesson.send_back()
-    tab = lesson.open_pair(lesson.made)
+    tab = lesson.open_pair(lesson.composer)
     interrupt(lesson, tab, :next_stage)
     position = if is_on_first { 0 } else { 1 }
     interrupt(lesson, tab, :open_try(u8(position)))
@@ -131,8 +131,8 @@ test "an earlier hand-in can be looked at, but not written on or approved" {
   play(() => {
     lesson = after_first_try()
     lesson.send_back()
-    write_part(lesson.ayu, lesson.pair_id, "..6.")
-    tab = lesson.open_pair(lesson.ayu)
+    write_part(lesson.polos, lesson.pair_id, "..6.")
+    tab = lesson.open_pair(lesson.polos)
     expect lane(tab, :polos) == "··6·" and tab.is_visible("Approve both parts")
     tab.click(css("[role=tab]", text: "Hand-in 1"))
     expect lane(tab, :polos) == "3···" and tab.count(css(".roll button")) == 0
@@ -145,20 +145,18 @@ test "an earlier hand-in can be looked at, but not written on or approved" {
 test "the same parts are judged by each exercise's own melody and limit, wherever they're shown" {
   play(() => {
     first = start_lesson("1212")
-    Lesson { made, ayu, ayu_id, budi_id, .. } = first
+    Lesson { composer, polos, .. } = first
     (melody, limit, verdict) =
       each(("3565", 3, "Passed"), ("3565", 2, "Doesn't pass"), ("3562", 3, "Doesn't pass"))
-    exercise_id = set_exercise(made, melody, run_limit: limit)
-    pair_id = made.send(Server.pairing.add(exercise_id, ayu_id, budi_id))
-    lesson = Lesson { ..first, exercise_id, pair_id }
+    lesson = first.in_exercise(set_exercise(composer, melody, run_limit: limit))
     lesson.agree_on("35.5", "..6.")
     lesson.hand_in()
-    expect ayu.open_tab("/").texts(css("[aria-label='Handed in'] .stage")) == [verdict]
+    expect polos.open_tab("/").texts(css("[aria-label='Handed in'] .stage")) == [verdict]
 
     // It keeps its verdict when the working copy has moved on.
     lesson.send_back()
-    write_part(ayu, pair_id, "1111")
-    expect lesson.open_pair(ayu).texts(css(".hand-in .badge")) == [verdict]
+    write_part(polos, lesson.pair_id, "1111")
+    expect lesson.open_pair(polos).texts(css(".hand-in .badge")) == [verdict]
   })
 }
 
@@ -167,21 +165,21 @@ fn after_long_try() -> Lesson {
   lesson = start_lesson("1234 567.".repeat(4))
   lesson.agree_on("12.4 5...".repeat(4), "..3. .67.".repeat(4))
   lesson.hand_in()
-  lesson.made.send(Server.comments.add(lesson.pair_id, 0, "Try it faster.", none))
+  lesson.composer.send(Server.comments.add(lesson.pair_id, 0, "Try it faster.", none))
   lesson
 }
 
 test "both students are told of a send-back beside the approvals, until they hand in again" {
   play(() => {
     lesson = after_long_try()
-    tab = lesson.open_pair(each(copy lesson.ayu, copy lesson.budi))
+    tab = lesson.open_pair(each(copy lesson.polos, copy lesson.sangsih))
     notice = css(".sign-off .sent-back")
     expect tab.count(notice) == 0
     lesson.send_back()
     wait(2s)
     expect tab.texts(notice) == ["made sent this back. Read the comments"]
-    write_part(lesson.ayu, lesson.pair_id, "1...".repeat(8))
-    for student in [copy lesson.ayu, copy lesson.budi] {
+    write_part(lesson.polos, lesson.pair_id, "1...".repeat(8))
+    for student in [copy lesson.polos, copy lesson.sangsih] {
       lesson.approve(student)
       wait(2s)
       expect tab.count(notice) == 1
@@ -196,12 +194,12 @@ test "both students are told of a send-back beside the approvals, until they han
 test "a send-back links to the comments only while that hand-in has one" {
   play(() => {
     lesson = after_first_try()
-    Lesson { made, pair_id, .. } = lesson
+    Lesson { composer, pair_id, .. } = lesson
     lesson.send_back()
-    tab = lesson.open_pair(each(copy lesson.ayu, copy lesson.budi))
+    tab = lesson.open_pair(each(copy lesson.polos, copy lesson.sangsih))
     notice = css(".sign-off .sent-back")
     expect tab.texts(notice) == ["made sent this back."]
-    made.send(Server.comments.add(pair_id, 0, "Who takes the 6?", none))
+    composer.send(Server.comments.add(pair_id, 0, "Who takes the 6?", none))
     wait(2s)
     expect tab.texts(notice) == ["made sent this back. Read the comments"]
 
@@ -211,10 +209,10 @@ test "a send-back links to the comments only while that hand-in has one" {
     lesson.send_back()
     wait(2s)
     expect tab.texts(notice) == ["made sent this back."]
-    made.send(Server.comments.add(pair_id, 1, "And the last 5?", none))
+    composer.send(Server.comments.add(pair_id, 1, "And the last 5?", none))
     wait(2s)
     expect tab.is_visible("Read the comments")
-    made.send(Server.comments.delete(pair_id, lesson.page().comments[1].id))
+    composer.send(Server.comments.delete(pair_id, lesson.page().comments[1].id))
     wait(2s)
     expect tab.texts(notice) == ["made sent this back."]
   })
@@ -223,7 +221,7 @@ test "a send-back links to the comments only while that hand-in has one" {
 test "a pair that has never handed in isn't told of a send-back" {
   play(() => {
     lesson = start_lesson()
-    expect lesson.open_pair(lesson.ayu).count(css(".sent-back")) == 0
+    expect lesson.open_pair(lesson.polos).count(css(".sent-back")) == 0
   })
 }
 
@@ -232,7 +230,7 @@ test "the link beside the approvals brings the comments into view, each time" {
   play(() => {
     lesson = after_long_try()
     lesson.send_back()
-    tab = lesson.open_pair(lesson.budi)
+    tab = lesson.open_pair(lesson.sangsih)
     (width, height) = each((360, 640), (1200, 700))
     tab.resize(width, height)
     for _ in 0..2 {

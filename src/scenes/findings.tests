@@ -9,9 +9,9 @@ with scenarios, test_tabs
 // Opens Ayu's screen on these parts, with a limit of 2.
 fn showing(melody: MelodyText, polos: Str, sangsih: Str) -> BrowserTab {
   lesson = start_lesson(melody)
-  write_part(lesson.ayu, lesson.pair_id, polos)
-  write_part(lesson.budi, lesson.pair_id, sangsih)
-  lesson.open_pair(lesson.ayu)
+  write_part(lesson.polos, lesson.pair_id, polos)
+  write_part(lesson.sangsih, lesson.pair_id, sangsih)
+  lesson.open_pair(lesson.polos)
 }
 
 test "each fault is put into words" {

@@ -25,19 +25,19 @@ test "someone new is told what to do first" {
 test "a student's card follows the pair from the first strike to a pass" {
   play(() => {
     lesson = start_lesson("3565")
-    (ayu, budi) = (lesson.ayu.open_tab("/"), lesson.budi.open_tab("/"))
+    (ayu, budi) = (lesson.polos.open_tab("/"), lesson.sangsih.open_tab("/"))
     expect budi.is_visible("You play sangsih, with ayu.")
     expect standing(ayu) == ["4 beats to share out", "Not started"]
-    write_part(lesson.budi, lesson.pair_id, ".5.5")
+    write_part(lesson.sangsih, lesson.pair_id, ".5.5")
     expect standing(ayu) == ["2 gaps", "Writing"]
-    lesson.approve(lesson.budi)
+    lesson.approve(lesson.sangsih)
     expect standing(ayu) == ["Waiting for you to approve", "One has approved"]
     expect standing(budi) == ["Waiting for ayu to approve", "One has approved"]
-    lesson.approve(lesson.ayu)
+    lesson.approve(lesson.polos)
     expect standing(ayu) == ["2 gaps", "Ready to hand in"]
 
     lesson.hand_in()
-    lesson.made.send(Server.comments.add(lesson.pair_id, 0, "Ayu?", none))
+    lesson.composer.send(Server.comments.add(lesson.pair_id, 0, "Ayu?", none))
     expect standing(ayu) == ["2 gaps", "Doesn't pass", "1 comment"]
     expect ayu.texts(css("main h2")) == ["Handed in"]
     lesson.send_back()
@@ -53,7 +53,8 @@ test "a student's card follows the pair from the first strike to a pass" {
 
 test "a new exercise appears for its pair, newest first, and for nobody else" {
   play(() => {
-    Lesson { made, ayu, ayu_id, budi_id, .. } = start_lesson()
+    Lesson { composer: made, polos: ayu, polos_id: ayu_id, sangsih_id: budi_id, .. } =
+      start_lesson()
     tab = ayu.open_tab("/")
     (citra, citra_id) = invited("citra")
     _ = made.send(Server.pairing.add(set_exercise(made, "1212", title: "Telu"), citra_id, ayu_id))
@@ -72,11 +73,11 @@ test "a composer's card counts passes only once they're handed in, and what need
       other.agree_on(polos, ".5.5")
       other.hand_in()
       if name == "eka" {
-        lesson.made.send(Server.comments.add(other.pair_id, 0, "Eka?", none))
+        lesson.composer.send(Server.comments.add(other.pair_id, 0, "Eka?", none))
       }
     }
 
-    tab = lesson.made.open_tab("/")
+    tab = lesson.composer.open_tab("/")
     expect tab.texts(css(".standing span")) == ["1 of 4 pairs passed", "2 to comment on"]
     expect tab.attribute(css("progress"), "max") == "4" and tab.value(css("progress")) == "1"
     expect tab.is_visible("4 beats, at most 2 in a row")
@@ -88,7 +89,7 @@ test "a composer who is made a student no longer sees their pairs' work" {
     lesson = start_lesson()
     admin = signed_in("admin")
     admin.send(Server.people.set_role(id_of(admin, "made@example.com"), :student))
-    expect lesson.made.open_tab("/").count(css(".cards li")) == 0
+    expect lesson.composer.open_tab("/").count(css(".cards li")) == 0
     expect lesson.page() fails e and e.kind is :not_found
   })
 }

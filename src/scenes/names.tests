@@ -10,17 +10,17 @@ with scenarios, test_tabs
 test "a composer changes the name that their students see" {
   play(() => {
     lesson = start_lesson()
-    tab = lesson.made.open_tab("/")
+    tab = lesson.composer.open_tab("/")
     tab.click("Your account")
     tab.type("Your name", "Pak Made")
     tab.click("Change name")
-    expect lesson.open_pair(lesson.ayu).has_text(css("hgroup"), "Set by Pak Made.")
+    expect lesson.open_pair(lesson.polos).has_text(css("hgroup"), "Set by Pak Made.")
   })
 }
 
 test "a pair still makes sense after one student's invitation is withdrawn" {
   play(() => {
-    Lesson { made, ayu, ayu_id, exercise_id, .. } = start_lesson()
+    Lesson { composer: made, polos: ayu, polos_id: ayu_id, exercise_id, .. } = start_lesson()
     citra_id = enroll(made, "Citra", "citra@example.com")
     _ = made.send(Server.pairing.add(exercise_id, ayu_id, citra_id))
     made.send(Server.people.withdraw(citra_id))

@@ -49,7 +49,7 @@ test "the picker lists the unpaired first, and tells namesakes apart" {
 test "Enter picks a student whose name matches, before one whose address does" {
   play(() => {
     lesson = start_lesson()
-    lesson.made.send(Server.people.invite("Agus", "not.budi@example.com", :student))
+    lesson.composer.send(Server.people.invite("Agus", "not.budi@example.com", :student))
     tab = lesson.open_exercise()
     pick(tab, :polos, "budi")
     pick(tab, :sangsih, "not.b")
@@ -61,8 +61,8 @@ test "Enter picks a student whose name matches, before one whose address does" {
 test "namesakes are told apart even if a phone has put a space after one's name" {
   play(() => {
     lesson = start_lesson()
-    lesson.made.send(Server.people.invite("Wayan", "w1@example.com", :student))
-    lesson.made.send(Server.people.invite("Wayan ", "w2@example.com", :student))
+    lesson.composer.send(Server.people.invite("Wayan", "w1@example.com", :student))
+    lesson.composer.send(Server.people.invite("Wayan ", "w2@example.com", :student))
 
     tab = lesson.open_exercise()
     tab.type(picker(:polos), "way")
@@ -118,13 +118,13 @@ test "pairing someone with themselves is explained" {
 test "the table and its totals show how each pair is getting on" {
   play(() => {
     lesson = start_lesson("3565")
-    write_part(lesson.ayu, lesson.pair_id, "351.")
+    write_part(lesson.polos, lesson.pair_id, "351.")
     for (name, polos) in [("citra", "3.6."), ("dewi", "3..."), ("eka", "3.6."), ("fitri", "3.6.")] {
       other = lesson.with_polos(name)
       other.agree_on(polos, ".5.5")
       other.hand_in()
       if name == "citra" or name == "fitri" { continue }
-      lesson.made.send(Server.comments.add(other.pair_id, 0, "Thank you.", none))
+      lesson.composer.send(Server.comments.add(other.pair_id, 0, "Thank you.", none))
     }
 
     for name in ["gede", "hana", "indra"] { _ = lesson.with_polos(name) }
@@ -143,7 +143,7 @@ test "the table and its totals show how each pair is getting on" {
 test "a pair who start while the composer is deciding isn't removed unawares" {
   play(() => {
     lesson = start_lesson("3565")
-    (tab, ayu) = (lesson.open_exercise(), lesson.open_pair(lesson.ayu))
+    (tab, ayu) = (lesson.open_exercise(), lesson.open_pair(lesson.polos))
     tab.click("Remove ayu and budi")
     expect tab.is_visible("They haven't started.")
     ayu.click("Beat 1, note 3")
@@ -160,17 +160,17 @@ test "a pair who start while the composer is deciding isn't removed unawares" {
 test "last week's pairs are reused with their parts swapped, without anyone who has left" {
   play(() => {
     lesson = start_lesson()
-    write_part(lesson.ayu, lesson.pair_id, "3.6. 3...")
-    lesson.made.send(Server.people.set_disabled(lesson.with_polos("citra").ayu_id, true))
+    write_part(lesson.polos, lesson.pair_id, "3.6. 3...")
+    lesson.composer.send(Server.people.set_disabled(lesson.with_polos("citra").polos_id, true))
     _ = lesson.with_polos("dewi")
-    next_id = set_exercise(lesson.made, "1212", title: "Telu")
-    tab = lesson.made.open_tab("/exercises/{next_id}")
+    next_id = set_exercise(lesson.composer, "1212", title: "Telu")
+    tab = lesson.composer.open_tab("/exercises/{next_id}")
     tab.click("Swap polos and sangsih")
     tab.click("Use these pairs")
     expect column(tab, 1) == ["budi", "budi"] and column(tab, 2) == ["ayu", "dewi"]
     expect column(tab, 3) == ["Not started", "Not started"]
 
     again = Server.pairing.reuse(next_id, lesson.exercise_id, false)
-    expect lesson.made.send(again) fails e and e.message == "This exercise already has pairs."
+    expect lesson.composer.send(again) fails e and e.message == "This exercise already has pairs."
   })
 }

@@ -111,7 +111,7 @@ data Classmate { disguise: Disguise, is_paired: Bool }
 // Returns the ids of the pair that the form adds.
 fn add_pair(lesson: Lesson, tab: BrowserTab) -> List<Text> {
   tab.click("Add pair")
-  pairs = lesson.made.send(Server.overview.exercise(lesson.exercise_id)).pairs
+  pairs = lesson.composer.send(Server.overview.exercise(lesson.exercise_id)).pairs
   copy (pairs.max_by(pair => pair.id[..]) else panic("no pairs")).student_ids
 }
 
@@ -122,19 +122,19 @@ test "a whole address and Enter pair its student, whoever else is in the class" 
   set_time_limit(3m)
   play(() => {
     lesson = start_lesson()
-    _ = lesson.ayu.send(Server.account.rename(Edit.of("ayu", class[0].disguise.name_for())))
+    _ = lesson.polos.send(Server.account.rename(Edit.of("ayu", class[0].disguise.name_for())))
     var ids = List<Text>()
     for i, address in Address.all {
       ids.push(
         if address is :plain {
-          lesson.ayu_id
+          lesson.polos_id
         } else {
-          enroll(lesson.made, class[i].disguise.name_for(), address.email)
+          enroll(lesson.composer, class[i].disguise.name_for(), address.email)
         }
       )
 
       if class[i].is_paired and address is not :plain {
-        _ = lesson.made.send(Server.pairing.add(lesson.exercise_id, ids[i], lesson.budi_id))
+        _ = lesson.composer.send(Server.pairing.add(lesson.exercise_id, ids[i], lesson.sangsih_id))
       }
     }
 
@@ -143,7 +143,7 @@ test "a whole address and Enter pair its student, whoever else is in the class" 
       typed = if is_shouted { " {unicode.upper(address.email)}\u{a0}" } else { Text(address.email) }
       pick(tab, :polos, "budi")
       pick(tab, :sangsih, typed)
-      expect add_pair(lesson, tab) == [lesson.budi_id, ids[i]]
+      expect add_pair(lesson, tab) == [lesson.sangsih_id, ids[i]]
     }
   })
 }
@@ -184,7 +184,7 @@ test "however someone is picked, and whatever their name, the address shown is w
   set_time_limit(5m)
   play(() => {
     lesson = start_lesson()
-    tab = lesson.made.open_tab("/")
+    tab = lesson.composer.open_tab("/")
     tab.resize(each(360, 1280), 740)
     way = each(Way.all)
     longest = "{"W".repeat(64)}@{"W".repeat(60)}.{"W".repeat(60)}.{"W".repeat(55)}.example.com"
@@ -194,12 +194,12 @@ test "however someone is picked, and whatever their name, the address shown is w
       ("a{"\u{30d}".repeat(99)}", "tall@example.com"),
       ("W".repeat(100), longest),
     ] {
-      id = enroll(lesson.made, name, email)
+      id = enroll(lesson.composer, name, email)
       tab.visit("/exercises/{lesson.exercise_id}")
       pick_by(way, tab, name, email)
       expect shows_address(tab, email)
       pick(tab, :polos, "budi")
-      expect add_pair(lesson, tab) == [lesson.budi_id, id]
+      expect add_pair(lesson, tab) == [lesson.sangsih_id, id]
       expect tab.count(css(".picked")) == 0
     }
   })

@@ -9,7 +9,7 @@ with scenarios, test_tabs
 test "playing walks through the beats at the tempo, goes round the repeat, and stops" {
   play(() => {
     lesson = start_lesson("3565")
-    tab = lesson.open_pair(lesson.ayu)
+    tab = lesson.open_pair(lesson.polos)
     tab.type("Tempo", "60")
     tab.click("Play")
     wait(500ms)
@@ -29,7 +29,7 @@ test "a student can write while it plays, with a real browser's audio" {
   play(() => {
     lesson = start_lesson("3565")
     lesson.agree_on("3...", ".5.5")
-    tab = lesson.open_pair(lesson.ayu)
+    tab = lesson.open_pair(lesson.polos)
     tab.click("Play")
     tab.click("Beat 3, note 6")
     tab.click("Hear melody")

@@ -25,7 +25,7 @@ test "the students and the composer read the same about the keys" {
     )
 
     lesson = start_lesson("35.6 5...", keys: keys)
-    expect lesson.open_pair(lesson.budi).texts(css(".key-rules")) == expected
+    expect lesson.open_pair(lesson.sangsih).texts(css(".key-rules")) == expected
     expect lesson.open_exercise().texts(css(".key-rules")) == expected
   })
 }
@@ -33,14 +33,14 @@ test "the students and the composer read the same about the keys" {
 test "the findings say which part is missing from a shared note" {
   play(() => {
     lesson = nearly_telu(telu(:both))
-    tab = lesson.open_pair(lesson.budi)
+    tab = lesson.open_pair(lesson.sangsih)
     expect tab.texts(css(".verdict p")) == ["1 gap"]
     expect tab.texts(css(".checks p")) == ["Sangsih is missing on beat 2, where both must strike."]
     tab.click("Beat 2, note 5")
     expect tab.is_visible("These parts pass.")
 
-    write_part(lesson.ayu, lesson.pair_id, "3..3 ..3. ..3. 53.5")
-    write_part(lesson.budi, lesson.pair_id, ".56. 56.. 65.6 ..65")
+    write_part(lesson.polos, lesson.pair_id, "3..3 ..3. ..3. 53.5")
+    write_part(lesson.sangsih, lesson.pair_id, ".56. 56.. 65.6 ..65")
     wait(2s)
     expect tab.texts(css(".checks p")) == [
       "Nobody has the note on beat 8.",
@@ -53,7 +53,7 @@ test "the findings say which part is missing from a shared note" {
 test "the findings and the warning before a hand-in count strikes that are off the keys" {
   play(() => {
     lesson = agreed_lesson(telu(:either))
-    tab = lesson.open_pair(lesson.ayu)
+    tab = lesson.open_pair(lesson.polos)
     expect tab.texts(css(".checks p")) == [
       "Nobody has the note on beats 3–4, 8.",
       "Polos strikes 6 on beat 3, which is off that part's keys.",
@@ -77,12 +77,12 @@ test "each list and each hand-in's verdict goes by the exercise's keys" {
     }
 
     lesson.hand_in()
-    for tab in [lesson.ayu.open_tab("/"), lesson.open_exercise()] {
+    for tab in [lesson.polos.open_tab("/"), lesson.open_exercise()] {
       expect tab.texts(css(".stage")) == [verdict]
     }
 
     lesson.send_back()
-    expect lesson.open_pair(lesson.budi).texts(css(".hand-in .badge")) == [verdict]
+    expect lesson.open_pair(lesson.sangsih).texts(css(".hand-in .badge")) == [verdict]
   })
 }
 
@@ -97,7 +97,7 @@ test "the roll puts a letter on each part's rows, on every line, and on a phone 
   set_time_limit(2m)
   play(() => {
     lesson = nearly_telu(telu(:both))
-    tab = lesson.open_pair(lesson.ayu)
+    tab = lesson.open_pair(lesson.polos)
     (width, lines) = each((360, 2), (1200, 1))
     tab.resize(width, 740)
     expect row_labels(tab) == ["S6", "PS5", "P3", "2", "1"]
@@ -110,7 +110,7 @@ test "with all seven keys no row is marked, and a picked 4 or 7 has a row before
   play(() => {
     (keys, rows, marks) = each((copy unrestricted, 5, 0), (keys_of("345", "56"), 7, 5))
     lesson = start_lesson("3565", keys: keys)
-    tab = lesson.open_pair(lesson.ayu)
+    tab = lesson.open_pair(lesson.polos)
     expect row_labels(tab).size == rows and tab.count(css(".roll .owner")) == marks
   })
 }
@@ -118,7 +118,7 @@ test "with all seven keys no row is marked, and a picked 4 or 7 has a row before
 test "a student can strike off their keys, and the roll marks that as wrong and as a gap" {
   play(() => {
     lesson = agreed_lesson(telu(:either))
-    tab = lesson.open_pair(lesson.ayu)
+    tab = lesson.open_pair(lesson.polos)
     expect beats_with(tab, ".mark.wrong") == "3 4 8" and beats_with(tab, ".stray.missed") == "3 4 8"
     expect beats_with(tab, ".lane.side-polos.wrong") == "3"
 
@@ -132,7 +132,7 @@ test "a student can strike off their keys, and the roll marks that as wrong and 
 test "the roll marks a shared note that only one part strikes as a gap" {
   play(() => {
     lesson = nearly_telu(telu(:both))
-    tab = lesson.open_pair(lesson.budi)
+    tab = lesson.open_pair(lesson.sangsih)
     expect beats_with(tab, ".mark.gap") == "2" and beats_with(tab, ".missed.by-polos") == "2"
     expect tab.count(css(".roll .stray")) == 0
   })

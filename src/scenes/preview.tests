@@ -28,7 +28,7 @@ test "a locked form's preview can be seen and played, and that doesn't send the 
   play(() => {
     lesson = start_lesson("3563 5635 6536 5365", run_limit: 3, keys: telu(:both))
     address: Text = "/exercises/{lesson.exercise_id}/edit"
-    tab = lesson.made.open_tab(address)
+    tab = lesson.composer.open_tab(address)
     expect tab.is_disabled("Melody")
     expect preview(tab) == ["35·3 5·35 ·53· 53·5", "·56· 56·5 65·6 5·65"]
     tab.click("Play")
@@ -68,7 +68,7 @@ test "no address shows a student the preview" {
   play(() => {
     lesson = start_lesson("3563 5635 6536 5365", run_limit: 3, keys: telu(:both))
     exercise: Text = "/exercises/{lesson.exercise_id}"
-    tab = lesson.open_pair(lesson.ayu)
+    tab = lesson.open_pair(lesson.polos)
     for address in [tab.address(), "/", "/new-exercise", "{exercise}/edit", exercise] {
       tab.visit(address)
       expect tab.count(css(".preview")) == 0 and not tab.screen().contains("35·3")

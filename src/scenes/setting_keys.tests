@@ -102,14 +102,14 @@ test "a refusal from the server goes once the keys are put right" {
 test "a new pair puts the saved keys back and locks them, until it's removed" {
   set_time_limit(2m)
   play(() => {
-    Lesson { made, ayu_id, budi_id, .. } = start_lesson()
-    id = set_exercise(made, "3563 5635 6536 5365", run_limit: 3, keys: telu(:both))
-    tab = made.open_tab("/exercises/{id}/edit")
+    Lesson { composer, polos_id, sangsih_id, .. } = start_lesson()
+    id = set_exercise(composer, "3563 5635 6536 5365", run_limit: 3, keys: telu(:both))
+    tab = composer.open_tab("/exercises/{id}/edit")
     tab.type("Title", "Telu")
     choose_keys(tab, keys_of("135", "6"))
     if each(false, true) { tab.click("Sangsih key 6") }
 
-    pair_id = made.send(Server.pairing.add(id, ayu_id, budi_id))
+    pair_id = composer.send(Server.pairing.add(id, polos_id, sangsih_id))
     wait(2s)
     expect chosen_keys(tab) == telu(:both)
     for field in ["Polos key 1", "Sangsih key 6", Sharing.either.label] {
@@ -117,37 +117,37 @@ test "a new pair puts the saved keys back and locks them, until it's removed" {
     }
 
     tab.click("Save")
-    saved = saved_details(made, id)
+    saved = saved_details(composer, id)
     expect saved.title == "Telu" and saved.keys == telu(:both)
 
     tab.click("Edit")
-    made.send(Server.pairing.remove(pair_id, Seen.of(:not_started)))
+    composer.send(Server.pairing.remove(pair_id, Seen.of(:not_started)))
     wait(2s)
     choose_keys(tab, keys_of("135", "56"))
     tab.click("Save")
-    expect saved_details(made, id).keys == keys_of("135", "56")
+    expect saved_details(composer, id).keys == keys_of("135", "56")
   })
 }
 
 test "a locked form shows the keys that another tab saved before it added the pair" {
   set_time_limit(2m)
   play(() => {
-    Lesson { made, ayu_id, budi_id, .. } = start_lesson()
-    id = set_exercise(made, "35.3 53.5", run_limit: 3)
-    tab = made.open_tab("/exercises/{id}/edit")
+    Lesson { composer, polos_id, sangsih_id, .. } = start_lesson()
+    id = set_exercise(composer, "35.3 53.5", run_limit: 3)
+    tab = composer.open_tab("/exercises/{id}/edit")
     tab.type("Title", "Telu")
     choose_keys(tab, keys_of("135", "67", :both))
 
-    first = saved_details(made, id)
+    first = saved_details(composer, id)
     saved = Details { ..first, keys: telu(:either) }
-    _ = made.send(Server.exercises.update(id, Edit.of(first, saved)))
+    _ = composer.send(Server.exercises.update(id, Edit.of(first, saved)))
     wait(each(0s, 2s))
-    _ = made.send(Server.pairing.add(id, ayu_id, budi_id))
+    _ = composer.send(Server.pairing.add(id, polos_id, sangsih_id))
     wait(2s)
     expect chosen_keys(tab) == telu(:either) and tab.has_text(css(".alert.warning"), "alone")
 
     // A change from elsewhere stops the first press, to point it out.
     for _ in 0..2 { tab.click("Save") }
-    expect saved_details(made, id) == Details { ..saved, title: "Telu" }
+    expect saved_details(composer, id) == Details { ..saved, title: "Telu" }
   })
 }

@@ -11,9 +11,9 @@ fn approvals(tab: BrowserTab) -> List<Text> { tab.texts(css(".players .badge")) 
 test "both approve, one hands in, and the other's roll locks" {
   play(() => {
     lesson = start_lesson("3565")
-    write_part(lesson.ayu, lesson.pair_id, "3.6.")
-    write_part(lesson.budi, lesson.pair_id, ".5.5")
-    (ayu, budi) = (lesson.open_pair(lesson.ayu), lesson.open_pair(lesson.budi))
+    write_part(lesson.polos, lesson.pair_id, "3.6.")
+    write_part(lesson.sangsih, lesson.pair_id, ".5.5")
+    (ayu, budi) = (lesson.open_pair(lesson.polos), lesson.open_pair(lesson.sangsih))
     budi.click("Approve both parts")
     expect budi.is_disabled("Hand in") and budi.is_visible("Waiting for ayu to approve.")
     wait(2s)
@@ -33,7 +33,7 @@ test "a strike after approving shows that both have to approve again" {
   play(() => {
     lesson = start_lesson("3565")
     lesson.agree_on("3.6.", ".5.5")
-    tab = lesson.open_pair(lesson.ayu)
+    tab = lesson.open_pair(lesson.polos)
     tab.set_network(:late_request(2s))
     tab.click("Beat 2, note 5")
     expect tab.is_disabled("Hand in")
@@ -46,7 +46,7 @@ test "a strike after approving shows that both have to approve again" {
 test "a student can't approve while their roll shows a strike that isn't saved yet" {
   play(() => {
     lesson = start_lesson("3565")
-    tab = lesson.open_pair(lesson.ayu)
+    tab = lesson.open_pair(lesson.polos)
     tab.set_network(:late_request(2s))
     tab.click("Beat 1, note 3")
     expect tab.is_disabled("Approve both parts")
@@ -60,10 +60,10 @@ test "a student can't approve while their roll shows a strike that isn't saved y
 test "an approval that's overtaken by the partner's strike is refused, and says why" {
   play(() => {
     lesson = start_lesson("3565")
-    tab = lesson.open_pair(lesson.ayu)
+    tab = lesson.open_pair(lesson.polos)
     tab.set_network(:late_request(2s))
     tab.click("Approve both parts")
-    write_part(lesson.budi, lesson.pair_id, "1111")
+    write_part(lesson.sangsih, lesson.pair_id, "1111")
     expect becomes_true(10s, () => tab.has_text(css("body"), "A part has just changed."))
     expect lesson.page().polos.approval is :not_given
   })
@@ -73,7 +73,7 @@ test "handing in parts that don't pass takes a second press, and happens once" {
   play(() => {
     lesson = start_lesson("3565")
     lesson.agree_on("3...", ".5.5")
-    tab = lesson.open_pair(lesson.budi)
+    tab = lesson.open_pair(lesson.sangsih)
     tab.click("Hand in")
     expect tab.has_text(css("dialog"), "Still to fix: 1 gap.") and not lesson.page().is_locked
     tab.set_network(each(:ok, :lost_reply(1)))
@@ -87,14 +87,14 @@ test "a student withdraws an approval, and the composer sends a hand-in back" {
   play(() => {
     lesson = start_lesson("3565")
     lesson.agree_on("3.6.", ".5.5")
-    (budi, made) = (lesson.open_pair(lesson.budi), lesson.open_pair(lesson.made))
+    (budi, made) = (lesson.open_pair(lesson.sangsih), lesson.open_pair(lesson.composer))
     expect made.count(css(".sign-off button")) == 0
     budi.click("Withdraw approval")
     expect approvals(budi) == ["Approved", "Not approved"]
-    ayu = lesson.open_pair(lesson.ayu)
+    ayu = lesson.open_pair(lesson.polos)
     expect ayu.is_disabled("Hand in") and ayu.is_visible("Waiting for budi to approve.")
 
-    lesson.approve(lesson.budi)
+    lesson.approve(lesson.sangsih)
     lesson.hand_in()
     made.reload()
     made.click("Send back for another try")
@@ -106,14 +106,14 @@ test "a student withdraws an approval, and the composer sends a hand-in back" {
 test "each hand-in was just now for a minute, and then a minute ago" {
   play(() => {
     lesson = start_lesson("3565")
-    tab = lesson.open_pair(lesson.budi)
+    tab = lesson.open_pair(lesson.sangsih)
     for _ in 0..2 {
       lesson.agree_on("3.6.", ".5.5")
       lesson.hand_in()
 
       // The comments' times keep the page's clock ticking at other moments.
       wait(17s)
-      lesson.made.send(Server.comments.add(lesson.pair_id, 0, "Good.", none))
+      lesson.composer.send(Server.comments.add(lesson.pair_id, 0, "Good.", none))
       var said = List<Text>()
       for _ in 0..80 {
         [words] = tab.texts(css(".handed-in")) else panic("it's said once")

@@ -18,8 +18,8 @@ fn type_keys(tab: BrowserTab, keys: Str) {
 test "a space or Enter leaves a typed part as it is, until an arrow is pressed" {
   play(() => {
     lesson = start_lesson("3563 5653")
-    write_part(lesson.budi, lesson.pair_id, ".5.3 .6.3")
-    tab = lesson.open_pair(lesson.ayu)
+    write_part(lesson.sangsih, lesson.pair_id, ".5.3 .6.3")
+    tab = lesson.open_pair(lesson.polos)
     tab.focus("Beat 1, note 1")
     type_keys(tab, "3.6. ")
     expect lesson.page().score.polos == line("3.6. ....")
@@ -27,7 +27,7 @@ test "a space or Enter leaves a typed part as it is, until an arrow is pressed" 
     tab.press("enter")
     expect lesson.page().score.polos == line("3.6. 5.5.") and lesson.page().score.passes()
 
-    lesson.approve(lesson.budi)
+    lesson.approve(lesson.sangsih)
     wait(2s)
     approved = lesson.page()
     tab.press("enter")
@@ -119,7 +119,7 @@ test "a space or Enter does nothing while a student is typing, and strikes or re
   set_time_limit(3m)
   play(() => {
     lesson = start_lesson("1467")
-    tab = lesson.open_pair(lesson.ayu)
+    tab = lesson.open_pair(lesson.polos)
     tab.focus("Beat 1, note 1")
     var model = Model {}
     for (step, confirmation) in steps {
@@ -138,8 +138,8 @@ test "a space or Enter does nothing while a student is typing, and strikes or re
 test "a space doesn't scroll or write, even with another key held or the cursor's row gone" {
   play(() => {
     lesson = start_lesson("3565")
-    write_part(lesson.ayu, lesson.pair_id, "7...")
-    tab = lesson.open_pair(lesson.ayu)
+    write_part(lesson.polos, lesson.pair_id, "7...")
+    tab = lesson.open_pair(lesson.polos)
     tab.resize(360, 500)
 
     // Rubbing out the only 7 takes its row away.
@@ -160,7 +160,7 @@ test "a space doesn't scroll or write, even with another key held or the cursor'
 test "a press elsewhere on the page ends typing" {
   play(() => {
     lesson = start_lesson("3565")
-    tab = lesson.open_pair(lesson.ayu)
+    tab = lesson.open_pair(lesson.polos)
     tab.focus("Beat 1, note 1")
     type_keys(tab, "3")
     tab.click(each(css("h1"), Text("Hear polos")))

@@ -10,7 +10,7 @@ with scenarios, test_tabs
 test "a tap strikes, moves or rubs out a note, and the partner sees it" {
   play(() => {
     lesson = start_lesson("3565")
-    (ayu, budi) = (lesson.open_pair(lesson.ayu), lesson.open_pair(lesson.budi))
+    (ayu, budi) = (lesson.open_pair(lesson.polos), lesson.open_pair(lesson.sangsih))
     for cell in ["Beat 1, note 3", "Beat 2, note 5", "Beat 3, note 1"] { ayu.click(cell) }
     ayu.click("Beat 3, note 6")
     ayu.click("Beat 2, note 5")
@@ -27,7 +27,7 @@ test "a tap strikes, moves or rubs out a note, and the partner sees it" {
 test "a part can be typed, even with a note that had no row" {
   play(() => {
     lesson = start_lesson("3565 32.2")
-    tab = lesson.open_pair(lesson.budi)
+    tab = lesson.open_pair(lesson.sangsih)
     expect tab.texts(css(".beat:nth-child(2) .disc")) == ["6", "5", "3", "2", "1"]
     tab.focus("Beat 1, note 1")
     for key in ["3", ".", "7", "5", "backspace", "right", "up", "up", "enter"] { tab.press(key) }
@@ -39,9 +39,9 @@ test "a part can be typed, even with a note that had no row" {
 test "the roll marks each gap, wrong note and tiring run" {
   play(() => {
     lesson = start_lesson("3565 32.2")
-    write_part(lesson.ayu, lesson.pair_id, "35.. 1..2")
-    write_part(lesson.budi, lesson.pair_id, ".5.5 ..6.")
-    tab = lesson.open_pair(lesson.made)
+    write_part(lesson.polos, lesson.pair_id, "35.. 1..2")
+    write_part(lesson.sangsih, lesson.pair_id, ".5.5 ..6.")
+    tab = lesson.open_pair(lesson.composer)
     expect tab.has_text(css("hgroup"), "Neither player may strike more than 2 beats in a row.")
     expect tab.texts(css(".beat .melody")).join("") == "356532·2"
     expect beats_with(tab, ".mark.covered") == "1 2 4 8"
@@ -59,7 +59,7 @@ test "the roll marks each gap, wrong note and tiring run" {
 test "strikes show at once, and are saved in order whatever the network does" {
   play(() => {
     lesson = start_lesson("3565")
-    tab = lesson.open_pair(lesson.ayu)
+    tab = lesson.open_pair(lesson.polos)
     tab.set_network(each(:lost_request(1), :lost_reply(1), :late_request(3s), :repeat(5s)))
     for cell in ["Beat 1, note 5", "Beat 1, note 3", "Beat 3, note 6"] { tab.click(cell) }
     expect lane(tab, :polos) == "3·6·"
@@ -71,7 +71,7 @@ test "strikes show at once, and are saved in order whatever the network does" {
 test "a strike that can't be saved goes back, and the student is told" {
   play(() => {
     lesson = start_lesson("3565")
-    tab = lesson.open_pair(lesson.ayu)
+    tab = lesson.open_pair(lesson.polos)
     tab.set_network(:offline)
     tab.click("Beat 1, note 3")
     wait(1m)
@@ -83,7 +83,7 @@ test "clearing a part can be undone" {
   play(() => {
     lesson = start_lesson("3565")
     lesson.agree_on("3.6.", ".5.5")
-    tab = lesson.open_pair(lesson.ayu)
+    tab = lesson.open_pair(lesson.polos)
     tab.click("Clear my part")
     expect lane(tab, :polos) == "····" and lane(tab, :sangsih) == "·5·5"
     tab.click("Undo")
