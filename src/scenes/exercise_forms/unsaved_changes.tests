@@ -1,11 +1,11 @@
 // What an exercise's form still holds after a reload, or a visit to another screen.
 import test_tabs { BrowserTab, css }
 import server/scenarios { wait }
-import ../../share/notation { Note }
-import ../lessons { saved_details, set_exercise }
-import ../main { play }
-import ../people { invited }
-import ./controls { limit_field }
+import ../../../share/notation { Note }
+import ../../lessons { saved_details, set_exercise }
+import ../../main { play }
+import ../../people { invited }
+import ../controls { limit_field }
 
 with scenarios, test_tabs
 

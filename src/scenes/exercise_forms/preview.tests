@@ -1,10 +1,11 @@
+// The two passing parts that the composer is shown.
 import test_tabs { BrowserTab, css }
 import server/scenarios { wait }
-import ../../share/keys { telu }
-import ../lessons { start_lesson }
-import ../main { play }
-import ../people { invited }
-import ./controls { fill_in, limit_field }
+import ../../../share/keys { telu }
+import ../../lessons { start_lesson }
+import ../../main { play }
+import ../../people { invited }
+import ../controls { fill_in, limit_field }
 
 with scenarios, test_tabs
 

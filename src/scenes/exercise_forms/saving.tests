@@ -1,72 +1,17 @@
-import calls { Edit }
+// What can be saved or deleted, above all once a pair has locked the exercise.
+import calls { Edit, Seen }
 import test_tabs { css }
 import server/scenarios { wait }
-import ../account { joined }
-import ../exercises { Details }
-import ../lessons { Lesson, saved_details, set_exercise, start_lesson }
-import ../main { play }
-import ../pairing
-import ../people { invited }
-import ./controls { limit_field }
+import ../../../share/keys { keys_of, Sharing, telu }
+import ../../account { joined }
+import ../../exercises { Details }
+import ../../lessons { Lesson, saved_details, set_exercise, start_lesson }
+import ../../main { play }
+import ../../pairing
+import ../../people { invited }
+import ../controls { choose_keys, chosen_keys, limit_field }
 
 with scenarios, test_tabs
-
-test "a composer sets a melody by typing and with the keys" {
-  play(() => {
-    (made, _) = invited("made", :composer)
-    tab = made.open_tab("/")
-    tab.click("New exercise")
-    tab.type("Title", "Norot")
-    tab.type("Melody", "3 5 6")
-    for key in ["Add a rest", "Add 2", "Add 7", "Remove the last beat"] { tab.click(key) }
-    expect tab.value("Melody") == "356. 2" and tab.is_visible("5 of up to 32 beats.")
-    tab.click("Set the exercise")
-    tab.visit("/")
-    expect tab.texts(css(".numbers")) == ["356· 2"]
-  })
-}
-
-test "a melody that can't be read is explained, and what was typed stays" {
-  play(() => {
-    tab = invited("made", :composer).0.open_tab("/new-exercise")
-    tab.type("Title", "Norot")
-    tab.type("Melody", "3589")
-    tab.click("Set the exercise")
-    expect tab.has_text(css(".field-error"), "each a note from 1 to 7")
-    expect tab.value("Melody") == "3589"
-  })
-}
-
-test "a melody can be pasted from a document, unless it has an em dash" {
-  play(() => {
-    tab = invited("made", :composer).0.open_tab("/new-exercise")
-    space = each("\u{a0}", "\u{202f}")
-    tab.type("Title", "Norot")
-    tab.paste("Melody", "35\u{2014}3{space}5653")
-    tab.click("Set the exercise")
-    expect tab.texts(css(".field-error"))
-      == ["Write 4 to 32 beats, each a note from 1 to 7 or a dot for a rest."]
-
-    tab.type("Melody", "")
-    tab.paste("Melody", "35\u{2013}3{space}5653")
-    expect tab.is_visible("8 of up to 32 beats.")
-    tab.click("Set the exercise")
-    tab.visit("/")
-    expect tab.texts(css(".numbers")) == ["35·3 5653"]
-  })
-}
-
-test "the composer is warned of a limit that's too tight or too loose" {
-  play(() => {
-    tab = invited("made", :composer).0.open_tab("/new-exercise")
-    tab.type("Melody", "35653")
-    expect tab.count(css(".alert")) == 0
-    tab.type(limit_field, "1")
-    expect tab.has_text(css(".alert"), "No pair could pass this")
-    tab.type("Melody", "3.6.")
-    expect tab.has_text(css(".alert"), "play the whole melody alone")
-  })
-}
 
 test "an exercise that has a pair can be renamed, but not rewritten or deleted" {
   play(() => {
@@ -117,6 +62,59 @@ test "whatever was typed in it, a locked form shows what's saved, and saves the 
     if saved != first { tab.click("Save") }
     tab.click("Save")
     expect saved_details(composer, id) == Details { ..saved, advice: "Slowly." }
+  })
+}
+
+test "a new pair puts the saved keys back and locks them, until it's removed" {
+  set_time_limit(2m)
+  play(() => {
+    Lesson { composer, polos_id, sangsih_id, .. } = start_lesson()
+    id = set_exercise(composer, "3563 5635 6536 5365", run_limit: 3, keys: telu(:both))
+    tab = composer.open_tab("/exercises/{id}/edit")
+    tab.type("Title", "Telu")
+    choose_keys(tab, keys_of("135", "6"))
+    if each(false, true) { tab.click("Sangsih key 6") }
+
+    pair_id = composer.send(Server.pairing.add(id, polos_id, sangsih_id))
+    wait(2s)
+    expect chosen_keys(tab) == telu(:both)
+    for field in ["Polos key 1", "Sangsih key 6", Sharing.either.label] {
+      expect tab.is_disabled(field)
+    }
+
+    tab.click("Save")
+    saved = saved_details(composer, id)
+    expect saved.title == "Telu" and saved.keys == telu(:both)
+
+    tab.click("Edit")
+    composer.send(Server.pairing.remove(pair_id, Seen.of(:not_started)))
+    wait(2s)
+    choose_keys(tab, keys_of("135", "56"))
+    tab.click("Save")
+    expect saved_details(composer, id).keys == keys_of("135", "56")
+  })
+}
+
+test "a locked form shows the keys that another tab saved before it added the pair" {
+  set_time_limit(2m)
+  play(() => {
+    Lesson { composer, polos_id, sangsih_id, .. } = start_lesson()
+    id = set_exercise(composer, "35.3 53.5", run_limit: 3)
+    tab = composer.open_tab("/exercises/{id}/edit")
+    tab.type("Title", "Telu")
+    choose_keys(tab, keys_of("135", "67", :both))
+
+    first = saved_details(composer, id)
+    saved = Details { ..first, keys: telu(:either) }
+    _ = composer.send(Server.exercises.update(id, Edit.of(first, saved)))
+    wait(each(0s, 2s))
+    _ = composer.send(Server.pairing.add(id, polos_id, sangsih_id))
+    wait(2s)
+    expect chosen_keys(tab) == telu(:either) and tab.has_text(css(".alert.warning"), "alone")
+
+    // A change from elsewhere stops the first press, to point it out.
+    for _ in 0..2 { tab.click("Save") }
+    expect saved_details(composer, id) == Details { ..saved, title: "Telu" }
   })
 }
 
