@@ -1,17 +1,95 @@
-// Who "Add a pair" picks, in a class whose names and addresses could be taken for each other's.
+// Finding a student in "Add a pair", among names and addresses that could be taken for each other.
 import calls { Edit }
 import test_tabs { BrowserTab, css }
 import unicode
 import server/scenarios { TestClient, wait }
-import ../account
-import ../lessons { Lesson, start_lesson }
-import ../main { play }
-import ../overview
-import ../pairing
-import ../people { enroll, invited }
-import ./controls { column, pick, picker }
+import ../../account { signed_in }
+import ../../lessons { Lesson, set_exercise, start_lesson }
+import ../../main { play }
+import ../../overview
+import ../../pairing
+import ../../people { enroll, invited }
+import ../controls { column, pick, picker }
 
 with scenarios, test_tabs
+
+// ## Who is listed
+
+test "the picker lists the unpaired first, and tells namesakes apart" {
+  play(() => {
+    lesson = start_lesson()
+    admin = signed_in("admin")
+    for email in ["w2@example.com", "w1@example.com"] {
+      admin.send(Server.people.invite("Wayan", email, :student))
+    }
+
+    tab = lesson.open_exercise()
+    tab.type(picker(:polos), "y")
+    expect tab.texts(css("[role=option]"))
+      == ["Wayan (w1@example.com)", "Wayan (w2@example.com)", "ayu (ayu@example.com) · in a pair"]
+  })
+}
+
+test "Enter picks a student whose name matches, before one whose address does" {
+  play(() => {
+    lesson = start_lesson()
+    lesson.composer.send(Server.people.invite("Agus", "not.budi@example.com", :student))
+    tab = lesson.open_exercise()
+    pick(tab, :polos, "budi")
+    pick(tab, :sangsih, "not.b")
+    tab.click("Add pair")
+    expect column(tab, 1) == ["ayu", "budi"] and column(tab, 2) == ["budi", "Agus"]
+  })
+}
+
+test "namesakes are told apart even if a phone has put a space after one's name" {
+  play(() => {
+    lesson = start_lesson()
+    lesson.composer.send(Server.people.invite("Wayan", "w1@example.com", :student))
+    lesson.composer.send(Server.people.invite("Wayan ", "w2@example.com", :student))
+
+    tab = lesson.open_exercise()
+    tab.type(picker(:polos), "way")
+    expect tab.texts(css("[role=option]")).sorted()
+      == ["Wayan (w1@example.com)", "Wayan (w2@example.com)"]
+  })
+}
+
+// Students choose their own names, and all of these read alike.
+table Spelling | typed: Str {
+  plain        | "Ni Wayan"
+  lower_case   | "ni wayan"
+  two_spaces   | "Ni  Wayan"
+  no_break     | "Ni\u{a0}Wayan"
+  zero_width   | "Ni Way\u{200b}an"
+  cyrillic     | "Ni W\u{430}yan"
+  with_address | "Ni Wayan (s0@example.com)"
+}
+
+type Class = List<Spelling> where 2 <= it.size <= 5
+
+// What's left of a label once the differences that nobody would notice are taken out.
+fn as_read(label: Str) -> Text {
+  var seen = label.replace("\u{430}", "a")
+  for unseen in [" ", "\u{a0}", "\u{200b}"] { seen = seen.replace(unseen, "") }
+  seen.lower_ascii()
+}
+
+test "no two students read alike in the picker, whatever they call themselves" (class: Class) {
+  set_time_limit(2m)
+  play(() => {
+    admin = signed_in("admin")
+    for i, spelling in class {
+      admin.send(Server.people.invite(spelling.typed, "s{i}@example.com", :student))
+    }
+
+    tab = admin.open_tab("/exercises/{set_exercise(admin, "3565")}")
+    tab.press_in(picker(:polos), "down")
+    expect Set.of(tab.texts(css("[role=option]")).map(as_read)).size == class.size
+  })
+}
+
+// ## Who is picked
 
 const padded_name = "ayu (ayu@example.com)" + "\u{2003}".repeat(79)
 
