@@ -60,6 +60,21 @@ pub fn agreed_lesson(keys: Keys = unrestricted) -> Lesson {
   lesson
 }
 
+// Both have approved, but sangsih rests on beat 2, where polos strikes the shared 5.
+pub fn nearly_telu(keys: Keys) -> Lesson {
+  lesson = start_lesson("3563 5635 6536 5365", run_limit: 3, keys: keys)
+  lesson.agree_on("35.3 5.35 .53. 53.5", "..6. 56.5 65.6 5.65")
+  lesson
+}
+
+// The pair have handed in, with a gap on the third beat.
+pub fn after_first_try() -> Lesson {
+  lesson = start_lesson("3565")
+  lesson.agree_on("3...", ".5.5")
+  lesson.hand_in()
+  lesson
+}
+
 // Replaces the student's whole part.
 pub fn write_part(student: TestClient, pair_id: Str, notes: Str) {
   page = student.send(Server.pairs.get(pair_id))

@@ -1,8 +1,9 @@
+// Approving, handing in and sending back.
 import test_tabs { BrowserTab, css }
 import server/scenarios { becomes_true, wait }
-import ../comments
-import ../lessons { start_lesson, write_part }
-import ../main { play }
+import ../../comments
+import ../../lessons { after_first_try, Lesson, start_lesson, write_part }
+import ../../main { play }
 
 with scenarios, test_tabs
 
@@ -123,6 +124,94 @@ test "each hand-in was just now for a minute, and then a minute ago" {
 
       expect said == ["Handed in just now", "Handed in 1 minute ago"]
       lesson.send_back()
+    }
+  })
+}
+
+// ## The notice after a send-back
+
+// The pair's hand-in of the longest melody, with a comment.
+fn after_long_try() -> Lesson {
+  lesson = start_lesson("1234 567.".repeat(4))
+  lesson.agree_on("12.4 5...".repeat(4), "..3. .67.".repeat(4))
+  lesson.hand_in()
+  lesson.composer.send(Server.comments.add(lesson.pair_id, 0, "Try it faster.", none))
+  lesson
+}
+
+test "both students are told of a send-back beside the approvals, until they hand in again" {
+  play(() => {
+    lesson = after_long_try()
+    tab = lesson.open_pair(each(copy lesson.polos, copy lesson.sangsih))
+    notice = css(".sign-off .sent-back")
+    expect tab.count(notice) == 0
+    lesson.send_back()
+    wait(2s)
+    expect tab.texts(notice) == ["made sent this back. Read the comments"]
+    write_part(lesson.polos, lesson.pair_id, "1...".repeat(8))
+    for student in [copy lesson.polos, copy lesson.sangsih] {
+      lesson.approve(student)
+      wait(2s)
+      expect tab.count(notice) == 1
+    }
+
+    lesson.hand_in()
+    wait(2s)
+    expect tab.count(notice) == 0
+  })
+}
+
+test "a send-back links to the comments only while that hand-in has one" {
+  play(() => {
+    lesson = after_first_try()
+    Lesson { composer, pair_id, .. } = lesson
+    lesson.send_back()
+    tab = lesson.open_pair(each(copy lesson.polos, copy lesson.sangsih))
+    notice = css(".sign-off .sent-back")
+    expect tab.texts(notice) == ["made sent this back."]
+    composer.send(Server.comments.add(pair_id, 0, "Who takes the 6?", none))
+    wait(2s)
+    expect tab.texts(notice) == ["made sent this back. Read the comments"]
+
+    // A comment on an earlier hand-in doesn't count.
+    lesson.agree_on("3.6.", ".5..")
+    lesson.hand_in()
+    lesson.send_back()
+    wait(2s)
+    expect tab.texts(notice) == ["made sent this back."]
+    composer.send(Server.comments.add(pair_id, 1, "And the last 5?", none))
+    wait(2s)
+    expect tab.is_visible("Read the comments")
+    composer.send(Server.comments.delete(pair_id, lesson.page().comments[1].id))
+    wait(2s)
+    expect tab.texts(notice) == ["made sent this back."]
+  })
+}
+
+test "a pair that has never handed in isn't told of a send-back" {
+  play(() => {
+    lesson = start_lesson()
+    expect lesson.open_pair(lesson.polos).count(css(".sent-back")) == 0
+  })
+}
+
+test "the link beside the approvals brings the comments into view, each time" {
+  set_time_limit(2m)
+  play(() => {
+    lesson = after_long_try()
+    lesson.send_back()
+    tab = lesson.open_pair(lesson.sangsih)
+    (width, height) = each((360, 640), (1200, 700))
+    tab.resize(width, height)
+    for _ in 0..2 {
+      tab.click("Hear both")
+      expect tab.bounding_box(css(".comment")).y > F64(height)
+      tab.click("Read the comments")
+      wait(1s)
+      (header, comment) =
+        (tab.bounding_box(css(".shell > header")), tab.bounding_box(css(".comment")))
+      expect tab.bounding_box(css(".feedback h2")).y >= max(0.0, header.y + header.height)
+      expect comment.y + comment.height <= F64(height)
     }
   })
 }

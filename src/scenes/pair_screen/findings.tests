@@ -1,8 +1,10 @@
+// What's left to fix, in words and on the cycle.
 import test_tabs { BrowserTab, css }
-import server/scenarios
-import ../../share/notation { MelodyText }
-import ../lessons { start_lesson, write_part }
-import ../main { play }
+import server/scenarios { wait }
+import ../../../share/keys { telu }
+import ../../../share/notation { MelodyText }
+import ../../lessons { agreed_lesson, nearly_telu, start_lesson, write_part }
+import ../../main { play }
 
 with scenarios, test_tabs
 
@@ -53,5 +55,41 @@ test "the cycle draws each strike in its place, and a run as one arc over the to
     expect tab.attribute(css(".cycle .side-sangsih .struck.wrong"), "cy") == "28.0"
     expect tab.attribute(css(".cycle .run"), "stroke-dasharray") == "2 4"
     expect tab.attribute(css(".cycle .run"), "transform") == "rotate(180)"
+  })
+}
+
+test "the findings say which part is missing from a shared note" {
+  play(() => {
+    lesson = nearly_telu(telu(:both))
+    tab = lesson.open_pair(lesson.sangsih)
+    expect tab.texts(css(".verdict p")) == ["1 gap"]
+    expect tab.texts(css(".checks p")) == ["Sangsih is missing on beat 2, where both must strike."]
+    tab.click("Beat 2, note 5")
+    expect tab.is_visible("These parts pass.")
+
+    write_part(lesson.polos, lesson.pair_id, "3..3 ..3. ..3. 53.5")
+    write_part(lesson.sangsih, lesson.pair_id, ".56. 56.. 65.6 ..65")
+    wait(2s)
+    expect tab.texts(css(".checks p")) == [
+      "Nobody has the note on beat 8.",
+      "Polos is missing on beats 2, 5, 10, where both must strike.",
+      "Sangsih is missing on beat 13, where both must strike.",
+    ]
+  })
+}
+
+test "the findings and the warning before a hand-in count strikes that are off the keys" {
+  play(() => {
+    lesson = agreed_lesson(telu(:either))
+    tab = lesson.open_pair(lesson.polos)
+    expect tab.texts(css(".checks p")) == [
+      "Nobody has the note on beats 3–4, 8.",
+      "Polos strikes 6 on beat 3, which is off that part's keys.",
+      "Sangsih strikes 3 on beat 4, which is off that part's keys.",
+      "Sangsih strikes 3 on beat 8, which is off that part's keys.",
+    ]
+
+    tab.click("Hand in")
+    expect tab.has_text(css("dialog"), "Still to fix: 3 gaps, 3 wrong notes.")
   })
 }

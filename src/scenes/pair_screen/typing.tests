@@ -1,11 +1,11 @@
 // Typing a part, with the spaces and Enters that come naturally among its beats.
 import test_tabs { BrowserTab, css }
 import server/scenarios { wait }
-import ../../share/notation { Note }
-import ../../share/score { line }
-import ../lessons { start_lesson, write_part }
-import ../main { play }
-import ./controls { lane }
+import ../../../share/notation { Note }
+import ../../../share/score { line }
+import ../../lessons { start_lesson, write_part }
+import ../../main { play }
+import ../controls { lane }
 
 with scenarios, test_tabs
 
@@ -13,6 +13,18 @@ fn type_keys(tab: BrowserTab, keys: Str) {
   for key in keys.chars {
     tab.press(if key == ' ' { "space" } else { "{key}" })
   }
+}
+
+test "a part can be typed, even with a note that had no row" {
+  play(() => {
+    lesson = start_lesson("3565 32.2")
+    tab = lesson.open_pair(lesson.sangsih)
+    expect tab.texts(css(".beat:nth-child(2) .disc")) == ["6", "5", "3", "2", "1"]
+    tab.focus("Beat 1, note 1")
+    for key in ["3", ".", "7", "5", "backspace", "right", "up", "up", "enter"] { tab.press(key) }
+    expect lesson.page().score.sangsih == line("3.7. 3...")
+    expect tab.is_focused("Beat 5, note 3") and tab.is_enabled("Beat 1, note 7")
+  })
 }
 
 test "a space or Enter leaves a typed part as it is, until an arrow is pressed" {

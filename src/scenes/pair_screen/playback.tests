@@ -1,8 +1,9 @@
+// Playing the parts.
 import test_tabs { css }
 import server/scenarios { wait }
-import ../lessons { start_lesson }
-import ../main { play }
-import ./controls { beats_with }
+import ../../lessons { start_lesson }
+import ../../main { play }
+import ../controls { beats_with }
 
 with scenarios, test_tabs
 
