@@ -3,6 +3,7 @@ import server/scenarios
 import ./account { joined }  // so that stet eval has it
 
 // Starts the server and runs a scene. Put any settings that the server needs here, as in "LIMIT=5".
+// `stet eval` only gets them with `--scene play`.
 pub fn play(files: [(Str, [u8])] = [], scene: fn()) {
   settings: [Str] = [
     "ADMIN_EMAIL=admin@example.com",

@@ -1,3 +1,4 @@
+// What has to hold on every screen.
 import calls { Edit }
 import test_tabs { css }
 import server/scenarios
@@ -5,8 +6,10 @@ import ../../share/stage { Stage }
 import ../account
 import ../comments
 import ../exercises { Details }
-import ../lessons { Lesson, saved_details, start_lesson }
+import ../lessons { Lesson, saved_details, set_exercise, start_lesson }
 import ../main { play }
+import ../overview
+import ../people
 
 with scenarios, test_tabs
 
@@ -107,5 +110,58 @@ test "nothing that a student or the composer presses on a pair's screen breaks i
   play(() => {
     lesson = busy_lesson()
     lesson.open_pair(each(copy lesson.polos, copy lesson.composer)).run_random_steps(60)
+  })
+}
+
+// The id of everything that a composer can delete.
+fn everything(lesson: Lesson) -> List<Text> {
+  composer = lesson.composer
+  ids = composer.send(Server.people.list()).map(it => it.id)
+    + composer.send(Server.overview.home()).exercises.map(it => it.id)
+    + composer.send(Server.overview.exercise(lesson.exercise_id)).pairs.map(it => it.id)
+    + lesson.page().comments.map(it => it.id)
+  ids.sorted()
+}
+
+test "no button on a composer's screens deletes anything until they've said yes" {
+  set_time_limit(3m)
+  play(() => {
+    lesson = start_lesson("3565")
+    lesson.agree_on("3.6.", ".5.5")
+    lesson.hand_in()
+    lesson.composer.send(Server.comments.add(lesson.pair_id, 0, "Thank you.", none))
+    lesson.composer.send(Server.people.invite("dewi", "dewi@example.com", :student))
+    _ = lesson.with_polos("citra")
+    unused_id = set_exercise(lesson.composer, "1212")
+    before = everything(lesson)
+
+    address = each(
+      Text("/people"),
+      "/exercises/{lesson.exercise_id}",
+      "/exercises/{unused_id}/edit",
+      "/pairs/{lesson.pair_id}",
+    )
+
+    // Tab finds the buttons, so one that's added later is pressed too.
+    tab = lesson.composer.open_tab(address)
+    var stops = 0, questions = 0
+    loop {
+      tab.focus("Sign out")
+      for _ in 0..=stops { tab.press("tab") }
+      if tab.count(css("main :focus")) == 0 { break }
+      stops += 1
+      if tab.count(css("button:focus")) == 0 { continue }
+
+      tab.press("enter")
+      if tab.count(css("dialog")) > 0 {
+        questions += 1
+        tab.press("escape")
+      }
+
+      expect everything(lesson) == before
+      tab.visit(address)
+    }
+
+    expect questions == 1
   })
 }

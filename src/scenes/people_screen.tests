@@ -1,14 +1,12 @@
-// What a composer is asked before something goes for good.
+// Deleting or disabling an invited student, and what becomes of their pairs.
 import test_tabs { css }
 import server/scenarios { TestClient, anonymous, checkpoint }
 import ../account { mailed_code, signed_in }
-import ../comments
-import ../lessons { Lesson, set_exercise, start_lesson }
+import ../lessons { Lesson, start_lesson }
 import ../main { play }
-import ../overview
 import ../pairing
 import ../pairs
-import ../people { id_of, invited }
+import ../people { enroll, id_of, invited }
 import ../reset
 
 with scenarios, test_tabs
@@ -69,55 +67,12 @@ test "an invited student who is disabled and enabled is still in their pair, wit
   })
 }
 
-// The id of everything that a composer can delete.
-fn everything(lesson: Lesson) -> List<Text> {
-  composer = lesson.composer
-  ids = composer.send(Server.people.list()).map(it => it.id)
-    + composer.send(Server.overview.home()).exercises.map(it => it.id)
-    + composer.send(Server.overview.exercise(lesson.exercise_id)).pairs.map(it => it.id)
-    + lesson.page().comments.map(it => it.id)
-  ids.sorted()
-}
-
-test "no button on a composer's screens deletes anything until they've said yes" {
-  set_time_limit(3m)
+test "a pair still makes sense after one student's invitation is withdrawn" {
   play(() => {
-    lesson = start_lesson("3565")
-    lesson.agree_on("3.6.", ".5.5")
-    lesson.hand_in()
-    lesson.composer.send(Server.comments.add(lesson.pair_id, 0, "Thank you.", none))
-    lesson.composer.send(Server.people.invite("dewi", "dewi@example.com", :student))
-    _ = lesson.with_polos("citra")
-    unused_id = set_exercise(lesson.composer, "1212")
-    before = everything(lesson)
-
-    address = each(
-      Text("/people"),
-      "/exercises/{lesson.exercise_id}",
-      "/exercises/{unused_id}/edit",
-      "/pairs/{lesson.pair_id}",
-    )
-
-    // Tab finds the buttons, so one that's added later is pressed too.
-    tab = lesson.composer.open_tab(address)
-    var stops = 0, questions = 0
-    loop {
-      tab.focus("Sign out")
-      for _ in 0..=stops { tab.press("tab") }
-      if tab.count(css("main :focus")) == 0 { break }
-      stops += 1
-      if tab.count(css("button:focus")) == 0 { continue }
-
-      tab.press("enter")
-      if tab.count(css("dialog")) > 0 {
-        questions += 1
-        tab.press("escape")
-      }
-
-      expect everything(lesson) == before
-      tab.visit(address)
-    }
-
-    expect questions == 1
+    Lesson { composer: made, polos: ayu, polos_id: ayu_id, exercise_id, .. } = start_lesson()
+    citra_id = enroll(made, "Citra", "citra@example.com")
+    _ = made.send(Server.pairing.add(exercise_id, ayu_id, citra_id))
+    made.send(Server.people.withdraw(citra_id))
+    expect ayu.open_tab("/").is_visible("You play polos, with A former student.")
   })
 }
