@@ -2,7 +2,7 @@
 import test_tabs { css }
 import server/scenarios
 import ../../../share/score { Side }
-import ../../lessons { set_exercise, start_lesson, write_part }
+import ../../lessons { Lesson, set_exercise, start_lesson, write_part }
 import ../../main { play }
 import ../../pairing
 import ../../people { invited }
@@ -55,5 +55,28 @@ test "last week's pairs are reused with their parts swapped, without anyone who 
 
     again = Server.pairing.reuse(next_id, lesson.exercise_id, false)
     expect lesson.composer.send(again) fails e and e.message == "This exercise already has pairs."
+  })
+}
+
+test "reusing pairs is refused if each has lost a student" {
+  play(() => {
+    Lesson { composer, polos_id, .. } = start_lesson("3563 5653")
+    composer.send(Server.people.set_disabled(polos_id, true))
+    _ = invited("citra")
+    tab = composer.open_tab("/exercises/{set_exercise(composer, "3563 5653", title: "Telu")}")
+    tab.click("Use these pairs")
+    expect tab.is_visible("None of those pairs is still here.")
+    expect tab.is_visible("Nobody can see this exercise until you put them in a pair.")
+  })
+}
+
+test "with one student left no pair can be added, and the table keeps the one that there is" {
+  play(() => {
+    lesson = start_lesson("3563 5653")
+    lesson.composer.send(Server.people.set_disabled(lesson.polos_id, true))
+    tab = lesson.open_exercise()
+    expect not tab.is_visible("Add pair")
+    expect tab.is_visible("It takes two students. Give them this site's address, or invite them.")
+    expect column(tab, 1) == ["ayu"] and column(tab, 2) == ["budi"]
   })
 }

@@ -30,6 +30,22 @@ test "the picker lists the unpaired first, and tells namesakes apart" {
   })
 }
 
+test "after a pick the list has everyone again, with that student first" {
+  play(() => {
+    lesson = start_lesson()
+    _ = invited("citra")
+    tab = lesson.open_exercise()
+    tab.type(picker(:polos), "budi@example.com")
+    expect tab.texts(css("[role=option]")) == ["budi (budi@example.com) · in a pair"]
+    for key in ["enter", "down"] { tab.press(key) }
+    expect tab.texts(css("[role=option]")) == [
+      "budi (budi@example.com) · in a pair",
+      "citra (citra@example.com)",
+      "ayu (ayu@example.com) · in a pair",
+    ]
+  })
+}
+
 test "Enter picks a student whose name matches, before one whose address does" {
   play(() => {
     lesson = start_lesson()
@@ -279,6 +295,30 @@ test "however someone is picked, and whatever their name, the address shown is w
       pick(tab, :polos, "budi")
       expect add_pair(lesson, tab) == [lesson.sangsih_id, id]
       expect tab.count(css(".picked")) == 0
+    }
+  })
+}
+
+test "a whole address needs no Enter, but one with an accent added only lists its student" {
+  play(() => {
+    tab = start_lesson("3563 5653").open_exercise()
+    tab.type(picker(:polos), "BUDI@example.com")
+    tab.press("tab")
+    expect tab.texts(css(".picked dd")) == ["budi@example.com", "budi · in a pair"]
+
+    tab.type(picker(:sangsih), "áyu@example.com")
+    expect tab.texts(css("[role=option]")) == ["ayu (ayu@example.com) · in a pair"]
+    tab.press("tab")
+    tab.click("Add pair")
+    expect tab.texts(css(".field-error")) == ["Choose one of the options."]
+
+    for is_repeat in [false, true] {
+      if is_repeat { tab.type(picker(:polos), "BUDI@example.com") }
+      tab.type(picker(:sangsih), "ayu@example.com")
+      tab.press("tab")
+      tab.click("Add pair")
+      expect tab.is_visible("Those two already have those parts in this exercise.") == is_repeat
+      expect column(tab, 1) == ["ayu", "budi"] and column(tab, 2) == ["budi", "ayu"]
     }
   })
 }

@@ -79,3 +79,19 @@ test "the roll marks a shared note that only one part strikes as a gap" {
     expect tab.count(css(".roll .stray")) == 0
   })
 }
+
+test "the legend explains the marks that this exercise can have" {
+  play(() => {
+    (limit, keys, expected) = each(
+      (2, copy unrestricted, "Polos, Sangsih, Both, Gap, Wrong note, Tiring run"),
+      (
+        4,
+        telu(:both),
+        "Polos, Sangsih, Both, Gap, One part missing, Wrong note, Tiring run, P Polos key, S Sangsih key",
+      ),
+    )
+
+    lesson = start_lesson("3563 5653", run_limit: limit, keys: keys)
+    expect lesson.open_pair(lesson.polos).texts(css(".legend li")).join(", ") == expected
+  })
+}

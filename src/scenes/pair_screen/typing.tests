@@ -27,6 +27,19 @@ test "a part can be typed, even with a note that had no row" {
   })
 }
 
+test "0 and a hyphen are rests, 8 and 9 do nothing, and the cursor goes back round the repeat" {
+  play(() => {
+    lesson = start_lesson("3563 5653")
+    write_part(lesson.polos, lesson.pair_id, "3563 5653")
+    tab = lesson.open_pair(lesson.polos)
+    tab.focus("Beat 1, note 1")
+    type_keys(tab, "08-96")
+    expect lesson.page().score.polos == line("..63 5653")
+    for key in ["left", "left", "left", "backspace"] { tab.press(key) }
+    expect lesson.page().score.polos == line("..63 565.") and tab.is_focused("Beat 8, note 1")
+  })
+}
+
 test "a space or Enter leaves a typed part as it is, until an arrow is pressed" {
   play(() => {
     lesson = start_lesson("3563 5653")
