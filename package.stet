@@ -21,7 +21,7 @@ limits site
 
   // Only the composer's form shows parts that pass.
   only site/src/preview, share/difficulty may use share/puzzle.Puzzle.answer
-  only site/src/melody_fields may use site/src/preview.stet
+  only site/src/exercise_fields may use site/src/preview.stet
 
 ui site/
 shared share/  // Both the server and the page may import these files, so anyone can read them.

@@ -5,8 +5,10 @@ import router
 import widgets/dialog
 import ../../src/account
 import ../../src/exercises { Details, Setting }
-import ./layout { BackLink, Field, Refusal, Shell }
-import ./melody_fields { MelodyFields }
+import ./exercise_fields { ExerciseFields }
+import ./layout { BackLink, Refusal, Shell }
+
+const form_id = "exercise"
 
 view NewExercise() at "/new-exercise" in Shell {
   live is_composer = await Server.account.is_composer()
@@ -21,7 +23,7 @@ view NewExercise() at "/new-exercise" in Shell {
     <BackLink href="/" label="Your exercises"/>
     <h1>"New exercise"</h1>
     <form
-      id={melody_fields.form_id}
+      id={form_id}
       class="card"
       edits={edit @draft}
       key={1}
@@ -31,7 +33,7 @@ view NewExercise() at "/new-exercise" in Shell {
         router.push("/exercises/{id}")
       }
     >
-      <ExerciseFields draft={edit @draft} is_fixed={false}/>
+      <ExerciseFields form_id={form_id} draft={edit @draft} is_fixed={false}/>
       <footer><button class="primary">"Set the exercise"</button></footer>
     </form>
   </main>
@@ -54,7 +56,7 @@ view EditExercise(id: Text) at "/exercises/{id}/edit" in Shell {
   <main class="flow narrow">
     <h1>"Edit exercise"</h1>
     <form
-      id={melody_fields.form_id}
+      id={form_id}
       class="card"
       edits={edit @draft}
       key={id}
@@ -63,7 +65,7 @@ view EditExercise(id: Text) at "/exercises/{id}/edit" in Shell {
         router.push("/exercises/{id}")
       }
     >
-      <ExerciseFields draft={edit @draft} is_fixed={@setting.has_pairs}/>
+      <ExerciseFields form_id={form_id} draft={edit @draft} is_fixed={@setting.has_pairs}/>
       <footer>
         <button class="primary">"Save"</button>
         <button type="button" on.click={router.push("/exercises/{id}")}>"Cancel"</button>
@@ -71,17 +73,6 @@ view EditExercise(id: Text) at "/exercises/{id}/edit" in Shell {
     </form>
     if not @setting.has_pairs { <DeleteButton setting={@setting}/> }
   </main>
-}
-
-view ExerciseFields(edit draft: Draft<Details>, is_fixed: Bool) {
-  <Field label="Title" value={edit @draft.title} required autocomplete="off"/>
-  <MelodyFields draft={edit @draft} is_fixed={is_fixed}/>
-  <div>
-    <label>
-      "Advice for the pairs (optional)"
-      <textarea rows="3" value={edit @draft.advice}></textarea>
-    </label>
-  </div>
 }
 
 view DeleteButton(setting: Setting) {

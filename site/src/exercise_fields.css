@@ -1,0 +1,1 @@
+.limit { width: 6rem }
