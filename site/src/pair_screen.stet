@@ -9,7 +9,8 @@ import ./gamelan
 import ./key_rules { KeyRules }
 import ./layout { BackLink, Shell }
 import ./playback { Transport }
-import ./roll { Legend, Roll, Writing }
+import ./roll { Legend, Roll }
+import ./roll_input { Writing }
 import ./sign_off { SignOff }
 import ./tries
 import ./wording

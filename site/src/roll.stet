@@ -1,37 +1,17 @@
 // The two parts, laid over the melody. Time runs across, and higher notes are higher up.
-import browser
 import icons { Icon }
 import ../../share/keys { Keys }
 import ../../share/notation { Note }
 import ../../share/score { Score, Side }
 import ./columns { Column, Outcome, Stroke }
 import ./numbers { sign, syllable }
-import ./roll_keys { Cursor }
-
-pub data Writing { beat: Int, note: Note? }
+import ./roll_input { Cursor, Writing }
 
 // `mine` is the part that can be written here, if there is one, and `pins` are the beats that the
 // composer has commented on.
 pub view Roll(score: Score, mine: Side?, pins: [Int], playing: Int?, on.write: Writing) {
-  var last_cursor = Cursor { beat: 0, note: 1 }
   live rows = columns.rows(score)
-  live cursor = @last_cursor.within(@rows)
-
-  // People put spaces among the beats that they type, and Enter after them. Either would press the
-  // button under the cursor.
-  var is_typing = false
-
-  fn press(key: KeyEvent) {
-    if mine is none { return }
-    if @is_typing and key.key is " " | "Enter" { return key.prevent_default() }
-    if key.ctrl or key.meta or key.alt { return }
-    effect = roll_keys.effect_of(key.key, @cursor, score.melody.size, @rows) else return
-    key.prevent_default()
-    if effect.writing is some(writing) { on.write(writing) }
-    @is_typing = effect.writing is not none
-    @last_cursor = effect.cursor
-    Window.focus("cell-{effect.cursor.beat}-{effect.cursor.note}")
-  }
+  live writer = roll_input.writer(score.melody.size, @rows, on.write: on.write(value))
 
   <div class="frame">
     <div
@@ -40,8 +20,8 @@ pub view Roll(score: Score, mine: Side?, pins: [Int], playing: Int?, on.write: W
       class.keyed={not score.keys.are_all_shared()}
       role="group"
       aria-label="Score"
-      on.keydown={press(event)}
-      on.focusout={if @is_typing and is_leaving(event) { @is_typing = false }}
+      on.keydown={if mine is not none { @writer.press(event) }}
+      on.focusout={@writer.lose_focus(event)}
     >
       for column in columns.of(score) {
         if column.beat % 8 == 0 {
@@ -60,18 +40,16 @@ pub view Roll(score: Score, mine: Side?, pins: [Int], playing: Int?, on.write: W
           for note in @rows {
             if mine is some(side) {
               is_struck = column.stroke(side).note == note
+              toggled = Writing { beat: column.beat, note: if is_struck { none } else { note } }
               here = Cursor { beat: column.beat, note }
               <button
-                id="cell-{column.beat}-{note}"
+                id={here.cell_id()}
                 class="plain cell side-{side.name}"
                 aria-label="Beat {column.beat + 1}, note {note}"
                 aria-pressed={is_struck}
-                tabindex={if here == @cursor { 0 } else { -1 }}
-                on.focus={@last_cursor = here}
-                on.click={
-                  @is_typing = false
-                  on.write(Writing { beat: column.beat, note: if is_struck { none } else { note } })
-                }
+                tabindex={if here == @writer.cursor { 0 } else { -1 }}
+                on.focus={@writer.follow_focus(here)}
+                on.click={@writer.tap(toggled)}
               >
                 <Disc column={column} note={note}/>
               </button>
@@ -85,13 +63,6 @@ pub view Roll(score: Score, mine: Side?, pins: [Int], playing: Int?, on.write: W
       }
     </div>
   </div>
-}
-
-// Whether the focus is going out of the roll. A look at another window leaves it where it was.
-fn is_leaving(event: BasicEvent) -> Bool {
-  target = browser.event_of(event.handle)?.as<FocusEvent>()?.related_target?.as<Element>()
-  next = if target is none { document.active_element } else { target }
-  next?.closest(".roll") is none
 }
 
 // A narrow roll starts a new line every 8 beats, and a wide one every 16.

@@ -2,7 +2,7 @@
 // too while it's locked.
 import ../../share/score { Score, Side }
 import ../../src/pairs { PairPage }
-import ./roll { Writing }
+import ./roll_input { Writing }
 
 pub fn latest(pair: PairPage) -> Int {
   if pair.is_locked { pair.hand_ins.size - 1 } else { pair.hand_ins.size }

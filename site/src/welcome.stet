@@ -3,7 +3,8 @@ import ../../share/keys
 import ../../share/score { Score }
 import ./gamelan
 import ./playback { Transport }
-import ./roll { Roll, Writing }
+import ./roll { Roll }
+import ./roll_input { Writing }
 import ./sign_in { SignInForm }
 import ./wording
 
