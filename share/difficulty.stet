@@ -1,13 +1,12 @@
 // Whether a melody, a run limit and keys make a fair exercise.
-part proofs/difficulty
+part proofs/earlier_exercises
 
-import ./keys
-import ./notation { Line, max_limit, Melody, Note, RunLimit }
+import ./notation { Line, max_limit, Note, RunLimit }
 import ./puzzle { Puzzle }
-import ./runs { always_rests_in_time }
 import ./score { Score, Side }
 
 pub fn can_be_passed(puzzle: Puzzle) -> Bool {
+  // So no exercise is refused that some pair could have passed.
   claim result == puzzle.has_answer()
 
   puzzle.answer() is not none
@@ -81,50 +80,4 @@ pub fn can_be_played_alone(puzzle: Puzzle) -> Bool {
   silence: Line = List.filled(puzzle.melody.size, none)
   puzzle.with_parts(copy puzzle.melody, silence).passes()
     or puzzle.with_parts(silence, copy puzzle.melody).passes()
-}
-
-// ## Exercises from before there were keys
-
-// What those had to meet. They're read with all seven keys, and still have to pass `can_be_passed`.
-pub fn allows_turns(melody: Melody, limit: RunLimit) -> Bool {
-  limit > 1 or melody.size % 2 == 0 or melody.has(none)
-}
-
-// Each of them has an answer, which is to share out its beats by turns. Only proofs and tests call
-// this.
-pub fn taking_turns(melody: Melody, limit: RunLimit) -> Score {
-  claim never panics
-  claim result.melody == melody and result.run_limit == limit and result.keys == keys.unrestricted
-  claim if allows_turns(melody, limit) { result.passes() }
-
-  (polos, sangsih) = (turns(melody, 0), turns(melody, 1))
-  if allows_turns(melody, limit) {
-    proof rests_between_turns(melody, limit, 0, polos)
-    proof rests_between_turns(melody, limit, 1, sangsih)
-  }
-
-  Score { melody, run_limit: limit, keys: keys.unrestricted, polos, sangsih }
-}
-
-pub proof fn earlier_exercises_can_be_passed(melody: Melody, run_limit: RunLimit) {
-  require allows_turns(melody, run_limit)
-  claim can_be_passed(Puzzle { melody, run_limit, keys: keys.unrestricted })
-
-  refuses_only_the_impossible(taking_turns(melody, run_limit))
-}
-
-fn turns(melody: Melody, player: Int) -> Line {
-  claim are_turns(melody, player, result)
-
-  seam = melody.find(none) else 0
-  List.filled_by(melody.size, beat => {
-    turn = if beat < seam { beat + melody.size } else { beat }
-    if turn % 2 == player { melody[beat] } else { none }
-  })
-}
-
-// No exercise is refused that some pair could have passed.
-pub proof fn refuses_only_the_impossible(attempt: Score) {
-  spec puzzle = Puzzle { melody: attempt.melody, run_limit: attempt.run_limit, keys: attempt.keys }
-  claim if attempt.passes() { can_be_passed(puzzle) }
 }
