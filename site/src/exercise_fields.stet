@@ -9,8 +9,8 @@ import ./layout { Field }
 import ./melody_field { MelodyField }
 import ./preview { Preview }
 
-// `form_id` is the id of the <form> round these fields. That tag can't be here too, since Stet needs
-// it in the view that has the draft. While `is_fixed`, only the title and the advice can be changed.
+// `form_id` is the id of the <form> round these fields, which Stet needs to be in the view that has
+// the draft. While `is_fixed`, only the title and the advice can be changed.
 pub view ExerciseFields(form_id: HtmlName, edit draft: Draft<Details>, is_fixed: Bool) {
   <Field label="Title" value={edit @draft.title} required autocomplete="off"/>
   <MelodyField form_id={form_id} melody={edit @draft.melody} is_fixed={is_fixed}/>

@@ -15,10 +15,10 @@ fn Cursor.within(self, rows: [Note]) -> Cursor {
 // All that a student can do on the roll.
 type Step =
   | typed(Writing, then: Cursor)  // A note, a rest, Backspace or Delete.
-  | spaced  // A space or Enter while they're typing, which does nothing.
-  | moved(Cursor)  // An arrow.
-  | tapped(Writing)  // A tap, or a space or Enter at any other time.
-  | left  // The focus has gone out of the roll.
+  | spaced                        // A space or Enter while they're typing, which does nothing.
+  | moved(Cursor)                 // An arrow.
+  | tapped(Writing)               // A tap, or a space or Enter at any other time.
+  | left                          // The focus has gone out of the roll.
 
 // Typing begins with a key that writes, and lasts until an arrow, a tap or leaving the roll.
 fn Step.is_part_of_typing(self) -> Bool { self is :typed(_, _) | :spaced }

@@ -79,8 +79,8 @@ fn Roster.options(self, entry: Entry) -> List<Student> {
   @students.filter(it => has_address(it, text)) + others
 }
 
-// A whole label counts too, as it does in Stet's own SearchableSelect, so that a row of the list can
-// be typed or pasted in. That's as safe as an address, since it has the student's own after the name.
+// A whole label counts too, as in Stet's own SearchableSelect, so that a row of the list can be
+// typed or pasted in. That's safe, since a label has the student's own address after their name.
 fn Roster.named_by(self, text: Str) -> Student? {
   @students.first_where(it => has_address(it, text) or @label_of(it) == text)
 }
