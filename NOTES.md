@@ -60,11 +60,10 @@ None.
 
 ### Closing
 - There are no due dates. A composer closes an exercise when it's over, can still comment on it, and can reopen it, which undoes no hand-in.
-- After closing, the composer is told how many hand-ins that press collected, or "Nothing was collected." Each is like any other hand-in, has the time of closing, and is headed "Collected at closing" for good. A pair that's left without a hand-in is listed as "Unfinished". To collect from an exercise that an earlier release closed, reopen it and close it again.
+- After closing, the composer is told how many hand-ins that press collected, or "Nothing was collected." Each is like any other hand-in, has the time of closing, and is headed "Collected at closing" for good. Any pair whose parts aren't handed in is then listed as "Unfinished". To collect from an exercise that an earlier release closed, reopen it and close it again.
 
 ### People
 - A stranger who joins sees nothing until they're paired, but is listed for every composer, and may save 100,000 times a day like anyone else.
 - Composers don't share exercises, even with an admin. One who is made a student loses sight of theirs, until they're a composer again.
-- Anyone can change their own name.
 - Any composer can delete an invited student, after a question that names the address and reads the same whether or not they're in a pair. They stay in their pairs as "A former student", and those can never hand in, even if the address is invited again.
 - Disabling an invited student ends their link, but keeps their pairs. Once they're enabled, inviting them again sends a new one.

@@ -1,89 +1,75 @@
 # Two Parts, One Melody
 
-A web app for learning Balinese kotekan. A composer sets a short melody in numbered notes, gives each part its keys, limits how many beats in a row one player may strike, and puts students in pairs. One student writes the polos part and the other the sangsih, and each sees the other's strikes as they're made. The app lays both over the melody, marks the gaps, wrong notes and tiring runs, and plays the result. Once both approve the same versions they hand in, and the composer comments, or sends it back for another try. Closing the exercise collects any parts that pass and that both have approved, but nobody handed in.
+This is a web app for teaching Balinese kotekan, in which two players share a fast melody by playing parts that interlock. The two parts are called polos and sangsih.
 
-    ADMIN_EMAIL=you@example.com ADMIN_PASSWORD=… stet run --watch    # http://127.0.0.1:8081
-    stet test     # checks the code and runs its tests
-    stet prove    # proves its claims
+A teacher, whom the app calls a composer, sets a short melody in numbered notes, and limits how many beats in a row one player may strike. They can also give each part its keys, which are the notes that it may play. They then put their students in pairs. Each student writes one part, while their partner and the composer can watch. The app lays both parts over the melody, plays them, and marks the gaps, the wrong notes and the tiring runs that go over the limit. A pair passes when there are none. Once both students approve the parts they hand them in, and the composer comments, or sends them back for another try.
 
-These need Node 22.15 or later, and the tests need Chromium. The server also starts with no settings, but then nobody can set an exercise. Sign in as the admin, who is a composer too, and change your name under your account. Anyone can join as a student, with a mailed code that `stet run` prints. On the People screen, composers invite and disable students, and admins give roles. Any admin can demote or disable another.
+[NOTES.md](NOTES.md) has the exact rules.
 
-A melody can be typed, tapped on the keys or pasted from a document. An en dash (–) in it is one rest, and every kind of white space is ignored. An em dash (—) could stand for one rest or two, so it's refused.
+## A first lesson
+You need Stet, and Node 22.15 or later. Start the server from this folder, and leave it running:
 
-[NOTES.md](NOTES.md) has the rules.
+    ADMIN_EMAIL=made@example.com ADMIN_PASSWORD=first-lesson-3563 stet run
+
+Then open http://127.0.0.1:8080. The server saves in the folder data/, and prints its mail in the terminal instead of sending it, so these addresses needn't be real. Three people take part. Give each a browser or a browser profile of their own, or sign out whenever it's someone else's turn.
+
+1. **Set an exercise.** Sign in as `made@example.com`, with the password `first-lesson-3563`. That's the admin, who is a composer too. Press "New exercise", and type the title `Norot` and the melody `3563 5653`. Leave the most beats in a row at 2, and press "Set the exercise".
+2. **Have two students join.** As the first, press "Create an account". Enter the email `ayu@example.com`, the name `Ayu` and the password `first-lesson-5653`, and press "Join". Find "Your code to join" in the server's log, type in the code from the line below it, and press "Join" again. Do the same for `budi@example.com`, with the name `Budi`.
+3. **Pair them.** As the composer, open Norot. Under "Add a pair", type `ayu@example.com` for Polos and `budi@example.com` for Sangsih, pressing Enter after each. Then press "Add pair".
+4. **Write the parts.** As Ayu, open Norot. Its grid of notes is called the roll. Tap the 3 on beat 1 to strike it, and the keyboard then writes from that beat. Type `3.6. 5.5.`, in which each dot is a rest. As Budi, tap the same note and type `.5.3 .6.3`. Both screens now say "These parts pass."
+5. **Approve and hand in.** Each student presses "Approve both parts", and then either presses "Hand in". The parts are now locked.
+6. **Comment.** As the composer, open Norot, where the pair is listed as "Passed", and press their row. Type `Well played.` in the comment box, and press "Comment". Both students see it under their roll.
+
+When the lesson is over, press "Close exercise". That also collects any parts that pass and that both students have approved, but nobody handed in.
+
+On the People screen, composers invite and disable students, and admins give roles. Any admin can demote or disable another. The first admin is named "Admin", and anyone can change their own name under their account.
 
 ## What's proved
-The proofs trust Stet's store, and that sign-in found the right person. They stop short of the screen, so what's drawn, and what each button sends, is only tested.
+Stet proves these for every input. The proofs trust Stet's store, and that sign-in found the right person. They stop short of the screen, so what's drawn, and what each button sends, is only tested.
 
-**For every change that the server can save,** even by code that's added later:
-- Students edit only their own part. Each edit makes a new version, of the same length.
-- A student approves only for themselves, and only the current versions of both parts. Those have to be the versions that their page sent, unless later code sets out to forge them.
-- A hand-in holds exactly the parts that both students approved. It's made by one of them, or by closing the exercise, and only the second kind is marked as collected.
-- Closing and collecting happen together. A pair that's in the exercise as it closes is handed in if its parts are unlocked, pass and have both approvals. Otherwise its work stays as it was. This rule wouldn't stop later code from removing a pair as it closes, but today's closing is proved not to.
-- Handed-in parts stay locked until the composer sends them back, which clears both approvals. A hand-in is never changed or lost.
-- Only its composer changes an exercise, makes or removes its pairs, or comments. A comment is always on a hand-in.
-- While an exercise has pairs, its melody, its limit, each part's keys and the choice about shared keys never change.
-- While an exercise is closed, nothing is written, approved, handed in or sent back. A pair that has never handed in can still be removed, with its work.
-- Every pair has an exercise, and its parts and hand-ins are as long as that melody. Locked parts are the latest hand-in.
+**The judging is right.**
+- Parts pass exactly when every melody note is covered, no wrong note sounds, and neither part goes over the limit, counting around the repeat. Passing parts sound the melody and nothing else, keep to their own keys, and both strike a shared key if the exercise says that they must.
+- The gaps, wrong notes and tiring runs that are found are exactly the right ones.
+- A pair is listed as "Passed" or "Doesn't pass" exactly while its parts are handed in. Each hand-in is judged by its own parts and its own exercise.
 
-**Approving, handing in and commenting:**
-- While the parts are unlocked and the exercise is open, an approval is accepted exactly when it's from one of the pair's students, and is for the current versions. So is a hand-in, once both have approved those versions.
-- A pair's screen is sent the notes together with their version numbers. Once no strike is waiting to be saved, its working copy is those notes. So approving those numbers approves those notes.
-- A comment that's accepted is saved as it was sent, on that hand-in and that beat.
-
-**Closing and reopening:**
-- The exercise's composer can always close or reopen it, and nobody else can.
-- Closing changes no note or approval, and never hands in parts that don't pass.
-- Each pair that's collected gets one new hand-in, with the time of closing, and is locked. No other pair's work changes or is removed, in any exercise.
-- Reopening, or closing what's already closed, changes nobody's work.
-- The count that the composer is sent is how many hand-ins that closing added.
-
-**For any melody, keys and parts:**
-- The parts pass exactly when every melody note is covered, no wrong note sounds, and neither part exceeds the run limit, counting around the repeat. Together, passing parts sound the melody and nothing else.
-- A pair never passes with a strike off its part's keys. If both must strike a shared key, it never passes with a shared note that only one strikes.
-- The gaps, wrong notes and tiring runs that are found are exactly the right ones, and so are their counts and the beats that the roll is told to mark. All three counts are 0 exactly when the parts pass.
-- An exercise is found to be impossible exactly when no two parts would pass it. So every saved exercise has an answer, and the parts that are found for the preview pass.
-- The reason that's found is the first beat whose note is on neither part's keys. If there's none, it's the smallest limit that would work, or that none up to 8 would.
+**An exercise is fair.**
+- An exercise is found to be impossible exactly when no two parts would pass it, and the beat or the smallest limit that's given as the reason is right. The parts that are found for the composer's preview pass.
 - The check behind the warning about playing alone says yes exactly when a pair could pass with one part silent.
-- Every melody and limit that was accepted before there were keys can still be passed, when both parts have all seven keys and either may strike them.
+- Every exercise that was accepted before there were keys can still be passed, with all seven keys for both parts.
+- While an exercise has pairs, nothing that they're judged by can change.
 
-**Verdicts:**
-- A pair is listed as "Passed" or "Doesn't pass" exactly while its parts are handed in. That's the verdict on those parts, over its own exercise's melody, limit and keys.
-- A pair's screen judges each hand-in in the same way, by that hand-in's own parts.
+**A student's work is their own.**
+- Students edit only their own part, and each edit makes a new version.
+- A student approves only for themselves, and only the current versions of both parts. Those have to be the versions that their page sent.
+- A hand-in holds exactly the parts that both students approved, and is never changed or lost. The parts stay locked until the composer sends them back, which clears both approvals.
+- While the exercise is open and the parts are unlocked, a student's approval of the current versions is always accepted. So is their hand-in, once both have approved.
+- Only its composer changes an exercise, makes or removes its pairs, or comments. A comment that's accepted is saved as it was sent, on that hand-in and that beat.
 
-**Picking a student:**
-- If the picker's field holds a listed student's whole address, a student with that address comes first in the list, whatever anyone is named and whoever is in a pair. How two addresses are compared, and that Enter picks the first, are only tested.
+**Closing is safe.**
+- The composer can always close or reopen their exercise. While it's closed, nothing is written, approved, handed in or sent back.
+- Closing hands in exactly the unlocked parts that pass and have both approvals, marks those as collected, and counts them correctly. It changes no note, and leaves every other pair as it was. Reopening changes nobody's work.
 
-**Who sees what:**
-- The server can fetch a pair's saved parts and comments only for one of its two students, or for its composer.
-- A pair's screen is sent to exactly those three. Whichever pair a student asks for, the reply or the refusal says nothing about an exercise that they have no pair in, or about who is in a pair that they aren't in.
-- A student's first screen lists only pairs that they're in, each with its own exercise's title, melody, limit and keys. It has no list of exercises.
+**Work is private.**
+- The server can fetch a pair's parts and comments only for its two students and its composer.
+- Whichever pair a student asks for, the reply says nothing about an exercise that they have no pair in, or about who is in a pair that they aren't in. Their first screen lists only their own pairs.
 
-Only those two screens have such proofs. That no other reply gives away an exercise or who is paired, including a reply that's added later, is only tested.
+**The right student is offered.**
+- When a composer types a student's whole address to pair them, a student with that address is listed first, whatever anyone is named.
 
 ## What's checked as it runs
 - Only a composer sets someone else's name.
-- A pair is two different people, each part has a key, and a saved exercise is one that can be passed. Those are conditions on their types.
-- The proofs about changes don't cover rows from a backup or another release. So a start checks that each pair has an exercise, that its work fits the melody, and that locked parts are the ones approved and handed in. If not, the server doesn't start.
+- A pair is two different people, each part has a key, and a saved exercise is one that can be passed.
+- The proofs don't cover data from a backup or another release. So the server won't start unless each pair has an exercise, its work fits the melody, and any locked parts are the ones that were approved and handed in.
 
 ## What's only tested
-- That no other reply gives away a pair's work, an exercise, who is paired, or an email address. Each test plays a scene twice with a different secret, and compares all that outsiders are sent. They don't compare timing, and an id starts with the time when it was made, so a student can tell when their exercise was set.
-- That the other allowed actions do work. Lessons are compared with a plain model, and there are tests of several people at once, lost replies, crashes and restarts.
-- That the form and the server give those checks what the composer chose, and put their answers into the right words. So it's only tested that a passable exercise is then saved.
-- That no student's screen shows the preview. package.stet lets only the composer's form draw it, and the server never sends one. But the search is in the page's code, which anyone can read.
-- That data from before there were keys keeps its work, approvals and verdicts. src/samples/ has a store that such a build wrote.
-- That hand-ins from before there was collecting have no mark, and that a crash during a closing saves all of it or none.
-- That a strike lands on the beat that was sent, and that a pair's screen and the lists are sent the right names, approvals and comments.
-- That a student can't press Approve while a strike is unsaved, and that the button sends the versions that are on their screen.
-- That only current students are paired, so never the composer, and only while the exercise is open.
-- That the lists leave nobody out, their totals, and the stages before a hand-in.
-- That each rule about changes refuses what it should, since one that allowed too much would still be proved.
-- That the student whose address the form shows is the one who is paired, and that no name hides that address.
-- That a space or Enter leaves a typed part alone. Drawn keys and taps are compared with a plain model.
-- That a tapped melody comes back whenever a typed one would, and that a composer is asked before an account, an exercise, a pair or a comment is deleted. Only the page asks, so a tab from an earlier release still deletes an invited student at one press.
-- Reading a typed or pasted melody, everything that a screen shows, and accounts.
+- Everything that a screen shows or does is only tested. That includes reading a melody, typing a part, keeping an unsaved form, asking before deleting, and sending the versions that are on the screen. So is comparing addresses, and that the student whom the form shows is the one who is paired.
+- The other actions are tested to work when they should, and the server's rules to refuse what they should. Whole lessons are compared with a plain model, and there are tests of several people at once, lost replies, crashes and restarts.
+- Tests check that a strike lands on the beat that was sent, that an exercise which can be passed is saved, and that only current students are paired, in an open exercise. They also check the names, approvals, comments, stages and totals that a screen is sent, and that its lists leave nobody out.
+- Tests check that no other reply gives away a pair's work, an exercise, who is paired or an email address. They don't compare timing, and a student can tell from an exercise's id when it was set.
+- Tests check that no student's screen shows the composer's preview. But the search for it is in the page's code, which anyone can read.
+- Accounts are only tested, and so is opening data from earlier releases.
 
-The tests check which notes are sent to be played, but not how they sound. The tuning is a typical pelog, and won't match your own gamelan.
+The tests check which notes are played, but not how they sound. The tuning is a typical pelog, and won't match your own gamelan.
 
 ## Known limits
 - The table of pairs shows only names, so it doesn't tell apart two students who have the same one.
@@ -93,17 +79,21 @@ The tests check which notes are sent to be played, but not how they sound. The t
 - Any composer can disable any student, and the table of pairs doesn't show it.
 - With many hand-ins, the chosen tab can start out of sight on a phone.
 
-## Where things are
-- share/ has the music, which the server and the page both use: notation, runs, keys, the judging of a score, and the search for parts that pass, in puzzle.stet. Its lemmas are in share/proofs/.
-- src/ is the server. Start at state.stet, for the data and the list of rules, and access.stet, for who may see what. collecting.stet has what a closing hands in, soundness.stet says how a pair's rows agree, and verdicts.stet and privacy.stet are only for proofs. src/scenes/ tests the page against the real server.
+## Working on it
+    stet test     # checks the code and runs its tests, which need Chromium
+    stet prove    # proves its claims
+
+[AGENTS.md](AGENTS.md) says how to change it, and where the tests and their helpers are.
+- share/ has the music, which the server and the page both use: the notation, the judging, and the search for parts that pass.
+- src/ is the server. Start at state.stet, for the data and its rules, and access.stet, for who may see what. src/scenes/ tests the page against the real server.
 - site/ is the page, which starts in site/src/app.stet.
 
-The page uses Stet's look, data table, combobox, tabs, dialogs, toasts, avatars, relative times and icons. The roll is written by hand, since it's a drawing of notes that wraps into lines, and not a table of records. Its keys don't use widgets/list_keys or widgets/shortcuts, since they move in two directions, write as they go, and only apply inside the roll. A part's keys are seven plain checkboxes, and not a MultiSelect, so that all of them show at once. A student is picked in a plain Combobox, and not a SearchableSelect, which would fill the field with a name that could pass for an address.
+The page uses Stet's look, data table, combobox, tabs, dialogs, toasts, avatars, relative times and icons. The roll is written by hand, since it's a drawing of notes that wraps into lines, and not a table of records. Typing on it doesn't use widgets/list_keys or widgets/shortcuts, since it moves in two directions, writes as it goes, and only applies inside the roll. A part's keys are seven plain checkboxes, and not a MultiSelect, so that all of them show at once. A student is picked in a plain Combobox, and not a SearchableSelect, which would fill the field with a name that could pass for an address.
 
 ## Putting it online
 Stet's pages are experimental.
 
-Take a backup before an upgrade, since a release without keys won't start on exercises that have them, and one without collecting won't start on a collected hand-in. Have everyone reload too. A tab from before keys ignores them in its own findings, though the server's verdicts don't. One from before collecting still collects when it closes an exercise, but doesn't say so or show the mark.
+Take a backup before an upgrade, since a release without keys won't start on exercises that have them, and one without collecting won't start on a collected hand-in. Have everyone reload too. A tab from before keys ignores them in its own findings, though the server's verdicts don't. One from before collecting still collects when it closes an exercise, but doesn't say so or show the mark. Only the page asks before deleting, so an older tab may still delete an invited student at one press.
 
 For a hosting service, run `stet release --verify --target x86_64-linux-gnu` and then `stet deploy docker`, which adds a Dockerfile and out/backup. Ship everything in out/, and give it these settings. `stet doc DEPLOY BACKUPS` has the rest.
 - HOST=0.0.0.0 serves other machines, and PORT is 8080 by default. HOSTS lists the names that people call it by, separated by commas, such as notes.example.com or a router's nas.lan or nas.fritz.box. The server refuses any other, apart from an address or a local name such as localhost.
